@@ -1,0 +1,47 @@
+# Notes
+
+## Open questions
+
+The brief leaves these open. Each says what the app does today.
+
+- **Which is a pass's last day?** The day of the pass counts as its first. A 30-day pass from March 1 is good through March 30, and a 12-month pass from March 10 through March 9. If the last month has no such day, the pass lasts to that month's end. This is the stricter of the two usual readings.
+- **Does a delay undo an appointment?** No. A recruit who stops being ready keeps their seat, is flagged, and goes to the top of the call-backs. They can't be enrolled until they're ready again.
+- **Is a "withdrawal" a candidate's or a pass's?** Recruiters can record both: a candidate withdraws, and a pass is struck out.
+- **Is "the current date" today, or the start date as it now stands?** An appointment is checked against both.
+- **Do candidates sign in?** No. Only the department's own people do, by the chief's invitation.
+
+## Rules that always hold
+
+### Who may do what
+
+| | Observer | Recruiter | Chief |
+|-|-|-|-|
+| See the list, the passes, the call-backs and the history, and try other dates | yes | yes | yes |
+| See a candidate's phone number and email address | | yes | yes |
+| Add candidates, and record passes, withdrawals and calls | | yes | yes |
+| Set the checks, their periods, the start date and the seats | | | yes |
+| Appoint a recruit, take that back, and enroll a class | | | yes |
+| Invite people, give roles and disable accounts | | | yes |
+
+Someone who isn't signed in sees nothing and changes nothing.
+
+### Readiness
+
+- A candidate is ready only if every required check has a pass that's valid on the start date itself.
+- Nobody is ready while no check is required, and someone who has withdrawn is never ready.
+- Trying another date names exactly those who are ready for the start date and wouldn't be for that one. It saves nothing.
+- A retake on any of the days that the call-backs suggest is valid on the start date.
+
+### Appointments
+
+- Only the chief can appoint someone.
+- Nobody is appointed unless they're ready, by the start date, the checks and the passes as they're saved at that moment, whatever the chief's screen showed.
+- Nobody is appointed once the start date has gone by.
+- A class never has more recruits than seats.
+- Nobody is enrolled unless they were appointed, the start date has come, and they were ready on it. Their results never change after that.
+
+### Records
+
+- No pass is recorded for a day that hasn't come.
+- The start date is never moved into the past.
+- Every change to a candidate's name, passes or status is in the history, under the name of whoever made it. The history is never edited, and no candidate is ever deleted.
