@@ -1,0 +1,61 @@
+// Whether a candidate's passes qualify them on a given day. The server decides by this, and the
+// page uses the same code to show it.
+import time { Date }
+import ./period { is_within, Period }
+
+pub data Check { key id: Text, name: Text, period: Period, is_required: Bool }
+pub data Pass { check_id: Text, passed_on: Date }
+
+// Where someone stands with one check on a given day. The date is their best pass's last day.
+pub type Standing = valid(Date) | expired(Date) | missing
+
+pub spec fn has_valid_pass(check: Check, passes: [Pass], day: Date) -> Bool {
+  any pass in passes {
+    pass.check_id == check.id and is_within(check.period, pass.passed_on, day)
+  }
+}
+
+// The brief's rule. An empty list of required checks qualifies nobody.
+pub spec fn is_qualified(checks: [Check], passes: [Pass], day: Date) -> Bool {
+  (any check in checks { check.is_required }) and every check in checks {
+    if check.is_required { has_valid_pass(check, passes, day) }
+  }
+}
+
+pub fn Check.standing(self, passes: [Pass], day: Date) -> Standing {
+  claim (result is :valid(_)) == has_valid_pass(self, passes, day)
+  claim (result is :missing)
+    == every pass in passes { pass.check_id != @id or pass.passed_on > day }
+
+  passed_by_then = passes.filter(pass => pass.check_id == @id and pass.passed_on <= day)
+  last_days = passed_by_then.map(pass => @period.last_day(pass.passed_on))
+  last_day = last_days.max() else return :missing
+  if day <= last_day { :valid(last_day) } else { :expired(last_day) }
+}
+
+pub fn is_ready(checks: [Check], passes: [Pass], day: Date) -> Bool {
+  claim result == is_qualified(checks, passes, day)
+
+  checks.any(check => check.is_required)
+    and checks.all(check => not check.is_required or check.standing(passes, day) is :valid(_))
+}
+
+// The required checks that have no valid pass on `day`.
+pub fn gaps(checks: [Check], passes: [Pass], day: Date) -> List<Check> {
+  claim every check in checks {
+    result.has(check) == (check.is_required and not has_valid_pass(check, passes, day))
+  }
+
+  checks.filter(check => check.is_required and check.standing(passes, day) is not :valid(_))
+}
+
+// Nobody loses their place because another pass was recorded, whatever its date.
+pub proof fn another_pass_never_hurts(checks: [Check], passes: [Pass], added: Pass, day: Date) {
+  claim if is_qualified(checks, passes, day) { is_qualified(checks, passes + [added], day) }
+}
+
+// Nobody is waved through by waiting: a delay alone never makes anyone ready.
+pub proof fn a_delay_never_helps(checks: [Check], passes: [Pass], day: Date, later: Date) {
+  require day <= later and every pass in passes { pass.passed_on <= day }
+  claim if is_qualified(checks, passes, later) { is_qualified(checks, passes, day) }
+}
