@@ -2,10 +2,11 @@
 // test the user themselves.
 import calls
 import server/backend { User }
+import ../share/roster { Academy, Roster }
 import ./roles { Role }
-import ./state { Candidate, State }
+import ./state { Candidate, Event, State }
 
-// Every account may view the list, since only the chief's invitation makes one.
+// Every account may look at the list, since only the chief's invitation makes one.
 pub table Right | least_role: Role | refusal: Str {
   look          | :observer        | "Only the department can see this."
   recruit       | :recruiter       | "Only a recruiter or the chief can do that."
@@ -21,4 +22,25 @@ pub fn permit(user: User, right: Right) {
 pub fn candidates(db: State, user: User) -> List<(Text, Candidate)> {
   permit(user, :look)
   db.candidates.all().to_list()
+}
+
+pub fn candidate(db: State, user: User, id: Str, right: Right) -> Candidate {
+  permit(user, right)
+  db.candidates.get(id) else fail calls.not_found("There's no such candidate.")
+}
+
+pub fn academy(db: State, user: User, right: Right) -> Academy {
+  permit(user, right)
+  db.academy else fail calls.invalid("The chief hasn't planned an academy yet.")
+}
+
+pub fn roster(db: State, user: User, now: Moment) -> Roster? {
+  permit(user, :look)
+  Roster { today: db.today(now), academy: try db.academy }
+}
+
+// Gives the newest first.
+pub fn history(db: State, user: User) -> List<((Text, Text), Event)> {
+  permit(user, :look)
+  db.history.all_by(it => it.id).reversed().to_list()
 }

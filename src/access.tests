@@ -8,7 +8,10 @@ import ./people { invited, observer, recruiter, the_chief }
 // can use it. The whole department works on one list, so that much is shared.
 test "each route is kept from those who may not use it" with scenarios {
   set_time_limit(5m)
-  access_test.run(play, set_up_users, [:shared("/_calls/reset/*"), :shared("/_calls/candidates/*")])
+  access_test.run(play, set_up_users, [
+    :shared("/_calls/reset/*"), :shared("/_calls/candidates/*"), :shared("/_calls/academy/*"),
+    :shared("/_calls/history/*"),
+  ])
 }
 
 test "only the chief can tell what a user's email address is" with scenarios {
@@ -27,7 +30,12 @@ test "only the chief can tell what a user's email address is" with scenarios {
 // What a role may use is listed after `except`, so a route that's added later has to refuse it too.
 const not_for_observers = """
   /_calls/* except /_calls/account/* /_calls/reset/* /_calls/session /_calls/sign_out
-  /_calls/candidates/names
+  /_calls/candidates/names /_calls/academy/roster /_calls/academy/time_zones /_calls/history/*
+  """
+
+const not_for_recruiters = """
+  /_calls/* except /_calls/account/* /_calls/reset/* /_calls/session /_calls/sign_out
+  /_calls/academy/roster /_calls/academy/time_zones /_calls/history/* /_calls/candidates/*
   """
 
 // This is called for each of two users, on one server.
@@ -39,7 +47,11 @@ fn set_up_users(name: Str) -> Customer {
     people: [user],
     staff: [copy chief],
     staff_only: ["/_calls/people/*"],
-    refused: [(signed_out, "/_calls/account/me"), (observer("eyes-{name}"), not_for_observers)],
+    refused: [
+      (signed_out, "/_calls/account/me"),
+      (observer("eyes-{name}"), not_for_observers),
+      (recruiter("clerk-{name}"), not_for_recruiters),
+    ],
     leavers: [(leaver, chief.new_call(Server.people.set_disabled(leaver_id, true)))],
   }
 }

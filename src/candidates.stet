@@ -1,7 +1,8 @@
 // Putting candidates on the list.
 import server/backend { Tx, User }
+import ../share/roster { Name }
 import ./access
-import ./state { Candidate, Name, State }
+import ./state { Candidate, State }
 
 export query names(user: User, db: State) -> List<Text> {
   access.candidates(db, user).map(((_, candidate)) => Text(candidate.name))

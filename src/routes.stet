@@ -1,9 +1,11 @@
 // The server's routes.
 import server/backend
 import server/http
+import ./academy
 import ./account
 import ./account_mail
 import ./candidates
+import ./history
 import ./people
 import ./reset
 import ./state { database }
@@ -16,8 +18,10 @@ pub fn config() -> http.Config {
 
 // A file's add_routes serves its queries and mutations.
 pub fn add(edit router: backend.Router) {
+  academy.add_routes(edit router)
   account.add_routes(edit router)
   candidates.add_routes(edit router)
+  history.add_routes(edit router)
   people.add_routes(edit router)
   reset.add_routes(edit router)
   backend.add_sign_out(edit router, database)

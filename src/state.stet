@@ -1,19 +1,34 @@
 // What the server saves, and the rules that it follows. Rows are held in memory, and each change is
 // synced to a log on disk before the reply is sent.
+import time { Date }
+import tzdata
 import server/members
 import server/saved_state
 import server/store
+import ../share/roster { Academy, Name }
 import ./roles { Role }
-
-// A form shows the message that follows each `where`.
-pub type Name = Text
-  where not it.is_blank() and it.char_count() <= 100, "Enter a name of up to 100 characters."
 
 pub data Candidate { name: Name }
 
+pub data Event { at: Moment, user_id: Text, text: Text }
+pub data EventIndexes { id: store.Index<Text> }
+
+pub EventIndexes is store.Indexes<(Text, Text), Event> {
+  fn add_keys(edit self, key: (Text, Text), _event: Event) { @id.add(key.1) }
+}
+
 pub type State {
   pub names: store.Table<Text, Name> = store.Table(),  // The users' names, by user id.
+  pub academy: Academy? = none,
   pub candidates: store.Table<Text, Candidate> = store.Table(),
+
+  // The key is the candidate's id, or "" if it's about no candidate, and then the event's own.
+  pub history: store.Table<(Text, Text), Event, store.InMemory, EventIndexes> = store.Table(),
+}
+
+// The date at the academy.
+pub fn State.today(self, now: Moment) -> Date {
+  tzdata.load(@academy?.time_zone else "UTC")?.to_local(now).date else time.date(now)
 }
 
 pub State is store.Tables
@@ -37,7 +52,7 @@ pub State is saved_state.Stored {
 
   // This runs after every change. If a rule is broken, nothing is saved.
   fn rules(before: State, after: State, edit tx: saved_state.Tx) {
-    State { names, candidates } = after
+    State { names, academy, candidates, history } = after
     is_chief = tx.role >= Role.chief.rank()
     is_recruiter = tx.role >= Role.recruiter.rank()
 
@@ -48,5 +63,22 @@ pub State is saved_state.Stored {
     kept_observers =
       tx.keeps_rule("an observer changes no candidate", is_recruiter or same_candidates)
     proved require kept_observers
+
+    kept_terms =
+      tx.keeps_rule("only the chief sets the terms", is_chief or academy == before.academy)
+    proved require kept_terms
+
+    today = after.today(tx.now)
+    not_backdated =
+      academy?.starts == before.academy?.starts or (academy is some(next) and next.starts >= today)
+    kept_start = tx.keeps_rule("the start date is never moved into the past", not_backdated)
+    proved require kept_start
+
+    is_true_record = history.all_changes(before.history, (_, old_event, new_event) => {
+      old_event is none and new_event?.user_id == tx.user_id
+    })
+
+    kept_history = tx.keeps_rule("the history is only added to, in one's own name", is_true_record)
+    proved require kept_history
   }
 }

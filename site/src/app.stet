@@ -3,7 +3,9 @@
 import calls { CallError }
 import site
 import ./layout { Layout }
+import ./academy_screen
 import ./account_screen
+import ./history_screen
 import ./people_screen
 import ./readiness_screen
 import ./reset_screens

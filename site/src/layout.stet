@@ -30,6 +30,12 @@ pub view Shell(children: view()) in Layout {
       <a class="brand" href="/"><Icon name={icons.flame}/>"Academy Day"</a>
       <nav>
         <a href="/" aria-current={current_if("")}><Icon name={icons.list_checks}/>"Readiness"</a>
+        <a href="/academy" aria-current={current_if("academy")}>
+          <Icon name={icons.graduation_cap}/>"Academy"
+        </a>
+        <a href="/history" aria-current={current_if("history")}>
+          <Icon name={icons.history}/>"History"
+        </a>
       </nav>
       <div class="row account">
         <a href="/account" aria-label="Your account">
@@ -51,7 +57,3 @@ pub view Shell(children: view()) in Layout {
 fn current_if(segment: Str) -> Literal? {
   if (router.segments().first() else "") == segment { "page" } else { none }
 }
-
-// An input and its label. If what's typed is refused, Stet puts the reason after the label, inside
-// the div.
-pub view Field(label: Str, ...input) {<div><label>{label} <input .../></label></div>}

@@ -1,0 +1,36 @@
+// The class that's being recruited for.
+import icons { Icon }
+import ../../share/roster { Roster }
+import ../../src/account { Me }
+import ./academy_form { AcademyEditor, NoAcademy }
+import ./layout { Shell }
+import ./wording
+import ../../src/academy
+
+view AcademyScreen() at "/academy" in Shell {
+  live me = await Server.account.me()
+  live roster = await Server.academy.roster()
+
+  <title>"Academy"</title>
+  if @roster is some(roster) {
+    <Heading roster={roster} me={@me}/>
+  } else {
+    <NoAcademy may_command={@me.may_command}/>
+  }
+}
+
+view Heading(roster: Roster, me: Me) {
+  var is_editing = false
+
+  <header>
+    <hgroup><h1>{roster.academy.name}</h1><p>{wording.start_line(roster)}</p></hgroup>
+    if me.may_command {
+      <button on.click={@is_editing = true}>
+        <Icon name={icons.pencil}/>"Edit date and seats"
+      </button>
+    }
+  </header>
+  if @is_editing {
+    <AcademyEditor academy={roster.academy} on.close={@is_editing = false}/>
+  }
+}

@@ -1,0 +1,77 @@
+// Planning the academy, and the list that's being recruited for it.
+import calls { Edit }
+import text_search
+import tzdata
+import server/backend { Now, Tx, User }
+import ../share/roster { Academy, Roster }
+import ./access
+import ./history { date_text }
+import ./state { State }
+
+// This is none until the chief has planned the first academy.
+export query roster(user: User, db: State, now: Now) -> Roster? { access.roster(db, user, now) }
+
+export query time_zones(_user: User, search: Text) -> List<Text> {
+  var names = tzdata.names().filter(name => text_search.contains(name, search.replace(" ", "_")))
+  names.truncate(20)
+  names
+}
+
+// allow(mass-assignment): The chief sets every field.
+export mutation plan_first(user: User, edit db: State, edit tx: Tx, academy: Academy) {
+  access.permit(user, :command)
+  if db.academy is not none { fail calls.invalid("An academy has already been planned.") }
+  plan(edit db, edit tx, academy)
+}
+
+// allow(mass-assignment): The chief sets every field.
+export mutation update(user: User, edit db: State, edit tx: Tx, change: Edit<Academy>) -> Academy {
+  saved = access.academy(db, user, :command)
+  edited = change.over(saved)
+  revise(edit db, edit tx, saved, edited)
+  edited
+}
+
+fn plan(edit db: State, edit tx: Tx, academy: Academy) {
+  check_time_zone(academy)
+  db.academy = academy
+  check_not_past(db, tx, academy)
+  seats = academy.seats.with_noun("seat", "seats")
+  history.record(
+    edit db,
+    edit tx,
+    "Planned {academy.name} for {date_text(academy.starts)}, with {seats}",
+  )
+}
+
+fn revise(edit db: State, edit tx: Tx, saved: Academy, edited: Academy) {
+  if edited == saved { return }
+  check_time_zone(edited)
+  db.academy = edited
+  if edited.starts != saved.starts { check_not_past(db, tx, edited) }
+  history.record(edit db, edit tx, "Changed {saved.name}: {differences(saved, edited).join("; ")}")
+}
+
+fn check_time_zone(academy: Academy) {
+  if tzdata.load(academy.time_zone) is none {
+    fail calls.invalid("Choose a time zone from the list.", field: "time_zone")
+  }
+}
+
+fn check_not_past(db: State, tx: Tx, academy: Academy) {
+  if academy.starts < db.today(tx.now) {
+    fail calls.invalid("That day has gone by. Choose today or a later one.", field: "starts")
+  }
+}
+
+fn differences(saved: Academy, edited: Academy) -> List<Text> {
+  var found = List<Text>()
+  if edited.starts != saved.starts {
+    found.push("start moved from {date_text(saved.starts)} to {date_text(edited.starts)}")
+  }
+
+  if edited.seats != saved.seats { found.push("seats from {saved.seats} to {edited.seats}") }
+  if edited.name != saved.name { found.push("renamed {edited.name}") }
+  if edited.time_zone != saved.time_zone { found.push("time zone now {edited.time_zone}") }
+  found
+}
