@@ -1,10 +1,34 @@
 // Whether a candidate's passes qualify them on a given day. The server decides by this, and the
 // page uses the same code to show it.
+import json { Json }
 import time { Date }
-import ./period { is_within, Period }
+import ./period { is_within, Length, Period, Unit }
 
-pub data Check { key id: Text, name: Text, period: Period, is_required: Bool }
+pub data Check { key id: Text, name: CheckName, period: Period, is_required: Bool }
 pub data Pass { check_id: Text, passed_on: Date }
+
+// Everyone in the department may see all of a check and of a pass.
+pub Check is Json
+pub Pass is Json
+
+pub type CheckName = Text
+  where not it.is_blank() and it.char_count() <= 40, "Enter a name of up to 40 characters."
+
+// What the chief enters for a check.
+pub data Terms { name: CheckName, length: Length, unit: Unit = :months, is_required: Bool = true }
+
+pub fn Check.terms(self) -> Terms {
+  Terms { name: @name, length: @period.length, unit: @period.unit, is_required: @is_required }
+}
+
+pub fn Terms.to_check(self, id: Str) -> Check {
+  Check {
+    id,
+    name: @name,
+    period: Period { length: @length, unit: @unit },
+    is_required: @is_required,
+  }
+}
 
 // Where someone stands with one check on a given day. The date is their best pass's last day.
 pub type Standing = valid(Date) | expired(Date) | missing

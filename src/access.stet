@@ -2,6 +2,7 @@
 // test the user themselves.
 import calls
 import server/backend { User }
+import ../share/readiness { Check }
 import ../share/roster { Academy, Roster }
 import ./roles { Role }
 import ./state { Candidate, Event, State }
@@ -32,6 +33,17 @@ pub fn candidate(db: State, user: User, id: Str, right: Right) -> Candidate {
 pub fn academy(db: State, user: User, right: Right) -> Academy {
   permit(user, right)
   db.academy else fail calls.invalid("The chief hasn't planned an academy yet.")
+}
+
+pub fn checks(db: State, user: User) -> List<Check> {
+  permit(user, :look)
+  db.checks
+}
+
+pub fn find_check(db: State, user: User, id: Str, right: Right) -> Check {
+  permit(user, right)
+  db.checks.first_where(check => check.id == id)
+    else fail calls.not_found("The chief has removed that check.")
 }
 
 pub fn roster(db: State, user: User, now: Moment) -> Roster? {

@@ -8,10 +8,7 @@ import ./people { invited, observer, recruiter, the_chief }
 // can use it. The whole department works on one list, so that much is shared.
 test "each route is kept from those who may not use it" with scenarios {
   set_time_limit(5m)
-  access_test.run(play, set_up_users, [
-    :shared("/_calls/reset/*"), :shared("/_calls/candidates/*"), :shared("/_calls/academy/*"),
-    :shared("/_calls/history/*"),
-  ])
+  access_test.run(play, set_up_users, [:shared("/*")])
 }
 
 test "only the chief can tell what a user's email address is" with scenarios {
@@ -28,30 +25,33 @@ test "only the chief can tell what a user's email address is" with scenarios {
 }
 
 // What a role may use is listed after `except`, so a route that's added later has to refuse it too.
-const not_for_observers = """
-  /_calls/* except /_calls/account/* /_calls/reset/* /_calls/session /_calls/sign_out
-  /_calls/candidates/names /_calls/academy/roster /_calls/academy/time_zones /_calls/history/*
+const not_for_strangers = """
+  /_calls/* except /_calls/account/sign_in /_calls/reset/* /_calls/session /_calls/sign_out
   """
 
-const not_for_recruiters = """
-  /_calls/* except /_calls/account/* /_calls/reset/* /_calls/session /_calls/sign_out
-  /_calls/academy/roster /_calls/academy/time_zones /_calls/history/* /_calls/candidates/*
+const not_for_observers: Text = """
+  {not_for_strangers} /_calls/account/*
+  /_calls/academy/roster /_calls/academy/time_zones /_calls/checks/list /_calls/history/*
+  /_calls/candidates/names
   """
+
+const not_for_recruiters: Text = "{not_for_observers} /_calls/candidates/*"
 
 // This is called for each of two users, on one server.
 fn set_up_users(name: Str) -> Customer {
   (user, signed_out, chief) = (recruiter(name), recruiter("old-{name}"), the_chief())
   expect signed_out.post("/_calls/sign_out", "").status() == 204
   (leaver, leaver_id) = invited("left-{name}", :recruiter)
+  chief.send(Server.people.set_disabled(leaver_id, true))
   Customer {
     people: [user],
     staff: [copy chief],
     staff_only: ["/_calls/people/*"],
     refused: [
-      (signed_out, "/_calls/account/me"),
+      (signed_out, not_for_strangers),
+      (leaver, not_for_strangers),
       (observer("eyes-{name}"), not_for_observers),
       (recruiter("clerk-{name}"), not_for_recruiters),
     ],
-    leavers: [(leaver, chief.new_call(Server.people.set_disabled(leaver_id, true)))],
   }
 }

@@ -5,6 +5,7 @@ import ./academy
 import ./account
 import ./account_mail
 import ./candidates
+import ./checks
 import ./history
 import ./people
 import ./reset
@@ -21,6 +22,7 @@ pub fn add(edit router: backend.Router) {
   academy.add_routes(edit router)
   account.add_routes(edit router)
   candidates.add_routes(edit router)
+  checks.add_routes(edit router)
   history.add_routes(edit router)
   people.add_routes(edit router)
   reset.add_routes(edit router)

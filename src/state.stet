@@ -5,6 +5,7 @@ import tzdata
 import server/members
 import server/saved_state
 import server/store
+import ../share/readiness { Check }
 import ../share/roster { Academy, Name }
 import ./roles { Role }
 
@@ -20,6 +21,7 @@ pub EventIndexes is store.Indexes<(Text, Text), Event> {
 pub type State {
   pub names: store.Table<Text, Name> = store.Table(),  // The users' names, by user id.
   pub academy: Academy? = none,
+  pub checks: List<Check> = [],
   pub candidates: store.Table<Text, Candidate> = store.Table(),
 
   // The key is the candidate's id, or "" if it's about no candidate, and then the event's own.
@@ -52,7 +54,7 @@ pub State is saved_state.Stored {
 
   // This runs after every change. If a rule is broken, nothing is saved.
   fn rules(before: State, after: State, edit tx: saved_state.Tx) {
-    State { names, academy, candidates, history } = after
+    State { names, academy, checks, candidates, history } = after
     is_chief = tx.role >= Role.chief.rank()
     is_recruiter = tx.role >= Role.recruiter.rank()
 
@@ -64,8 +66,10 @@ pub State is saved_state.Stored {
       tx.keeps_rule("an observer changes no candidate", is_recruiter or same_candidates)
     proved require kept_observers
 
-    kept_terms =
-      tx.keeps_rule("only the chief sets the terms", is_chief or academy == before.academy)
+    kept_terms = tx.keeps_rule(
+      "only the chief sets the terms",
+      is_chief or (academy == before.academy and checks == before.checks),
+    )
     proved require kept_terms
 
     today = after.today(tx.now)

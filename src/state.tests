@@ -1,10 +1,11 @@
 // These tests break each rule on purpose. The mutations never do, so nothing else would notice if
 // one were weakened.
 import ../share/period { date }
+import ../share/readiness { fitness }
 import ./academy { class_27 }
 
 fn sample_state() -> State {
-  var sample = State { academy: class_27() }
+  var sample = State { academy: class_27(), checks: [fitness()] }
   sample.candidates.insert("ana", Candidate { name: "Ana" })
   sample.history.insert(("ana", "1"), event_by("me"))
   sample
@@ -40,6 +41,8 @@ fn move_start(edit db: State, starts: Str) {
 }
 
 test "only the chief sets the terms" {
+  expect broken_by(:chief, db => db.checks.clear()) is none
+  expect broken_by(:recruiter, db => db.checks.clear()) == "only the chief sets the terms"
   expect broken_by(:recruiter, db => move_start(edit db, "2027-06-01"))
     == "only the chief sets the terms"
 }

@@ -33,6 +33,9 @@ pub view Shell(children: view()) in Layout {
         <a href="/academy" aria-current={current_if("academy")}>
           <Icon name={icons.graduation_cap}/>"Academy"
         </a>
+        <a href="/checks" aria-current={current_if("checks")}>
+          <Icon name={icons.clipboard_check}/>"Checks"
+        </a>
         <a href="/history" aria-current={current_if("history")}>
           <Icon name={icons.history}/>"History"
         </a>
