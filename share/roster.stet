@@ -1,6 +1,7 @@
 // The recruiting list, as everyone in the department may see it.
 import json { Json }
 import time { Date }
+import ./readiness { Check, Pass }
 
 // A form shows the message that follows each `where`.
 pub type Name = Text
@@ -14,4 +15,18 @@ pub data Academy { name: Name, starts: Date, seats: Seats, time_zone: Text }
 // Everyone may see all of it, and the chief sets all of it.
 pub Academy is Json
 
-pub data Roster { today: Date, academy: Academy }
+pub type Status = waiting | withdrawn
+
+// Why someone withdrew. These are fixed, to keep anything personal out of the history.
+pub table Reason | words: Str {
+  own_choice     | "chose not to go on"
+  another_job    | "took another job"
+  moved_away     | "moved away"
+  no_response    | "stopped responding"
+  mistake        | "was added by mistake"
+}
+
+// One candidate. `revision` is different after each change to them.
+pub data Entry { key id: Text, revision: Text, name: Text, status: Status, passes: List<Pass> }
+
+pub data Roster { today: Date, academy: Academy, checks: List<Check>, entries: List<Entry> }

@@ -3,7 +3,7 @@
 import calls
 import server/backend { User }
 import ../share/readiness { Check }
-import ../share/roster { Academy, Roster }
+import ../share/roster { Academy, Entry, Roster }
 import ./roles { Role }
 import ./state { Candidate, Event, State }
 
@@ -18,11 +18,6 @@ pub fn may(user: User, right: Right) -> Bool { user.role >= right.least_role.ran
 
 pub fn permit(user: User, right: Right) {
   if not may(user, right) { fail calls.forbidden(right.refusal) }
-}
-
-pub fn candidates(db: State, user: User) -> List<(Text, Candidate)> {
-  permit(user, :look)
-  db.candidates.all().to_list()
 }
 
 pub fn candidate(db: State, user: User, id: Str, right: Right) -> Candidate {
@@ -48,7 +43,13 @@ pub fn find_check(db: State, user: User, id: Str, right: Right) -> Check {
 
 pub fn roster(db: State, user: User, now: Moment) -> Roster? {
   permit(user, :look)
-  Roster { today: db.today(now), academy: try db.academy }
+  entries = db.candidates.all().map(row => entry(row.key(), row.value()))
+  Roster { today: db.today(now), academy: try db.academy, checks: db.checks, entries }
+}
+
+fn entry(id: Str, candidate: Candidate) -> Entry {
+  Candidate { name, status, passes, revision } = candidate
+  Entry { id, revision, name, status, passes }
 }
 
 // Gives the newest first.

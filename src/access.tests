@@ -32,10 +32,9 @@ const not_for_strangers = """
 const not_for_observers: Text = """
   {not_for_strangers} /_calls/account/*
   /_calls/academy/roster /_calls/academy/time_zones /_calls/checks/list /_calls/history/*
-  /_calls/candidates/names
   """
 
-const not_for_recruiters: Text = "{not_for_observers} /_calls/candidates/*"
+const not_for_recruiters: Text = "{not_for_observers} /_calls/candidates/* /_calls/passes/*"
 
 // This is called for each of two users, on one server.
 fn set_up_users(name: Str) -> Customer {

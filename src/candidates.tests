@@ -1,15 +1,70 @@
-import test_tabs { css }
-import server/scenarios { anonymous }
+import tasks
+import server/scenarios { TestClient, kill, start }
+import ../share/roster { Entry }
+import ./academy { current_roster }
+import ./checks { set_up_academy }
 import ./main { play }
 import ./people { observer, recruiter }
 
-test "a recruiter adds a candidate, whom an observer can see but a stranger can't"
-    with scenarios, test_tabs {
+with scenarios
+
+pub fn add_candidate(user: TestClient, name: Str) -> Text { user.send(Server.candidates.add(name)) }
+
+pub fn entry_of(user: TestClient, id: Str) -> Entry {
+  current_roster(user).entries.first_where(entry => entry.id == id) else panic("not listed")
+}
+
+pub fn as_seen(user: TestClient, id: Str) -> Seen<Text> { Seen.of(entry_of(user, id).revision) }
+
+pub fn record_withdrawal(user: TestClient, id: Str) {
+  user.send(Server.candidates.withdraw(id, as_seen(user, id), :another_job))
+}
+
+test "a recruiter withdraws a candidate and puts them back, and an observer can do neither" {
   play(() => {
-    _ = recruiter("rae").send(Server.candidates.add("Ana Ruiz"))
-    olu = observer("olu")
-    expect olu.open_tab("/").texts(css("main li")) == ["Ana Ruiz"]
-    expect olu.send(Server.candidates.add("Ben Cho")) fails e and e.kind is :forbidden
-    expect anonymous().send(Server.candidates.names()) fails e and e.kind is :signed_out
+    (_, rae, olu) = (set_up_academy(), recruiter("rae"), observer("olu"))
+    ana = add_candidate(rae, "Ana Ruiz")
+    expect add_candidate(olu, "Ben Cho") fails e and e.kind is :forbidden
+    expect record_withdrawal(olu, ana) fails e and e.kind is :forbidden
+    record_withdrawal(rae, ana)
+    expect entry_of(olu, ana).status is :withdrawn
+    expect record_withdrawal(rae, ana) fails e and e.message == "Ana Ruiz has withdrawn."
+    expect olu.send(Server.candidates.reinstate(ana, as_seen(rae, ana))) fails e
+      and e.kind is :forbidden
+    rae.send(Server.candidates.reinstate(ana, as_seen(rae, ana)))
+    expect entry_of(olu, ana).status is :waiting
+  })
+}
+
+test "a withdrawal that arrives late doesn't undo putting someone back" {
+  play(() => {
+    chief = set_up_academy()
+    ana = add_candidate(chief, "Ana Ruiz")
+    late = Server.candidates.withdraw(ana, as_seen(chief, ana), :no_response)
+    record_withdrawal(chief, ana)
+    chief.send(Server.candidates.reinstate(ana, as_seen(chief, ana)))
+    expect chief.send(late) fails e and e.code == "changed_elsewhere"
+  })
+}
+
+test "two recruiters who add the same person at once make one record" {
+  play(() => {
+    chief = set_up_academy()
+    (users, names) = ([recruiter("rae"), recruiter("raj")], ["Ana Ruiz", " ana  ruiz"])
+    replies = tasks.map_index(2, i => users[i].post_call(Server.candidates.add(names[i])))
+    expect replies.count(reply => reply.contains("already has a record")) == 1
+    expect current_roster(chief).entries.size == 1
+  })
+}
+
+test "a candidate is added once, even if that's sent again after the server is killed" {
+  play(() => {
+    chief = set_up_academy()
+    same_call = chief.with_header("idempotency-key", "first")
+    id = add_candidate(same_call, "Ana Ruiz")
+    kill()
+    start([])
+    expect add_candidate(same_call, "Ana Ruiz") == id
+    expect current_roster(chief).entries.size == 1
   })
 }

@@ -1,11 +1,10 @@
 // The checks that candidates have to pass, which the chief sets.
 import calls { Edit, Seen }
-import unicode
 import server/backend { Tx, User }
 import ../share/readiness { Check, Terms }
 import ./access
 import ./history
-import ./state { State }
+import ./state { name_key, State }
 
 // Each check is a column of the list, and every change to the store copies them all.
 const max_checks = 20
@@ -48,6 +47,14 @@ export mutation update(
 export mutation remove(user: User, edit db: State, edit tx: Tx, id: Text, seen: Seen<Terms>) {
   saved = access.find_check(db, user, id, :command)
   seen.check_unchanged(saved.terms())
+  if db.candidates.all()
+      .values()
+      .any(candidate => candidate.passes.any(pass => pass.check_id == id)) {
+    fail calls.invalid(
+      "{saved.name} has passes on record, so it can't be removed. Make it optional instead."
+    )
+  }
+
   db.checks.retain(check => check.id != id)
   history.record(edit db, edit tx, "Removed the check {saved.name}")
 }
@@ -64,8 +71,8 @@ fn add_check(edit db: State, edit tx: Tx, terms: Terms) {
 }
 
 fn refuse_taken_name(db: State, check: Check) {
-  key = unicode.name_key(check.name)
-  if db.checks.any(other => other.id != check.id and unicode.name_key(other.name) == key) {
+  key = name_key(check.name)
+  if db.checks.any(other => other.id != check.id and name_key(other.name) == key) {
     fail calls.invalid("Another check has that name.", field: "name")
   }
 }

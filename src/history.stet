@@ -7,7 +7,7 @@ import extra/data_table { Query, ServerPage }
 import server/backend { Tx, User }
 import ./access
 import ./account
-import ./state { Event, State }
+import ./state { Candidate, Event, State }
 
 // `candidate` is "" for a change to the academy or its checks.
 pub data Entry {
@@ -21,8 +21,15 @@ pub data Entry {
 
 pub Entry is fields.Fields
 
-pub fn record(edit db: State, edit tx: Tx, text: Str, candidate_id: Str = "") {
-  db.history.insert((candidate_id, tx.new_id()), Event { at: tx.now, user_id: tx.user_id, text })
+pub fn record(edit db: State, edit tx: Tx, text: Str) {
+  db.history.insert(("", tx.new_id()), Event { at: tx.now, user_id: tx.user_id, text })
+}
+
+// Every change to a candidate is saved by this, so that it's in their history.
+pub fn save_candidate(edit db: State, edit tx: Tx, id: Str, candidate: Candidate, text: Str) {
+  revision = tx.new_id()
+  db.history.insert((id, revision), Event { at: tx.now, user_id: tx.user_id, text })
+  db.candidates.put(id, Candidate { ..candidate, revision })
 }
 
 // A date as it's written in the history and in refusals.

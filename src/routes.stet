@@ -7,6 +7,7 @@ import ./account_mail
 import ./candidates
 import ./checks
 import ./history
+import ./passes
 import ./people
 import ./reset
 import ./state { database }
@@ -24,6 +25,7 @@ pub fn add(edit router: backend.Router) {
   candidates.add_routes(edit router)
   checks.add_routes(edit router)
   history.add_routes(edit router)
+  passes.add_routes(edit router)
   people.add_routes(edit router)
   reset.add_routes(edit router)
   backend.add_sign_out(edit router, database)

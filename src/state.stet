@@ -2,14 +2,33 @@
 // synced to a log on disk before the reply is sent.
 import time { Date }
 import tzdata
+import unicode
 import server/members
 import server/saved_state
 import server/store
-import ../share/readiness { Check }
-import ../share/roster { Academy, Name }
+import ../share/readiness { Check, Pass }
+import ../share/roster { Academy, Name, Status }
 import ./roles { Role }
+import ./rules
 
-pub data Candidate { name: Name }
+// `revision` is the id of the event that last changed them.
+pub data Candidate {
+  name: Name,
+  status: Status = :waiting,
+  passes: List<Pass> = [],
+  revision: Text = "",
+}
+
+pub data CandidateIndexes { name: store.Index<Text> }
+
+pub CandidateIndexes is store.Indexes<Text, Candidate> {
+  fn add_keys(edit self, _id: Text, candidate: Candidate) {
+    @name.add_unique(name_key(candidate.name))
+  }
+}
+
+// Two names that differ only in capitals or spaces have the same key.
+pub fn name_key(name: Str) -> Text { unicode.name_key(name.words().list().join(" ")) }
 
 pub data Event { at: Moment, user_id: Text, text: Text }
 pub data EventIndexes { id: store.Index<Text> }
@@ -22,7 +41,7 @@ pub type State {
   pub names: store.Table<Text, Name> = store.Table(),  // The users' names, by user id.
   pub academy: Academy? = none,
   pub checks: List<Check> = [],
-  pub candidates: store.Table<Text, Candidate> = store.Table(),
+  pub candidates: store.Table<Text, Candidate, store.InMemory, CandidateIndexes> = store.Table(),
 
   // The key is the candidate's id, or "" if it's about no candidate, and then the event's own.
   pub history: store.Table<(Text, Text), Event, store.InMemory, EventIndexes> = store.Table(),
@@ -52,37 +71,49 @@ pub State is saved_state.Stored {
   keeps_jobs = true
   staff_role = Role.chief.rank()  // The lowest rank for an export that takes `Staff`.
 
-  // This runs after every change. If a rule is broken, nothing is saved.
+  // This runs after every change. If a rule is broken, nothing is saved. Each `proved require` has
+  // the prover show that no mutation can break that rule, including any that's added later.
   fn rules(before: State, after: State, edit tx: saved_state.Tx) {
-    State { names, academy, checks, candidates, history } = after
+    // A new field won't compile until it's listed here, which is the time to give it a rule.
+    State { names, academy, checks, candidates, history: _ } = after
     is_chief = tx.role >= Role.chief.rank()
     is_recruiter = tx.role >= Role.recruiter.rank()
+    today = after.today(tx.now)
 
     only_own_name = names.all_changes(before.names, (id, _, _) => id == tx.user_id)
     tx.guard_rule("only the chief can set someone else's name", only_own_name or is_chief)
+
+    same_terms = academy == before.academy and checks == before.checks
+    kept_terms = tx.keeps_rule("only the chief sets the terms", is_chief or same_terms)
+    proved require kept_terms
 
     same_candidates = candidates.all_changes(before.candidates, (_, _, _) => false)
     kept_observers =
       tx.keeps_rule("an observer changes no candidate", is_recruiter or same_candidates)
     proved require kept_observers
 
-    kept_terms = tx.keeps_rule(
-      "only the chief sets the terms",
-      is_chief or (academy == before.academy and checks == before.checks),
+    kept_start = tx.keeps_rule(
+      "the start date is never moved into the past",
+      rules.start_is_not_backdated(before, after, today),
     )
-    proved require kept_terms
-
-    today = after.today(tx.now)
-    not_backdated =
-      academy?.starts == before.academy?.starts or (academy is some(next) and next.starts >= today)
-    kept_start = tx.keeps_rule("the start date is never moved into the past", not_backdated)
     proved require kept_start
 
-    is_true_record = history.all_changes(before.history, (_, old_event, new_event) => {
-      old_event is none and new_event?.user_id == tx.user_id
-    })
+    kept_passes = tx.keeps_rule(
+      "no pass is recorded for a day that hasn't come",
+      rules.no_pass_is_postdated(before, after, today),
+    )
+    proved require kept_passes
 
-    kept_history = tx.keeps_rule("the history is only added to, in one's own name", is_true_record)
+    kept_record = tx.keeps_rule(
+      "every change to a candidate is in the history, and none is deleted",
+      rules.changes_are_recorded(before, after),
+    )
+    proved require kept_record
+
+    kept_history = tx.keeps_rule(
+      "the history is only added to, in one's own name",
+      rules.history_only_grows(before, after, tx.user_id),
+    )
     proved require kept_history
   }
 }

@@ -1,7 +1,7 @@
 // These tests break each rule on purpose. The mutations never do, so nothing else would notice if
 // one were weakened.
 import ../share/period { date }
-import ../share/readiness { fitness }
+import ../share/readiness { fitness, pass }
 import ./academy { class_27 }
 
 fn sample_state() -> State {
@@ -29,11 +29,32 @@ test "only the chief can set someone else's name" {
     == "only the chief can set someone else's name"
 }
 
+// Saves a candidate, with a line in the history but with none of the mutations' tests.
+fn force(edit db: State, id: Str, status: Status, passes: [Pass] = []) {
+  db.candidates.put(id, Candidate { name: id, status, passes, revision: "2" })
+  db.history.put((id, "2"), event_by("me"))
+}
+
 test "an observer changes no candidate" {
-  renamed = Candidate { name: "Anna" }
-  expect broken_by(:recruiter, db => db.candidates.put("ana", renamed)) is none
-  expect broken_by(:observer, db => db.candidates.put(each("ana", "new"), renamed))
+  expect broken_by(:recruiter, db => force(edit db, "ana", :withdrawn)) is none
+  expect broken_by(:observer, db => force(edit db, each("ana", "new"), :withdrawn))
     == "an observer changes no candidate"
+}
+
+test "no pass is recorded for a day that hasn't come" {
+  (today, tomorrow) = (pass("fitness", "2027-03-01"), pass("fitness", "2027-03-02"))
+  expect broken_by(:chief, db => force(edit db, "ana", :waiting, [today])) is none
+  expect broken_by(:chief, db => force(edit db, each("ana", "new"), :waiting, [tomorrow]))
+    == "no pass is recorded for a day that hasn't come"
+}
+
+test "every change to a candidate is in the history, and none is deleted" {
+  rule = "every change to a candidate is in the history, and none is deleted"
+  expect broken_by(:chief, db => db.candidates.put("ana", Candidate { name: "Anna" })) == rule
+  expect broken_by(:chief, db => {
+    force(edit db, "ana", :withdrawn)
+    db.candidates.remove("ana")
+  }) == rule
 }
 
 fn move_start(edit db: State, starts: Str) {

@@ -1,12 +1,12 @@
 // The first screen lists the candidates.
-import ../../src/candidates
+import ../../src/academy
 import ./layout { Shell }
 
 view ReadinessScreen() at "/" in Shell {
-  live names = await Server.candidates.names()
+  live roster = await Server.academy.roster()
 
   <h1>"Candidates"</h1>
   <ul class="list">
-    for i, name in @names key i { <li>{name}</li> }
+    for entry in @roster?.entries else [] { <li>{entry.name}</li> }
   </ul>
 }

@@ -1,0 +1,66 @@
+// Recording passes, and striking out those that were wrong.
+import calls
+import time { Date }
+import server/backend { Tx, User }
+import ../share/readiness { Pass }
+import ./access
+import ./candidates
+import ./history { date_text, save_candidate }
+import ./state { State }
+
+// Records one test day, for all of these candidates or for none. If two recruiters enter the same
+// pass, it's kept once.
+export mutation record(
+  user: User,
+  edit db: State,
+  edit tx: Tx,
+  candidate_ids: List<Text>,
+  check_id: Text,
+  passed_on: Date,
+) {
+  check = access.find_check(db, user, check_id, :recruit)
+  if candidate_ids.is_empty() {
+    fail calls.invalid("Choose who passed.", field: "candidate_ids")
+  }
+
+  refuse_impossible_day(passed_on, db.today(tx.now))
+
+  pass = Pass { check_id, passed_on }
+  news = "Passed {check.name} on {date_text(passed_on)}"
+  for id in candidate_ids {
+    var candidate = access.candidate(db, user, id, :recruit)
+    candidates.refuse_if_off_list(candidate)
+    if candidate.passes.has(pass) { continue }
+    candidate.passes.push(pass)
+    save_candidate(edit db, edit tx, id, candidate, news)
+  }
+}
+
+export mutation strike_out(
+  user: User,
+  edit db: State,
+  edit tx: Tx,
+  id: Text,
+  check_id: Text,
+  passed_on: Date,
+) {
+  check = access.find_check(db, user, check_id, :recruit)
+  var candidate = access.candidate(db, user, id, :recruit)
+  candidates.refuse_if_off_list(candidate)
+  pass = Pass { check_id, passed_on }
+  if not candidate.passes.has(pass) { return }
+  candidate.passes.retain(other => other != pass)
+  news = "Struck out the {check.name} pass of {date_text(passed_on)}"
+  save_candidate(edit db, edit tx, id, candidate, news)
+}
+
+fn refuse_impossible_day(passed_on: Date, today: Date) {
+  if passed_on > today {
+    fail calls.invalid("That day hasn't come yet. Today is {date_text(today)}.", field: "passed_on")
+  }
+
+  // A browser reads a year that's typed as 27 as the year 27.
+  if passed_on.year < 1000 {
+    fail calls.invalid("Enter the year in four digits.", field: "passed_on")
+  }
+}
