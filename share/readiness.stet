@@ -33,6 +33,13 @@ pub fn Terms.to_check(self, id: Str) -> Check {
 // Where someone stands with one check on a given day. The date is their best pass's last day.
 pub type Standing = valid(Date) | expired(Date) | missing
 
+pub fn Standing.last_day(self) -> Date? {
+  match self {
+    :valid(last_day) | :expired(last_day) => last_day
+    :missing => none
+  }
+}
+
 pub spec fn has_valid_pass(check: Check, passes: [Pass], day: Date) -> Bool {
   any pass in passes {
     pass.check_id == check.id and is_within(check.period, pass.passed_on, day)

@@ -1,7 +1,7 @@
 // The recruiting list, as everyone in the department may see it.
 import json { Json }
 import time { Date }
-import ./readiness { Check, Pass }
+import ./readiness { Check, is_qualified, is_ready, Pass, Standing }
 
 // A form shows the message that follows each `where`.
 pub type Name = Text
@@ -30,3 +30,52 @@ pub table Reason | words: Str {
 pub data Entry { key id: Text, revision: Text, name: Text, status: Status, passes: List<Pass> }
 
 pub data Roster { today: Date, academy: Academy, checks: List<Check>, entries: List<Entry> }
+
+// How a candidate stands for the start date. Someone with both an expired pass and a missing one
+// needs a retake, so that they're called back.
+pub table Verdict | label: Str {
+  ready           | "Ready"
+  needs_retake    | "Needs a retake"
+  still_testing   | "Still testing"
+  withdrawn       | "Withdrawn"
+}
+
+pub fn Entry.is_on_list(self) -> Bool { @status is not :withdrawn }
+
+pub fn Roster.is_ready_on(self, entry: Entry, day: Date) -> Bool {
+  entry.is_on_list() and is_ready(@checks, entry.passes, day)
+}
+
+pub fn Roster.count_ready_on(self, day: Date) -> Int {
+  @entries.count(entry => @is_ready_on(entry, day))
+}
+
+pub fn Roster.verdict(self, entry: Entry) -> Verdict {
+  claim (result is :ready)
+    == (entry.status is :waiting and is_qualified(@checks, entry.passes, @academy.starts))
+
+  if not entry.is_on_list() { return :withdrawn }
+  if @is_ready_on(entry, @academy.starts) { return :ready }
+  if @required_standings(entry).any(it => it is :expired(_)) {
+    :needs_retake
+  } else {
+    :still_testing
+  }
+}
+
+pub fn Roster.count(self, verdict: Verdict) -> Int {
+  @entries.count(entry => @verdict(entry) == verdict)
+}
+
+// How many days the start could slip with them still ready, or none if they aren't ready.
+pub fn Roster.days_to_spare(self, entry: Entry) -> Int? {
+  if not @is_ready_on(entry, @academy.starts) { return none }
+  first_to_end = try @required_standings(entry).filter_map(it => it.last_day()).min()
+  first_to_end.day_number() - @academy.starts.day_number()
+}
+
+fn Roster.required_standings(self, entry: Entry) -> List<Standing> {
+  @checks
+    .filter(check => check.is_required)
+    .map(check => check.standing(entry.passes, @academy.starts))
+}

@@ -1,8 +1,42 @@
 @import "stet/look";
 
-/* The build works out the page's colors from this one. `stet doc PAGE-PARTS.look` has the other settings, and the classes. */
-@palette { color: #0f766e }
+/* Navy is for the frame and the buttons, which leaves green, amber and red to mean something. */
+@palette { color: #1f3f73 }
 
+:root {
+  --radius: 0.5rem;
+  --navy: #14233d;
+  --ember: #ff7a45;
+  --valid: light-dark(#177245, #5fd394);
+  --ending: light-dark(#9a5700, #f5b94f);
+  --ended: light-dark(#b4232a, #ff8d8d);
+}
+
+/* The frame */
+.shell > header { background: var(--navy); color: var(--foreground) }
+.shell > header nav a { color: #c3cee0 }
+.shell > header nav a:hover { background: #ffffff14 }
+.shell > header nav a[aria-current] { background: #ffffff1f; color: white }
+.shell > header nav a[aria-current] svg { color: var(--ember) }
+.brand svg { background: #c8321f; color: white }
+.account { flex-wrap: nowrap; justify-content: space-between }
+.account a { display: flex; align-items: center; gap: 0.6rem; min-width: 0; color: inherit; text-decoration: none }
+.account small { display: block; color: var(--muted-foreground); text-transform: capitalize }
+
+/* Forms */
+.form-card { max-width: 30rem }
+.field-pair { display: grid; grid-template-columns: 1fr 1fr; gap: 1rem; align-items: start }
+
+/* Totals and marks */
+.stats .ready dd:first-of-type { color: var(--valid) }
+.stats .needs_retake dd:first-of-type { color: var(--ending) }
+.mark { display: inline-flex; align-items: center; gap: 0.4em; white-space: nowrap; vertical-align: middle }
+.mark.valid svg { color: var(--valid) }
+.mark.ending { color: var(--ending); font-weight: 600 }
+.mark.ended { color: var(--ended); font-weight: 600 }
+.mark.missing { color: var(--muted-foreground) }
+
+/* Signing in */
 .sign-in { width: 100%; max-width: 24rem; margin-inline: auto }
 .signed-out { visibility: hidden }
 .sign-in-again { width: 26rem; border: 0; background: none; box-shadow: none }

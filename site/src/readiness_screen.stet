@@ -1,12 +1,80 @@
-// The first screen lists the candidates.
+// The first screen shows who will be fully qualified on the start date.
+import locale
+import widgets/tabs
+import ../../share/roster { Roster, Verdict }
 import ../../src/academy
+import ../../src/account
+import ./academy_form { NoAcademy }
 import ./layout { Shell }
+import ./readiness_table { ReadinessTable }
+import ./warnings { Warnings }
+import ./wording
 
-view ReadinessScreen() at "/" in Shell {
+// With no `group`, it shows everyone who hasn't withdrawn.
+view ReadinessScreen(edit group: Verdict? = none) at "/" in Shell {
+  live me = await Server.account.me()
   live roster = await Server.academy.roster()
 
-  <h1>"Candidates"</h1>
-  <ul class="list">
-    for entry in @roster?.entries else [] { <li>{entry.name}</li> }
-  </ul>
+  if @roster is some(roster) {
+    <Heading roster={roster}/>
+    <Warnings roster={roster}/>
+    <Totals roster={roster}/>
+    <Groups roster={roster} group={edit @group}/>
+  } else {
+    <NoAcademy may_command={@me.may_command}/>
+  }
+}
+
+view Heading(roster: Roster) {
+  <header>
+    <hgroup>
+      <h1>"Who's ready for {roster.academy.name}"</h1><p>{wording.start_line(roster)}</p>
+    </hgroup>
+  </header>
+}
+
+view Totals(roster: Roster) {
+  live on_list = roster.entries.count(entry => entry.is_on_list())
+  live only_ready_today = roster.entries.count(entry => {
+    roster.is_ready_on(entry, roster.today) and roster.verdict(entry) is :needs_retake
+  })
+
+  <dl class="stats">
+    <div class="ready">
+      <dt>"Ready on {locale.date(roster.academy.starts, :month_and_day)}"</dt>
+      <dd>{roster.count(:ready)}</dd>
+      <dd>"of {@on_list} on the list"</dd>
+    </div>
+    <div class="needs_retake">
+      <dt>"Need a retake"</dt>
+      <dd>{roster.count(:needs_retake)}</dd>
+      <dd>"{@only_ready_today} of them would qualify today"</dd>
+    </div>
+    <div>
+      <dt>"Still testing"</dt>
+      <dd>{roster.count(:still_testing)}</dd>
+      <dd>"with a check yet to pass"</dd>
+    </div>
+  </dl>
+}
+
+const groups: List<Verdict?> = [none, :ready, :needs_retake, :still_testing, :withdrawn]
+
+view Groups(roster: Roster, edit group: Verdict?) {
+  live shown = roster.entries.filter(entry => {
+    if @group is some(verdict) { roster.verdict(entry) == verdict } else { entry.is_on_list() }
+  })
+
+  <div class="stack">
+    <tabs.Tabs
+      id="groups"
+      aria-label="Groups"
+      items={groups}
+      selected={@group}
+      on.select={@group = value}
+    >
+      view label(verdict) { {verdict?.label else "On the list"} }
+    </tabs.Tabs>
+    <tabs.Panel id="groups"><ReadinessTable roster={roster} entries={@shown}/></tabs.Panel>
+  </div>
 }

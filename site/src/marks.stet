@@ -1,0 +1,28 @@
+// The small marks that say how a candidate stands. Each has words as well as a color.
+import icons { Icon }
+import locale
+import time { Date }
+import ../../share/readiness { Standing }
+import ../../share/roster { Verdict }
+
+pub view VerdictBadge(verdict: Verdict) {
+  <span class="badge" class.success={verdict is :ready} class.warning={verdict is :needs_retake}>
+    {verdict.label}
+  </span>
+}
+
+// A pass that's too old for the start date may still be valid `today`.
+pub view StandingMark(standing: Standing, today: Date) {
+  match standing {
+    :valid(last_day) => <span class="mark valid">
+      <Icon name={icons.circle_check}/>"Good to {locale.date(last_day)}"
+    </span>
+    :expired(last_day) if last_day >= today => <span class="mark ending">
+      <Icon name={icons.hourglass}/>"Ends {locale.date(last_day)}"
+    </span>
+    :expired(last_day) => <span class="mark ended">
+      <Icon name={icons.circle_x}/>"Ended {locale.date(last_day)}"
+    </span>
+    :missing => <span class="mark missing"><Icon name={icons.circle_dashed}/>"No pass"</span>
+  }
+}

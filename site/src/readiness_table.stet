@@ -1,0 +1,53 @@
+// A row for each candidate, and a column for each check.
+import fields
+import extra/data_table { column }
+import ../../share/readiness { Pass }
+import ../../share/roster { Entry, Roster, Verdict }
+import ./marks { StandingMark, VerdictBadge }
+
+data Row { id: Text, name: Text, verdict: Verdict, days_to_spare: Int?, passes: List<Pass> }
+
+Row is fields.Fields
+
+pub view ReadinessTable(roster: Roster, entries: List<Entry>) {
+  live rows = entries.map(entry => Row {
+    id: entry.id,
+    name: entry.name,
+    verdict: roster.verdict(entry),
+    days_to_spare: roster.days_to_spare(entry),
+    passes: entry.passes,
+  })
+
+  live columns = [
+    column("name", "Candidate"),
+    column("verdict", "On the day", cell_class: "card-top", searchable: false),
+  ]
+    + roster.checks.map(check => {
+      label = if check.is_required { "{check.name}" } else { "{check.name} (optional)" }
+      column(check.id, label, has_data: false)
+    })
+    + [column("days_to_spare", "Days to spare", searchable: false)]
+  live table = data_table.table(@rows, row => row.id, @columns, default_sort: "name")
+
+  <data_table.DataTable
+    table={@table}
+    label="Candidates"
+    class="pin-first"
+    empty="There's nobody here yet."
+  >
+    view cell(row, field) {
+      if roster.checks.first_where(check => check.id == field) is some(check) {
+        <StandingMark
+          standing={check.standing(row.passes, roster.academy.starts)}
+          today={roster.today}
+        />
+      } else {
+        match field {
+          "name" => <a class="row-link" href="/candidates/{row.id}">{row.name}</a>
+          "verdict" => <VerdictBadge verdict={row.verdict}/>
+          else => "{@table.cell_text(row, field)}"
+        }
+      }
+    }
+  </data_table.DataTable>
+}

@@ -1,0 +1,17 @@
+// What needs the chief's attention before the list can be relied on.
+import ../../share/roster { Roster }
+
+pub view Warnings(roster: Roster) {
+  if not roster.checks.any(check => check.is_required) {
+    <p class="alert warning">
+      <span>
+        "No check is required yet, so nobody can be ready. " <a href="/checks">"See the checks"</a>
+      </span>
+    </p>
+  }
+  if roster.academy.starts < roster.today {
+    <p class="alert warning">
+      "The start date has gone by, and passes are still judged by it. The chief can move it, or enroll this class and plan the next."
+    </p>
+  }
+}

@@ -1,0 +1,78 @@
+import test_tabs { css }
+import server/scenarios { wait }
+import ../share/period { date }
+import ../share/roster { Academy }
+import ../share/readiness { Terms }
+import ./academy { class_27 }
+import ./candidates { add_candidate }
+import ./checks { set_terms }
+import ./main { play }
+import ./people { observer, the_chief }
+import ./sample { sample_list }
+
+with scenarios, test_tabs
+
+test "the first screen shows how each candidate stands on the start date" {
+  play(() => {
+    _ = sample_list()
+    tab = observer("olu").open_tab("/")
+    expect tab.texts(css(".stats dd"))[..6] == [
+      "3",
+      "of 6 on the list",
+      "2",
+      "1 of them would qualify today",
+      "1",
+      "with a check yet to pass",
+    ]
+    expect tab.texts(css("tbody tr > *")).chunks(6).map(cells => cells.join(" | ")) == [
+      "Ana Ruiz | Ready | Good to Jun 14, 2028 | Good to Aug 9, 2027 | Good to Sep 30, 2027 | 98",
+      "Ben Cho | Ready | Good to Jun 14, 2028 | Good to May 3, 2027 | Good to Sep 30, 2027 | 0",
+      "Cy Dunn | Needs a retake | Good to Jun 14, 2028 | Ends May 2, 2027 | Good to Sep 30, 2027 | ",
+      "Dee Okafor | Needs a retake | Good to Jun 14, 2028 | Good to May 19, 2027 | Ended Feb 9, 2027 | ",
+      "Eli Marsh | Still testing | Good to Jun 14, 2028 | No pass | No pass | ",
+      "Gus Patel | Ready | Good to Jun 14, 2028 | Good to Jul 19, 2027 | Good to May 17, 2027 | 14",
+    ]
+  })
+}
+
+test "each tab lists its own group" {
+  play(() => {
+    tab = sample_list().chief.open_tab("/")
+    for (group, names) in [
+      ("Ready", "Ana Ruiz, Ben Cho, Gus Patel"),
+      ("Needs a retake", "Cy Dunn, Dee Okafor"),
+      ("Still testing", "Eli Marsh"),
+      ("Withdrawn", "Fay Novak"),
+    ] {
+      tab.click(css("[role=tab]", text: group))
+      expect tab.texts(css(".row-link")).join(", ") == names
+    }
+  })
+}
+
+test "an open screen follows a shorter period, and a check that becomes optional" {
+  play(() => {
+    (chief, tab) = (sample_list().chief, observer("olu").open_tab("/?group=ready"))
+    set_terms(chief, Terms { name: "Fitness test", length: 90, unit: :days })
+    wait(15s)
+    expect tab.texts(css(".row-link")) == ["Ana Ruiz"]
+    set_terms(chief, Terms { name: "Fitness test", length: 6, is_required: false })
+    wait(15s)
+    expect tab.texts(css(".row-link")) == ["Ana Ruiz", "Ben Cho", "Cy Dunn", "Gus Patel"]
+    expect tab.texts(css("tbody td:last-child")) == ["150", "150", "150", "14"]
+  })
+}
+
+test "the screen says so if no check is required, or if the start date has gone by" {
+  play(() => {
+    chief = the_chief()
+    chief.send(Server.academy.plan_first(Academy { ..class_27(), starts: date("2027-03-01") }))
+    _ = add_candidate(chief, "Ana Ruiz")
+    wait(24h)
+    tab = chief.open_tab("/")
+    expect tab.texts(css(".stats .ready dd")) == ["0", "of 1 on the list"]
+    expect tab.is_visible("Was to start Monday, March 1, 2027, 1 day ago")
+    expect tab.screen().contains("No check is required yet")
+    expect tab.screen().contains("The start date has gone by")
+  })
+}
