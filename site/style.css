@@ -35,6 +35,8 @@
 .mark.ending { color: var(--ending); font-weight: 600 }
 .mark.ended { color: var(--ended); font-weight: 600 }
 .mark.missing { color: var(--muted-foreground) }
+.contact { display: flex; flex-wrap: wrap; gap: 0.25rem 1.25rem }
+.contact a { display: inline-flex; align-items: center; gap: 0.4em; text-decoration: none }
 
 /* Signing in */
 .sign-in { width: 100%; max-width: 24rem; margin-inline: auto }

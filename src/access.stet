@@ -2,10 +2,11 @@
 // test the user themselves.
 import calls
 import server/backend { User }
+import server/private_rows
 import ../share/readiness { Check }
-import ../share/roster { Academy, Entry, Roster }
+import ../share/roster { Academy, Roster }
 import ./roles { Role }
-import ./state { Candidate, Event, State }
+import ./state { Candidate, Contact, Event, State }
 
 // Every account may look at the list, since only the chief's invitation makes one.
 pub table Right | least_role: Role | refusal: Str {
@@ -23,6 +24,15 @@ pub fn permit(user: User, right: Right) {
 pub fn candidate(db: State, user: User, id: Str, right: Right) -> Candidate {
   permit(user, right)
   db.candidates.get(id) else fail calls.not_found("There's no such candidate.")
+}
+
+// Returns none to an observer.
+pub fn contact(db: State, user: User, candidate_id: Str) -> Contact? {
+  claim if result is not none { user.role >= Role.recruiter.rank() }
+
+  if not may(user, :recruit) { return none }
+  stored = try db.contacts.get(candidate_id)
+  copy try stored.read(private_rows.read_as(stored.owner))
 }
 
 pub fn academy(db: State, user: User, right: Right) -> Academy {
@@ -43,17 +53,17 @@ pub fn find_check(db: State, user: User, id: Str, right: Right) -> Check {
 
 pub fn roster(db: State, user: User, now: Moment) -> Roster? {
   permit(user, :look)
-  entries = db.candidates.all().map(row => entry(row.key(), row.value()))
+  entries = db.candidates.all().map(row => row.value().entry(row.key()))
   Roster { today: db.today(now), academy: try db.academy, checks: db.checks, entries }
-}
-
-fn entry(id: Str, candidate: Candidate) -> Entry {
-  Candidate { name, status, passes, revision } = candidate
-  Entry { id, revision, name, status, passes }
 }
 
 // Gives the newest first.
 pub fn history(db: State, user: User) -> List<((Text, Text), Event)> {
   permit(user, :look)
   db.history.all_by(it => it.id).reversed().to_list()
+}
+
+pub fn history_of(db: State, user: User, candidate_id: Str) -> List<((Text, Text), Event)> {
+  permit(user, :look)
+  db.history.all().under(candidate_id).reversed().to_list()
 }

@@ -1,8 +1,13 @@
+import calls { Edit }
 import server/access_test { Customer }
-import server/scenarios { anonymous }
+import server/scenarios { TestClient, anonymous }
 import server/two_worlds
+import ./academy { class_27 }
+import ./candidates { Details }
+import ./checks { set_up_academy }
 import ./main { play }
 import ./people { invited, observer, recruiter, the_chief }
+import ./sample { add_tested }
 
 // This finds each export by itself, and fails if a stranger, someone who has left or a lower role
 // can use it. The whole department works on one list, so that much is shared.
@@ -14,14 +19,44 @@ test "each route is kept from those who may not use it" with scenarios {
 test "only the chief can tell what a user's email address is" with scenarios {
   set_time_limit(5m)
   two_worlds.run(play, worlds => {
-    (chief, rae) = (the_chief(), recruiter("rae"))
+    (chief, rae) = (set_up_academy(), recruiter("rae"))
     _ = worlds.secretly_either(
       owner: chief,
       outsiders: [rae, anonymous()],
       () => chief.post_call(Server.people.invite("Ann", "ann@example.com", :observer)),
       () => chief.post_call(Server.people.invite("Ann", "amy@example.com", :observer)),
     )
+    try_writes([rae, anonymous()])
   })
+}
+
+test "an observer can't tell what a candidate's phone number or email address is" with scenarios {
+  set_time_limit(5m)
+  two_worlds.run(play, worlds => {
+    (chief, olu) = (set_up_academy(), observer("olu"))
+    ana = add_tested(chief, "Ana", fitness: "2026-01-01")
+    saved = Details { name: "Ana", phone: "555-0100" }
+    one = Details { name: "Ana", phone: "555-0111", email: "one@example.org" }
+    other = Details { name: "Ana", phone: "555-0222", email: "two@example.org" }
+    _ = worlds.secretly_either(
+      owner: chief,
+      outsiders: [copy olu, anonymous()],
+      () => chief.post_call(Server.candidates.update(ana, Edit.of(saved, one))),
+      () => chief.post_call(Server.candidates.update(ana, Edit.of(saved, other))),
+    )
+
+    // A right guess mustn't be refused differently from a wrong one.
+    _ = olu.post_call(Server.candidates.update(ana, Edit.of(one, saved)))
+    try_writes([olu, anonymous()])
+  })
+}
+
+// two_worlds can't make up the arguments for these.
+fn try_writes(outsiders: [TestClient]) {
+  for outsider in outsiders {
+    _ = outsider.post_call(Server.academy.plan_first(class_27()))
+    _ = outsider.post_call(Server.academy.update(Edit.of(class_27(), class_27())))
+  }
 }
 
 // What a role may use is listed after `except`, so a route that's added later has to refuse it too.
@@ -32,6 +67,7 @@ const not_for_strangers = """
 const not_for_observers: Text = """
   {not_for_strangers} /_calls/account/*
   /_calls/academy/roster /_calls/academy/time_zones /_calls/checks/list /_calls/history/*
+  /_calls/candidates/profile
   """
 
 const not_for_recruiters: Text = "{not_for_observers} /_calls/candidates/* /_calls/passes/*"

@@ -1,18 +1,73 @@
 // Putting candidates on the list, and taking them off it.
-import calls { Seen }
-import server/backend { Tx, User }
-import ../share/roster { Name, Reason }
+import calls { Edit, Seen }
+import server/backend { Now, Tx, User }
+import server/private_rows { Private }
+import ../share/roster { Entry, Name, Reason, Roster }
 import ./access
 import ./history { save_candidate }
-import ./state { Candidate, name_key, State }
+import ./state { Candidate, Contact, name_key, State }
+
+pub type Phone = Text where it.char_count() <= 40, "Enter a number of up to 40 characters."
+pub type Email = Text where it.char_count() <= 254, "Enter an address of up to 254 characters."
+pub data Details { name: Name, phone: Phone = "", email: Email = "" }
+
+// `roster` has the terms that they're judged by, and no entries. An observer gets no `details`.
+pub data Profile { entry: Entry, roster: Roster, details: Details?, history: List<history.Line> }
+
+export query profile(user: User, db: State, now: Now, id: Text) -> Profile {
+  candidate = access.candidate(db, user, id, :look)
+  (academy, checks) = (access.academy(db, user, :look), access.checks(db, user))
+  Profile {
+    entry: candidate.entry(id),
+    roster: Roster { today: db.today(now), academy, checks, entries: [] },
+    details: details_of(db, user, id),
+    history: history.lines_about(db, user, id),
+  }
+}
+
+pub fn details_of(db: State, user: User, id: Str) -> Details? {
+  Contact { phone, email } = try access.contact(db, user, id)
+  Details { name: access.candidate(db, user, id, :look).name, phone, email }
+}
 
 // Returns the new candidate's id.
-export mutation add(user: User, edit db: State, edit tx: Tx, name: Name) -> Text {
+export mutation add(user: User, edit db: State, edit tx: Tx, details: Details) -> Text {
   _ = access.academy(db, user, :recruit)
   id = tx.new_id()
-  refuse_taken_name(db, id, name)
-  save_candidate(edit db, edit tx, id, Candidate { name }, "Added to the list")
+  refuse_taken_name(db, id, details.name)
+  save_candidate(edit db, edit tx, id, Candidate { name: details.name }, "Added to the list")
+  save_contact(edit db, id, details)
   id
+}
+
+export mutation update(
+  user: User,
+  edit db: State,
+  edit tx: Tx,
+  id: Text,
+  change: Edit<Details>,
+) -> Details {
+  var candidate = access.candidate(db, user, id, :recruit)
+  saved = details_of(db, user, id) else panic("every candidate has a contact")
+  edited = change.over(saved)
+  if edited == saved { return edited }
+
+  refuse_taken_name(db, id, edited.name)
+  renaming = if edited.name == saved.name {
+    ""
+  } else {
+    ", and changed their name from {saved.name}"
+  }
+
+  candidate.name = edited.name
+  save_candidate(edit db, edit tx, id, candidate, "Edited their details{renaming}")
+  save_contact(edit db, id, edited)
+  edited
+}
+
+fn save_contact(edit db: State, id: Str, details: Details) {
+  contact = Contact { phone: details.phone, email: details.email }
+  db.contacts.put(id, Private(state.recruiting_office, contact))
 }
 
 export mutation withdraw(

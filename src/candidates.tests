@@ -1,6 +1,5 @@
 import tasks
 import server/scenarios { TestClient, kill, start }
-import ../share/roster { Entry }
 import ./academy { current_roster }
 import ./checks { set_up_academy }
 import ./main { play }
@@ -8,7 +7,9 @@ import ./people { observer, recruiter }
 
 with scenarios
 
-pub fn add_candidate(user: TestClient, name: Str) -> Text { user.send(Server.candidates.add(name)) }
+pub fn add_candidate(user: TestClient, name: Str) -> Text {
+  user.send(Server.candidates.add(Details { name, phone: "555-0100" }))
+}
 
 pub fn entry_of(user: TestClient, id: Str) -> Entry {
   current_roster(user).entries.first_where(entry => entry.id == id) else panic("not listed")
@@ -47,11 +48,29 @@ test "a withdrawal that arrives late doesn't undo putting someone back" {
   })
 }
 
+test "an edit can't come from an observer, undo another, or take someone else's name" {
+  play(() => {
+    chief = set_up_academy()
+    (ana, _) = (add_candidate(chief, "Ana Ruiz"), add_candidate(chief, "Ben Cho"))
+    seen = Details { name: "Ana Ruiz", phone: "555-0100" }
+    renaming = Server.candidates.update(ana, Edit.of(seen, Details { ..seen, name: "Ben Cho" }))
+    expect observer("olu").send(renaming) fails e and e.kind is :forbidden
+    expect chief.send(renaming) fails e and e.field == "name"
+    _ = chief.send(Server.candidates.update(ana, Edit.of(seen, Details {
+      ..seen,
+      phone: "555-0199",
+    })))
+
+    expect chief.send(renaming) fails e and e.code == "changed_elsewhere"
+  })
+}
+
 test "two recruiters who add the same person at once make one record" {
   play(() => {
     chief = set_up_academy()
     (users, names) = ([recruiter("rae"), recruiter("raj")], ["Ana Ruiz", " ana  ruiz"])
-    replies = tasks.map_index(2, i => users[i].post_call(Server.candidates.add(names[i])))
+    replies =
+      tasks.map_index(2, i => users[i].post_call(Server.candidates.add(Details { name: names[i] })))
     expect replies.count(reply => reply.contains("already has a record")) == 1
     expect current_roster(chief).entries.size == 1
   })

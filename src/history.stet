@@ -10,7 +10,7 @@ import ./account
 import ./state { Candidate, Event, State }
 
 // `candidate` is "" for a change to the academy or its checks.
-pub data Entry {
+pub data Line {
   key id: Text,
   at: Moment,
   who: Text,
@@ -19,7 +19,7 @@ pub data Entry {
   text: Text,
 }
 
-pub Entry is fields.Fields
+pub Line is fields.Fields
 
 pub fn record(edit db: State, edit tx: Tx, text: Str) {
   db.history.insert(("", tx.new_id()), Event { at: tx.now, user_id: tx.user_id, text })
@@ -36,17 +36,21 @@ pub fn save_candidate(edit db: State, edit tx: Tx, id: Str, candidate: Candidate
 pub fn date_text(day: Date) -> Text { zone.format("%b %-d, %Y", day.start_of_day()) }
 
 // Gives the newest first.
-export query page(user: User, db: State, query: Query) -> ServerPage<Entry> {
+export query page(user: User, db: State, query: Query) -> ServerPage<Line> {
   words = query.search_words()
-  var entries = access.history(db, user).map(((key, event)) => entry(db, user, key, event))
-  entries.retain(entry => {
-    words.all(word => text_search.contains("{entry.who} {entry.candidate} {entry.text}", word))
+  var lines = access.history(db, user).map(((key, event)) => to_line(db, user, key, event))
+  lines.retain(line => {
+    words.all(word => text_search.contains("{line.who} {line.candidate} {line.text}", word))
   })
 
-  query.page_of(entries)
+  query.page_of(lines)
 }
 
-fn entry(db: State, user: User, key: (Text, Text), event: Event) -> Entry {
+pub fn lines_about(db: State, user: User, candidate_id: Str) -> List<Line> {
+  access.history_of(db, user, candidate_id).map(((key, event)) => to_line(db, user, key, event))
+}
+
+fn to_line(db: State, user: User, key: (Text, Text), event: Event) -> Line {
   (candidate_id, id) = key
   candidate: Text = if candidate_id == "" {
     ""
@@ -55,5 +59,5 @@ fn entry(db: State, user: User, key: (Text, Text), event: Event) -> Entry {
   }
 
   who = account.name_of(db, event.user_id)
-  Entry { id, at: event.at, who, candidate_id, candidate, text: event.text }
+  Line { id, at: event.at, who, candidate_id, candidate, text: event.text }
 }

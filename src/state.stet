@@ -4,10 +4,11 @@ import time { Date }
 import tzdata
 import unicode
 import server/members
+import server/private_rows { Private }
 import server/saved_state
 import server/store
 import ../share/readiness { Check, Pass }
-import ../share/roster { Academy, Name, Status }
+import ../share/roster { Academy, Entry, Name, Status }
 import ./roles { Role }
 import ./rules
 
@@ -17,6 +18,10 @@ pub data Candidate {
   status: Status = :waiting,
   passes: List<Pass> = [],
   revision: Text = "",
+}
+
+pub fn Candidate.entry(self, id: Str) -> Entry {
+  Entry { id, revision: @revision, name: @name, status: @status, passes: @passes }
 }
 
 pub data CandidateIndexes { name: store.Index<Text> }
@@ -30,6 +35,11 @@ pub CandidateIndexes is store.Indexes<Text, Candidate> {
 // Two names that differ only in capitals or spaces have the same key.
 pub fn name_key(name: Str) -> Text { unicode.name_key(name.words().list().join(" ")) }
 
+pub data Contact { phone: Text, email: Text }
+
+// Every contact has this owner, since all the recruiters share them.
+pub const recruiting_office = "recruiting"
+
 pub data Event { at: Moment, user_id: Text, text: Text }
 pub data EventIndexes { id: store.Index<Text> }
 
@@ -42,6 +52,7 @@ pub type State {
   pub academy: Academy? = none,
   pub checks: List<Check> = [],
   pub candidates: store.Table<Text, Candidate, store.InMemory, CandidateIndexes> = store.Table(),
+  pub contacts: store.Table<Text, Private<Contact>> = store.Table(),  // By candidate id.
 
   // The key is the candidate's id, or "" if it's about no candidate, and then the event's own.
   pub history: store.Table<(Text, Text), Event, store.InMemory, EventIndexes> = store.Table(),
@@ -75,7 +86,7 @@ pub State is saved_state.Stored {
   // the prover show that no mutation can break that rule, including any that's added later.
   fn rules(before: State, after: State, edit tx: saved_state.Tx) {
     // A new field won't compile until it's listed here, which is the time to give it a rule.
-    State { names, academy, checks, candidates, history: _ } = after
+    State { names, academy, checks, candidates, contacts, history: _ } = after
     is_chief = tx.role >= Role.chief.rank()
     is_recruiter = tx.role >= Role.recruiter.rank()
     today = after.today(tx.now)
@@ -88,6 +99,7 @@ pub State is saved_state.Stored {
     proved require kept_terms
 
     same_candidates = candidates.all_changes(before.candidates, (_, _, _) => false)
+      and contacts.all_changes(before.contacts, (_, _, _) => false)
     kept_observers =
       tx.keeps_rule("an observer changes no candidate", is_recruiter or same_candidates)
     proved require kept_observers

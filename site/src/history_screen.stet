@@ -20,7 +20,7 @@ view HistoryScreen(
   ]
   live table = data_table.table(
     @found.rows,
-    entry => entry.id,
+    line => line.id,
     @columns,
     @query,
     server_total: @found.total,
@@ -34,14 +34,14 @@ view HistoryScreen(
     <data_table.Search table={@table}/>
   </header>
   <data_table.Table table={@table} label="History" empty="Nothing has been done yet.">
-    view cell(entry, field) {
+    view cell(line, field) {
       match field {
-        "candidate" if entry.candidate_id != "" => <a href="/candidates/{entry.candidate_id}">
-          {entry.candidate}
+        "candidate" if line.candidate_id != "" => <a href="/candidates/{line.candidate_id}">
+          {line.candidate}
         </a>
-        "text" => <span class="what">{entry.text}</span>
-        "at" => <span class="muted">{locale.date_time(entry.at)}</span>
-        else => "{@table.cell_text(entry, field)}"
+        "text" => <span class="what">{line.text}</span>
+        "at" => <span class="muted">{locale.date_time(line.at)}</span>
+        else => "{@table.cell_text(line, field)}"
       }
     }
   </data_table.Table>

@@ -4,6 +4,7 @@ import locale
 import time { Date }
 import ../../share/readiness { Standing }
 import ../../share/roster { Verdict }
+import ../../src/candidates { Details }
 
 pub view VerdictBadge(verdict: Verdict) {
   <span class="badge" class.success={verdict is :ready} class.warning={verdict is :needs_retake}>
@@ -25,4 +26,15 @@ pub view StandingMark(standing: Standing, today: Date) {
     </span>
     :missing => <span class="mark missing"><Icon name={icons.circle_dashed}/>"No pass"</span>
   }
+}
+
+pub view ContactLinks(details: Details) {
+  <p class="contact">
+    if not details.phone.is_blank() {
+      <a href="tel:{details.phone}"><Icon name={icons.phone}/>{details.phone}</a>
+    }
+    if not details.email.is_blank() {
+      <a href="mailto:{details.email}"><Icon name={icons.mail}/>{details.email}</a>
+    }
+  </p>
 }

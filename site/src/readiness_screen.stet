@@ -1,10 +1,12 @@
 // The first screen shows who will be fully qualified on the start date.
+import icons { Icon }
 import locale
 import widgets/tabs
 import ../../share/roster { Roster, Verdict }
 import ../../src/academy
 import ../../src/account
 import ./academy_form { NoAcademy }
+import ./candidate_form { NewCandidate }
 import ./layout { Shell }
 import ./readiness_table { ReadinessTable }
 import ./warnings { Warnings }
@@ -16,7 +18,7 @@ view ReadinessScreen(edit group: Verdict? = none) at "/" in Shell {
   live roster = await Server.academy.roster()
 
   if @roster is some(roster) {
-    <Heading roster={roster}/>
+    <Heading roster={roster} may_recruit={@me.may_recruit}/>
     <Warnings roster={roster}/>
     <Totals roster={roster}/>
     <Groups roster={roster} group={edit @group}/>
@@ -25,12 +27,22 @@ view ReadinessScreen(edit group: Verdict? = none) at "/" in Shell {
   }
 }
 
-view Heading(roster: Roster) {
+view Heading(roster: Roster, may_recruit: Bool) {
+  var is_adding = false
+
   <header>
     <hgroup>
       <h1>"Who's ready for {roster.academy.name}"</h1><p>{wording.start_line(roster)}</p>
     </hgroup>
+    if may_recruit {
+      <div class="row">
+        <button on.click={@is_adding = true}>
+          <Icon name={icons.user_plus}/>"Add a candidate"
+        </button>
+      </div>
+    }
   </header>
+  if @is_adding { <NewCandidate on.close={@is_adding = false}/> }
 }
 
 view Totals(roster: Roster) {

@@ -1,0 +1,79 @@
+// One candidate: how to reach them, their passes, and their history.
+import calls
+import icons { Icon }
+import locale
+import ../../share/roster { Entry }
+import ../../src/account
+import ../../src/candidates { Details, Profile }
+import ./candidate_form { CandidateEditor, WithdrawalForm }
+import ./layout { Shell }
+import ./marks { ContactLinks, VerdictBadge }
+
+view CandidateScreen(id: Text) at "/candidates/{id}" in Shell {
+  live me = await Server.account.me()
+  live profile = await Server.candidates.profile(id)
+  live entry = @profile.entry
+
+  <title>{@entry.name}</title>
+  <header>
+    <hgroup>
+      <div class="row">
+        <h1>{@entry.name}</h1><VerdictBadge verdict={@profile.roster.verdict(@entry)}/>
+      </div>
+      if @profile.details is some(details) { <ContactLinks details={details}/> }
+    </hgroup>
+    <div class="row">
+      if @profile.details is some(details) { <EditButton id={id} details={details}/> }
+      if @me.may_recruit { <WithdrawalButton entry={@entry}/> }
+    </div>
+  </header>
+  <History profile={@profile}/>
+}
+
+view EditButton(id: Text, details: Details) {
+  var is_editing = false
+
+  <button class="ghost" on.click={@is_editing = true}><Icon name={icons.pencil}/>"Edit"</button>
+  if @is_editing {
+    <CandidateEditor id={id} details={details} on.close={@is_editing = false}/>
+  }
+}
+
+view WithdrawalButton(entry: Entry) {
+  live decision = calls.deciding_on(entry.revision)
+  var is_asking = false
+
+  if entry.is_on_list() {
+    <button class="ghost" on.click={@is_asking = true}>
+      <Icon name={icons.user_minus}/>"Withdraw"
+    </button>
+  } else if entry.status is :withdrawn {
+    <button on.click={await Server.candidates.reinstate(entry.id, @decision.seen)}>
+      "Put back on the list"
+    </button>
+  }
+  if @is_asking {
+    <WithdrawalForm
+      name={entry.name}
+      on.withdraw={
+        await Server.candidates.withdraw(entry.id, @decision.seen, value)
+        @is_asking = false
+      }
+      on.close={@is_asking = false}
+    />
+  }
+}
+
+view History(profile: Profile) {
+  <section>
+    <h2>"History"</h2>
+    <ol class="list events">
+      for line in profile.history {
+        <li>
+          <div>{line.text}</div>
+          <small class="muted">"{line.who}, {locale.date_time(line.at)}"</small>
+        </li>
+      }
+    </ol>
+  </section>
+}
