@@ -9,6 +9,8 @@
   --ember: #ff7a45;
   --valid: light-dark(#177245, #5fd394);
   --ending: light-dark(#9a5700, #f5b94f);
+  --valid-fill: light-dark(#2f9e66, #3fae76);
+  --ending-fill: light-dark(#eda93a, #d99a30);
   --ended: light-dark(#b4232a, #ff8d8d);
 }
 

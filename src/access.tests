@@ -3,7 +3,7 @@ import server/access_test { Customer }
 import server/scenarios { TestClient, anonymous }
 import server/two_worlds
 import ./academy { class_27 }
-import ./candidates { Details }
+import ./candidates { as_seen, Details }
 import ./checks { set_up_academy }
 import ./main { play }
 import ./people { invited, observer, recruiter, the_chief }
@@ -47,6 +47,7 @@ test "an observer can't tell what a candidate's phone number or email address is
 
     // A right guess mustn't be refused differently from a wrong one.
     _ = olu.post_call(Server.candidates.update(ana, Edit.of(one, saved)))
+    _ = olu.post_call(Server.candidates.reinstate(ana, as_seen(olu, ana)))
     try_writes([olu, anonymous()])
   })
 }

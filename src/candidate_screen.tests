@@ -1,4 +1,4 @@
-import test_tabs { css }
+import test_tabs { BrowserTab, css }
 import server/scenarios
 import ./checks { set_up_academy }
 import ./main { play }
@@ -42,7 +42,7 @@ test "an observer sees a candidate with no contact details and no buttons" {
   play(() => {
     ana = sample_list().ana
     tab = observer("olu").open_tab("/")
-    expect not tab.is_visible("Add a candidate")
+    expect not tab.is_visible("Add a candidate") and not tab.is_visible("Record passes")
     tab.click("Ana Ruiz")
     expect tab.address() == "/candidates/{ana}" and tab.is_visible("Ready")
     expect tab.count(css("main button")) == 0 and not tab.received_text().contains("555-")
@@ -53,4 +53,46 @@ test "a link to nobody says so" {
   play(() => {
     expect set_up_academy().open_tab("/candidates/nobody").is_visible("There's no such candidate.")
   })
+}
+
+test "a retake makes a candidate ready, until it's struck out" {
+  play(() => {
+    cy = sample_list().cy
+    tab = recruiter("rae").open_tab("/candidates/{cy}")
+    tab.click("Record a pass for Fitness test")
+    expect tab.value("Passed on") == "2027-03-01"
+    tab.type("Passed on", "2027-03-02")
+    tab.click("Record")
+    expect tab.is_visible("That day hasn't come yet. Today is Mar 1, 2027.")
+    tab.type("Passed on", "2027-02-27")
+    tab.click("Record")
+    expect tab.is_visible("Ready") and tab.texts(css(".mark"))[1] == "Good to Aug 26, 2027"
+    expect tab.texts(css(".passes li:nth-child(2) .pass-line span"))
+      == ["Passed Feb 27, 2027", "Passed Nov 3, 2026"]
+
+    tab.click("Strike out Fitness test of Feb 27, 2027")
+    tab.click("Strike it out")
+    expect tab.is_visible("Needs a retake") and tab.texts(css(".mark"))[1] == "Ends May 2, 2027"
+  })
+}
+
+// The drawing has the 303 days from November 1. Today is day 120, and the start is day 183.
+test "each pass is drawn from its first day through its last" {
+  play(() => {
+    list = sample_list()
+    tab = list.chief.open_tab("/candidates/{list.dee}")
+    (fitness, interview) = (".passes li:nth-child(2)", ".passes li:nth-child(3)")
+    expect span_of(tab, interview, ".today").0 == 40 and span_of(tab, interview, ".start").0 == 60
+    expect span_of(tab, fitness, ".bar.reaches") == (6, 66)          // Days 19 to 200.
+    expect span_of(tab, interview, ".bar:not(.reaches)") == (0, 33)  // To day 101.
+  })
+}
+
+// Where a part of a row's track begins and ends, in percent.
+fn span_of(tab: BrowserTab, row: Str, part: Str) -> (Int, Int) {
+  (track, box) = (tab.bounding_box(css("{row} .track")), tab.bounding_box(css("{row} {part}")))
+  [left, right] = [box.x, box.x + box.width].map(
+    x => ((x - track.x) * 100.0 / track.width).round().to_int_clamped(-999, 999)
+  ) else never
+  (left, right)
 }

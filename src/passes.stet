@@ -19,9 +19,7 @@ export mutation record(
   passed_on: Date,
 ) {
   check = access.find_check(db, user, check_id, :recruit)
-  if candidate_ids.is_empty() {
-    fail calls.invalid("Choose who passed.", field: "candidate_ids")
-  }
+  if candidate_ids.is_empty() { fail calls.invalid("Choose who passed.") }
 
   refuse_impossible_day(passed_on, db.today(tx.now))
 

@@ -7,7 +7,7 @@ import ./academy { class_27 }
 import ./candidates { add_candidate }
 import ./checks { set_terms }
 import ./main { play }
-import ./people { observer, the_chief }
+import ./people { observer, recruiter, the_chief }
 import ./sample { sample_list }
 
 with scenarios, test_tabs
@@ -74,5 +74,31 @@ test "the screen says so if no check is required, or if the start date has gone 
     expect tab.is_visible("Was to start Monday, March 1, 2027, 1 day ago")
     expect tab.screen().contains("No check is required yet")
     expect tab.screen().contains("The start date has gone by")
+  })
+}
+
+test "a test day is recorded once for everyone who passed, whatever the network does" {
+  play(() => {
+    list = sample_list()
+    tab = recruiter("rae").open_tab("/?group=ready")
+    tab.click("Record passes")
+    tab.type("Check", "Fitness test")
+    tab.click("Record")
+    expect tab.is_visible("Choose who passed.")
+    for name in ["Cy Dunn", "Eli Marsh"] {
+      tab.type("Who passed", name)
+      tab.click(css("[role=option]", text: name))
+    }
+
+    tab.focus("Passed on")
+    tab.set_network(each(:ok, :lost_reply(1)))
+    tab.click("Record")
+    wait(45s)
+    expect tab.texts(css(".row-link")) == ["Ana Ruiz", "Ben Cho", "Cy Dunn", "Gus Patel"]
+    expect list.chief.send(Server.candidates.profile(list.eli)).history.map(line => line.text) == [
+      "Passed Fitness test on Mar 1, 2027",
+      "Passed Written exam on Jun 15, 2026",
+      "Added to the list",
+    ]
   })
 }

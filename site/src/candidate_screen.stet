@@ -8,6 +8,7 @@ import ../../src/candidates { Details, Profile }
 import ./candidate_form { CandidateEditor, WithdrawalForm }
 import ./layout { Shell }
 import ./marks { ContactLinks, VerdictBadge }
+import ./pass_list { PassList }
 
 view CandidateScreen(id: Text) at "/candidates/{id}" in Shell {
   live me = await Server.account.me()
@@ -27,6 +28,11 @@ view CandidateScreen(id: Text) at "/candidates/{id}" in Shell {
       if @me.may_recruit { <WithdrawalButton entry={@entry}/> }
     </div>
   </header>
+  <PassList
+    roster={@profile.roster}
+    entry={@entry}
+    may_edit={@me.may_recruit and @entry.is_on_list()}
+  />
   <History profile={@profile}/>
 }
 

@@ -8,6 +8,7 @@ import ../../src/account
 import ./academy_form { NoAcademy }
 import ./candidate_form { NewCandidate }
 import ./layout { Shell }
+import ./pass_forms { TestDayForm }
 import ./readiness_table { ReadinessTable }
 import ./warnings { Warnings }
 import ./wording
@@ -29,6 +30,7 @@ view ReadinessScreen(edit group: Verdict? = none) at "/" in Shell {
 
 view Heading(roster: Roster, may_recruit: Bool) {
   var is_adding = false
+  var is_recording = false
 
   <header>
     <hgroup>
@@ -39,9 +41,17 @@ view Heading(roster: Roster, may_recruit: Bool) {
         <button on.click={@is_adding = true}>
           <Icon name={icons.user_plus}/>"Add a candidate"
         </button>
+        if not roster.checks.is_empty() and not roster.entries.is_empty() {
+          <button class="primary" on.click={@is_recording = true}>
+            <Icon name={icons.check_check}/>"Record passes"
+          </button>
+        }
       </div>
     }
   </header>
+  if @is_recording {
+    <TestDayForm roster={roster} on.close={@is_recording = false}/>
+  }
   if @is_adding { <NewCandidate on.close={@is_adding = false}/> }
 }
 

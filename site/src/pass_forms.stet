@@ -1,0 +1,73 @@
+// The forms in which a recruiter records one pass, or a whole test day's.
+import locale
+import text_search
+import time { Date }
+import widgets/combobox { Option }
+import widgets/toasts
+import ../../share/readiness { Check }
+import ../../share/roster { Entry, Roster }
+import ../../src/passes
+import ./forms { Buttons, Field, FormDialog }
+
+pub view PassForm(entry: Entry, check: Check, today: Date, on.close) {
+  <FormDialog title="{entry.name}: {check.name}" on.close={on.close()}>
+    <form
+      on.submit={
+        await Server.passes.record([entry.id], check.id, form)
+        toasts.show("Recorded {check.name} for {entry.name}.", kind: :success)
+        on.close()
+      }
+    >
+      <Field label="Passed on" name="passed_on" type="date" value={today} required autofocus/>
+      <Buttons submit="Record" on.cancel={on.close()}/>
+    </form>
+  </FormDialog>
+}
+
+pub view TestDayForm(roster: Roster, on.close) {
+  var search = ""
+  var chosen: List<Option> = []
+
+  <FormDialog title="Record passes" on.close={on.close()}>
+    <form
+      on.submit={
+        await Server.passes.record(form)
+        toasts.show("Recorded {@chosen.size.with_noun("pass", "passes")}.", kind: :success)
+        on.close()
+      }
+    >
+      <div class="field-pair">
+        <label>
+          "Check"
+          <select name="check_id" required autofocus>
+            for check in roster.checks { <option value={check.id}>{check.name}</option> }
+          </select>
+        </label>
+        <Field label="Passed on" name="passed_on" type="date" value={roster.today} required/>
+      </div>
+      <div class="labeled">
+        <label for="who-passed">"Who passed"</label>
+        <combobox.MultiSelect
+          id="who-passed"
+          name="candidate_ids"
+          placeholder="Type a name"
+          no_options="Nobody on the list has that name."
+          chosen={@chosen}
+          options={matching(roster, @search)}
+          on.search={@search = value}
+          on.change={@chosen = value}
+        />
+      </div>
+      <Buttons submit="Record" on.cancel={on.close()}/>
+    </form>
+  </FormDialog>
+}
+
+fn matching(roster: Roster, search: Str) -> List<Option> {
+  found =
+    roster.entries.filter(entry => entry.is_on_list() and text_search.contains(entry.name, search))
+  var options = found.map(entry => Option { value: entry.id, label: entry.name })
+  locale.sort_by(edit options, option => option.label)
+  options.truncate(50)
+  options
+}
