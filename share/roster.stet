@@ -15,7 +15,7 @@ pub data Academy { name: Name, starts: Date, seats: Seats, time_zone: Text }
 // Everyone may see all of it, and the chief sets all of it.
 pub Academy is Json
 
-pub type Status = waiting | withdrawn
+pub type Status = waiting | withdrawn | appointed
 
 // Why someone withdrew. These are fixed, to keep anything personal out of the history.
 pub table Reason | words: Str {
@@ -52,7 +52,8 @@ pub fn Roster.count_ready_on(self, day: Date) -> Int {
 
 pub fn Roster.verdict(self, entry: Entry) -> Verdict {
   claim (result is :ready)
-    == (entry.status is :waiting and is_qualified(@checks, entry.passes, @academy.starts))
+    == (entry.status is :waiting | :appointed
+      and is_qualified(@checks, entry.passes, @academy.starts))
 
   if not entry.is_on_list() { return :withdrawn }
   if @is_ready_on(entry, @academy.starts) { return :ready }
@@ -79,3 +80,5 @@ fn Roster.required_standings(self, entry: Entry) -> List<Standing> {
     .filter(check => check.is_required)
     .map(check => check.standing(entry.passes, @academy.starts))
 }
+
+pub fn Roster.recruits(self) -> List<Entry> { @entries.filter(entry => entry.status is :appointed) }

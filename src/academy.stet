@@ -46,6 +46,13 @@ fn plan(edit db: State, edit tx: Tx, academy: Academy) {
 
 fn revise(edit db: State, edit tx: Tx, saved: Academy, edited: Academy) {
   if edited == saved { return }
+  if edited.seats < db.seats_taken() {
+    fail calls.invalid(
+      "{db.seats_taken()} recruits already have seats. Take an appointment back first.",
+      field: "seats",
+    )
+  }
+
   check_time_zone(edited)
   db.academy = edited
   if edited.starts != saved.starts { check_not_past(db, tx, edited) }

@@ -4,6 +4,7 @@ import server/http
 import ./academy
 import ./account
 import ./account_mail
+import ./appointments
 import ./candidates
 import ./checks
 import ./history
@@ -22,6 +23,7 @@ pub fn config() -> http.Config {
 pub fn add(edit router: backend.Router) {
   academy.add_routes(edit router)
   account.add_routes(edit router)
+  appointments.add_routes(edit router)
   candidates.add_routes(edit router)
   checks.add_routes(edit router)
   history.add_routes(edit router)

@@ -1,6 +1,32 @@
 // The tests behind `State.rules`. Each compares the State before a change with the one after it.
 import time { Date }
+import ../share/readiness { is_ready }
 import ./state { State }
+
+// A recruit may still withdraw, which is their own decision.
+pub fn appointments_are_left_alone(before: State, after: State) -> Bool {
+  after.candidates.all_changes(before.candidates, (_, was, now) => {
+    (was?.status == :appointed) == (now?.status == :appointed) or now?.status == :withdrawn
+  })
+}
+
+pub fn only_the_ready_are_appointed(before: State, after: State, today: Date) -> Bool {
+  after.candidates.all_changes(before.candidates, (_, was, now) => {
+    candidate = now else return true
+    if candidate.status != :appointed or was?.status == :appointed { return true }
+    academy = after.academy else return false
+    was?.status == :waiting
+      and today <= academy.starts
+      and is_ready(after.checks, candidate.passes, academy.starts)
+  })
+}
+
+// A proof starts from any rows at all, so this says that a class can't become overfull.
+pub fn seats_suffice(before: State, after: State) -> Bool {
+  is_overfull(before) or not is_overfull(after)
+}
+
+fn is_overfull(db: State) -> Bool { db.seats_taken() > (db.academy?.seats else 0) }
 
 pub fn start_is_not_backdated(before: State, after: State, today: Date) -> Bool {
   after.academy?.starts == before.academy?.starts

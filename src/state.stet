@@ -24,11 +24,12 @@ pub fn Candidate.entry(self, id: Str) -> Entry {
   Entry { id, revision: @revision, name: @name, status: @status, passes: @passes }
 }
 
-pub data CandidateIndexes { name: store.Index<Text> }
+pub data CandidateIndexes { name: store.Index<Text>, status: store.Index<Int> }
 
 pub CandidateIndexes is store.Indexes<Text, Candidate> {
   fn add_keys(edit self, _id: Text, candidate: Candidate) {
     @name.add_unique(name_key(candidate.name))
+    @status.add(Int(candidate.status))
   }
 }
 
@@ -61,6 +62,10 @@ pub type State {
 // The date at the academy.
 pub fn State.today(self, now: Moment) -> Date {
   tzdata.load(@academy?.time_zone else "UTC")?.to_local(now).date else time.date(now)
+}
+
+pub fn State.seats_taken(self) -> Int {
+  @candidates.count_by(it => it.status, Int(Status.appointed))
 }
 
 pub State is store.Tables
@@ -103,6 +108,24 @@ pub State is saved_state.Stored {
     kept_observers =
       tx.keeps_rule("an observer changes no candidate", is_recruiter or same_candidates)
     proved require kept_observers
+
+    kept_chief = tx.keeps_rule(
+      "only the chief appoints someone, or takes that back",
+      is_chief or rules.appointments_are_left_alone(before, after),
+    )
+    proved require kept_chief
+
+    kept_ready = tx.keeps_rule(
+      "nobody is appointed unless they're ready for a start that's still to come",
+      rules.only_the_ready_are_appointed(before, after, today),
+    )
+    proved require kept_ready
+
+    kept_seats = tx.keeps_rule(
+      "a class never has more recruits than seats",
+      rules.seats_suffice(before, after),
+    )
+    proved require kept_seats
 
     kept_start = tx.keeps_rule(
       "the start date is never moved into the past",

@@ -7,6 +7,8 @@ import ./academy { class_27 }
 fn sample_state() -> State {
   var sample = State { academy: class_27(), checks: [fitness()] }
   sample.candidates.insert("ana", Candidate { name: "Ana" })
+  sample.candidates.insert("ben", Candidate { name: "Ben", status: :appointed })
+  sample.candidates.insert("fay", Candidate { name: "Fay", status: :withdrawn })
   sample.history.insert(("ana", "1"), event_by("me"))
   sample
 }
@@ -81,4 +83,31 @@ test "the history is only added to, in one's own name" {
   expect broken_by(:chief, db => db.history.put(("ana", "1"), Event { ..event_by("me"), text: "" }))
     == rule
   expect broken_by(:chief, db => db.history.remove(("ana", "1"))) == rule
+}
+
+// This lasts to May 3, the start date.
+fn just_in_time() -> List<Pass> { [pass("fitness", "2027-02-03")] }
+
+test "only the chief appoints someone, or takes that back" {
+  rule = "only the chief appoints someone, or takes that back"
+  expect broken_by(:chief, db => force(edit db, "ana", :appointed, just_in_time())) is none
+  expect broken_by(:recruiter, db => force(edit db, "ana", :appointed, just_in_time())) == rule
+  expect broken_by(:recruiter, db => force(edit db, "ben", :waiting)) == rule
+  expect broken_by(:recruiter, db => force(edit db, "ben", :withdrawn)) is none
+}
+
+test "nobody is appointed unless they're ready for a start that's still to come" {
+  rule = "nobody is appointed unless they're ready for a start that's still to come"
+  too_old = [pass("fitness", "2027-02-02")]
+  expect broken_by(:chief, db => force(edit db, "ana", :appointed, too_old)) == rule
+  expect broken_by(:chief, db => force(edit db, "fay", :appointed, just_in_time())) == rule
+  expect broken_by(:chief, "2027-05-04", db => force(edit db, "ana", :appointed, just_in_time()))
+    == rule
+}
+
+test "a class never has more recruits than seats" {
+  expect broken_by(:chief, db => {
+    force(edit db, "ana", :appointed, just_in_time())
+    db.academy = Academy { ..class_27(), seats: 1 }
+  }) == "a class never has more recruits than seats"
 }
