@@ -37,6 +37,9 @@
 .mark.ending { color: var(--ending); font-weight: 600 }
 .mark.ended { color: var(--ended); font-weight: 600 }
 .mark.missing { color: var(--muted-foreground) }
+.badges { display: inline-flex; gap: 0.35rem }
+a.name { color: inherit; font-weight: 600; text-decoration: none }
+a.name:hover { text-decoration: underline }
 .contact { display: flex; flex-wrap: wrap; gap: 0.25rem 1.25rem }
 .contact a { display: inline-flex; align-items: center; gap: 0.4em; text-decoration: none }
 

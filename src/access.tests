@@ -3,6 +3,7 @@ import server/access_test { Customer }
 import server/scenarios { TestClient, anonymous }
 import server/two_worlds
 import ./academy { class_27 }
+import ./appointments { appointing }
 import ./candidates { as_seen, Details }
 import ./checks { set_up_academy }
 import ./main { play }
@@ -20,13 +21,14 @@ test "only the chief can tell what a user's email address is" with scenarios {
   set_time_limit(5m)
   two_worlds.run(play, worlds => {
     (chief, rae) = (set_up_academy(), recruiter("rae"))
+    ana = add_tested(chief, "Ana", fitness: "2027-01-01")
     _ = worlds.secretly_either(
       owner: chief,
       outsiders: [rae, anonymous()],
       () => chief.post_call(Server.people.invite("Ann", "ann@example.com", :observer)),
       () => chief.post_call(Server.people.invite("Ann", "amy@example.com", :observer)),
     )
-    try_writes([rae, anonymous()])
+    try_writes([rae, anonymous()], ana)
   })
 }
 
@@ -47,16 +49,19 @@ test "an observer can't tell what a candidate's phone number or email address is
 
     // A right guess mustn't be refused differently from a wrong one.
     _ = olu.post_call(Server.candidates.update(ana, Edit.of(one, saved)))
-    _ = olu.post_call(Server.candidates.reinstate(ana, as_seen(olu, ana)))
-    try_writes([olu, anonymous()])
+    try_writes([olu, anonymous()], ana)
   })
 }
 
 // two_worlds can't make up the arguments for these.
-fn try_writes(outsiders: [TestClient]) {
+fn try_writes(outsiders: [TestClient], id: Str) {
+  chief = the_chief()
   for outsider in outsiders {
     _ = outsider.post_call(Server.academy.plan_first(class_27()))
     _ = outsider.post_call(Server.academy.update(Edit.of(class_27(), class_27())))
+    _ = outsider.post_call(Server.candidates.reinstate(id, as_seen(chief, id)))
+    _ = outsider.post_call(Server.appointments.take_back(id, as_seen(chief, id)))
+    _ = outsider.post_call(appointing(chief, id))
   }
 }
 

@@ -12,7 +12,7 @@ import ./sample { add_tested, Sample, sample_list }
 with scenarios
 
 // The call that Appoint would send from a screen that's drawn now.
-fn appointing(user: TestClient, id: Str) -> calls.ExportCall<()> {
+pub fn appointing(user: TestClient, id: Str) -> calls.ExportCall<()> {
   (revision, starts) = (entry_of(user, id).revision, current_roster(user).academy.starts)
   Server.appointments.appoint(Seen.of(Appointment { candidate_id: id, revision, starts }))
 }

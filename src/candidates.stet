@@ -34,6 +34,7 @@ pub fn details_of(db: State, user: User, id: Str) -> Details? {
 export mutation add(user: User, edit db: State, edit tx: Tx, details: Details) -> Text {
   _ = access.academy(db, user, :recruit)
   id = tx.new_id()
+  if db.candidates.has(id) { panic("a new id is in use") }
   refuse_taken_name(db, id, details.name)
   save_candidate(edit db, edit tx, id, Candidate { name: details.name }, "Added to the list")
   save_contact(edit db, id, details)

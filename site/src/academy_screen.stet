@@ -4,6 +4,8 @@ import ../../share/roster { Roster }
 import ../../src/account { Me }
 import ./academy_form { AcademyEditor, NoAcademy }
 import ./layout { Shell }
+import ./seats { Seats }
+import ./warnings { Warnings }
 import ./wording
 import ../../src/academy
 
@@ -14,6 +16,8 @@ view AcademyScreen() at "/academy" in Shell {
   <title>"Academy"</title>
   if @roster is some(roster) {
     <Heading roster={roster} me={@me}/>
+    <Warnings roster={roster}/>
+    <Seats roster={roster} may_appoint={@me.may_command}/>
   } else {
     <NoAcademy may_command={@me.may_command}/>
   }

@@ -5,27 +5,35 @@ import locale
 import ../../share/roster { Entry }
 import ../../src/account
 import ../../src/candidates { Details, Profile }
+import ./appointment_buttons { AppointButton, TakeBackButton }
 import ./candidate_form { CandidateEditor, WithdrawalForm }
 import ./layout { Shell }
-import ./marks { ContactLinks, VerdictBadge }
+import ./marks { ContactLinks, SeatBadge, VerdictBadge }
 import ./pass_list { PassList }
 
 view CandidateScreen(id: Text) at "/candidates/{id}" in Shell {
   live me = await Server.account.me()
   live profile = await Server.candidates.profile(id)
   live entry = @profile.entry
+  live verdict = @profile.roster.verdict(@entry)
 
   <title>{@entry.name}</title>
   <header>
     <hgroup>
       <div class="row">
-        <h1>{@entry.name}</h1><VerdictBadge verdict={@profile.roster.verdict(@entry)}/>
+        <h1>{@entry.name}</h1><VerdictBadge verdict={@verdict}/>
+        <SeatBadge status={@entry.status}/>
       </div>
       if @profile.details is some(details) { <ContactLinks details={details}/> }
     </hgroup>
     <div class="row">
       if @profile.details is some(details) { <EditButton id={id} details={details}/> }
       if @me.may_recruit { <WithdrawalButton entry={@entry}/> }
+      if @me.may_command and @entry.status is :appointed {
+        <TakeBackButton entry={@entry}/>
+      } else if @me.may_command and @verdict is :ready {
+        <AppointButton class="primary" entry={@entry} starts={@profile.roster.academy.starts}/>
+      }
     </div>
   </header>
   <PassList

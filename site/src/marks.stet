@@ -3,13 +3,17 @@ import icons { Icon }
 import locale
 import time { Date }
 import ../../share/readiness { Standing }
-import ../../share/roster { Verdict }
+import ../../share/roster { Status, Verdict }
 import ../../src/candidates { Details }
 
 pub view VerdictBadge(verdict: Verdict) {
   <span class="badge" class.success={verdict is :ready} class.warning={verdict is :needs_retake}>
     {verdict.label}
   </span>
+}
+
+pub view SeatBadge(status: Status) {
+  if status is :appointed { <span class="badge primary">"Appointed"</span> }
 }
 
 // A pass that's too old for the start date may still be valid `today`.

@@ -13,6 +13,7 @@ pub view PassForm(entry: Entry, check: Check, today: Date, on.close) {
   <FormDialog title="{entry.name}: {check.name}" on.close={on.close()}>
     <form
       on.submit={
+        // allow(unchecked-edit): The form only suggests today's date.
         await Server.passes.record([entry.id], check.id, form)
         toasts.show("Recorded {check.name} for {entry.name}.", kind: :success)
         on.close()
@@ -31,6 +32,7 @@ pub view TestDayForm(roster: Roster, on.close) {
   <FormDialog title="Record passes" on.close={on.close()}>
     <form
       on.submit={
+        // allow(unchecked-edit): The form only suggests today's date.
         await Server.passes.record(form)
         toasts.show("Recorded {@chosen.size.with_noun("pass", "passes")}.", kind: :success)
         on.close()

@@ -77,6 +77,11 @@ view Totals(roster: Roster) {
       <dd>{roster.count(:still_testing)}</dd>
       <dd>"with a check yet to pass"</dd>
     </div>
+    <div class="appointed">
+      <dt>"Appointed"</dt>
+      <dd>{roster.recruits().size}</dd>
+      <dd>"of {roster.academy.seats.with_noun("seat", "seats")}"</dd>
+    </div>
   </dl>
 }
 

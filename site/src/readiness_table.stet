@@ -2,10 +2,17 @@
 import fields
 import extra/data_table { column }
 import ../../share/readiness { Pass }
-import ../../share/roster { Entry, Roster, Verdict }
-import ./marks { StandingMark, VerdictBadge }
+import ../../share/roster { Entry, Roster, Status, Verdict }
+import ./marks { SeatBadge, StandingMark, VerdictBadge }
 
-data Row { id: Text, name: Text, verdict: Verdict, days_to_spare: Int?, passes: List<Pass> }
+data Row {
+  id: Text,
+  name: Text,
+  status: Status,
+  verdict: Verdict,
+  days_to_spare: Int?,
+  passes: List<Pass>,
+}
 
 Row is fields.Fields
 
@@ -13,6 +20,7 @@ pub view ReadinessTable(roster: Roster, entries: List<Entry>) {
   live rows = entries.map(entry => Row {
     id: entry.id,
     name: entry.name,
+    status: entry.status,
     verdict: roster.verdict(entry),
     days_to_spare: roster.days_to_spare(entry),
     passes: entry.passes,
@@ -44,7 +52,9 @@ pub view ReadinessTable(roster: Roster, entries: List<Entry>) {
       } else {
         match field {
           "name" => <a class="row-link" href="/candidates/{row.id}">{row.name}</a>
-          "verdict" => <VerdictBadge verdict={row.verdict}/>
+          "verdict" => <span class="badges">
+            <VerdictBadge verdict={row.verdict}/><SeatBadge status={row.status}/>
+          </span>
           else => "{@table.cell_text(row, field)}"
         }
       }
