@@ -28,6 +28,8 @@
 /* Forms */
 .form-card { max-width: 30rem }
 .field-pair { display: grid; grid-template-columns: 1fr 1fr; gap: 1rem; align-items: start }
+.date-picker { display: flex; flex-wrap: wrap; gap: 1rem 2rem }
+.date-picker > :last-child { flex: 1 1 14rem }
 
 /* Totals and marks */
 .stats .ready dd:first-of-type { color: var(--valid) }

@@ -1,9 +1,10 @@
 // Planning the academy, and the list that's being recruited for it.
-import calls { Edit }
+import calls { Edit, Seen }
 import text_search
 import tzdata
 import server/backend { Now, Tx, User }
 import ../share/roster { Academy, Roster }
+import ../share/trial { Move }
 import ./access
 import ./history { date_text }
 import ./state { State }
@@ -30,6 +31,17 @@ export mutation update(user: User, edit db: State, edit tx: Tx, change: Edit<Aca
   edited = change.over(saved)
   revise(edit db, edit tx, saved, edited)
   edited
+}
+
+// This is refused if it would now send back anyone other than those whom the chief was shown.
+export mutation move_start(user: User, edit db: State, edit tx: Tx, seen: Seen<Move>) {
+  saved = access.academy(db, user, :command)
+  current = access.roster(db, user, tx.now) else panic("there's an academy")
+  seen.check_unchanged(
+    Move(current, seen.value.to),
+    message: "The start date or the results have changed since you tried this date. Look again before you move it.",
+  )
+  revise(edit db, edit tx, saved, Academy { ..saved, starts: seen.value.to })
 }
 
 fn plan(edit db: State, edit tx: Tx, academy: Academy) {

@@ -3,6 +3,8 @@ import server/scenarios { TestClient, wait }
 import ../share/period { date }
 import ./main { play }
 import ./people { recruiter, the_chief }
+import ./passes { record_pass }
+import ./sample { Sample, sample_list }
 
 with scenarios
 
@@ -75,5 +77,23 @@ test "today is the date in the academy's time zone, which has to exist" {
     expect current_roster(chief).today == date("2027-02-28")
     wait(1h)
     expect current_roster(chief).today == date("2027-03-01")
+  })
+}
+
+pub fn moving(user: TestClient, to: Str) -> calls.ExportCall<()> {
+  Server.academy.move_start(Seen.of(Move(current_roster(user), date(to))))
+}
+
+test "only the chief moves the start, and not if it would send back someone they weren't shown" {
+  play(() => {
+    (Sample { chief, dee, .. }, rae) = (sample_list(), recruiter("rae"))
+    from_old_screen = moving(chief, "2027-06-01")
+    expect rae.send(from_old_screen) fails e and e.kind is :forbidden
+    expect chief.send(moving(chief, "2027-02-28")) fails e
+      and e.message.starts_with("That day has gone by")
+    record_pass(rae, dee, "Interview", "2027-03-01")
+    expect chief.send(from_old_screen) fails e
+      and e.message.ends_with("Look again before you move it.")
+    chief.send(moving(chief, "2027-06-01"))
   })
 }

@@ -2,7 +2,7 @@ import calls { Edit }
 import server/access_test { Customer }
 import server/scenarios { TestClient, anonymous }
 import server/two_worlds
-import ./academy { class_27 }
+import ./academy { class_27, moving }
 import ./appointments { appointing }
 import ./candidates { as_seen, Details }
 import ./checks { set_up_academy }
@@ -61,6 +61,7 @@ fn try_writes(outsiders: [TestClient], id: Str) {
     _ = outsider.post_call(Server.academy.update(Edit.of(class_27(), class_27())))
     _ = outsider.post_call(Server.candidates.reinstate(id, as_seen(chief, id)))
     _ = outsider.post_call(Server.appointments.take_back(id, as_seen(chief, id)))
+    _ = outsider.post_call(moving(chief, "2027-06-01"))
     _ = outsider.post_call(appointing(chief, id))
   }
 }

@@ -30,6 +30,9 @@ pub view Shell(children: view()) in Layout {
       <a class="brand" href="/"><Icon name={icons.flame}/>"Academy Day"</a>
       <nav>
         <a href="/" aria-current={current_if("")}><Icon name={icons.list_checks}/>"Readiness"</a>
+        <a href="/try" aria-current={current_if("try")}>
+          <Icon name={icons.calendar_search}/>"Try a date"
+        </a>
         <a href="/academy" aria-current={current_if("academy")}>
           <Icon name={icons.graduation_cap}/>"Academy"
         </a>

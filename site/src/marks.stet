@@ -1,9 +1,10 @@
 // The small marks that say how a candidate stands. Each has words as well as a color.
+import avatar { Avatar }
 import icons { Icon }
 import locale
 import time { Date }
 import ../../share/readiness { Standing }
-import ../../share/roster { Status, Verdict }
+import ../../share/roster { Entry, Status, Verdict }
 import ../../src/candidates { Details }
 
 pub view VerdictBadge(verdict: Verdict) {
@@ -41,4 +42,13 @@ pub view ContactLinks(details: Details) {
       <a href="mailto:{details.email}"><Icon name={icons.mail}/>{details.email}</a>
     }
   </p>
+}
+
+// A candidate in a list. `children` goes at the row's end.
+pub view PersonRow(entry: Entry, note: Str, children: view()) {
+  <li>
+    <Avatar name={entry.name}/>
+    <div><a class="name" href="/candidates/{entry.id}">{entry.name}</a><small>{note}</small></div>
+    children()
+  </li>
 }

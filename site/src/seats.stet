@@ -1,8 +1,7 @@
 // Who has a seat in the academy, and who could be given one.
-import avatar { Avatar }
-import ../../share/roster { Entry, Roster }
+import ../../share/roster { Roster }
 import ./appointment_buttons { AppointButton, TakeBackButton }
-import ./marks { VerdictBadge }
+import ./marks { PersonRow, VerdictBadge }
 import ./wording { by_name }
 
 pub view Seats(roster: Roster, may_appoint: Bool) {
@@ -22,7 +21,7 @@ pub view Seats(roster: Roster, may_appoint: Bool) {
       if @recruits.is_empty() { <p class="empty">"Nobody has been appointed yet."</p> }
       <ul class="list" tabindex="-1">
         for entry in @recruits {
-          <PersonRow roster={roster} entry={entry}>
+          <PersonRow entry={entry} note={wording.outlook(roster, entry)}>
             <VerdictBadge verdict={roster.verdict(entry)}/>
             if may_appoint { <TakeBackButton entry={entry}/> }
           </PersonRow>
@@ -38,7 +37,7 @@ pub view Seats(roster: Roster, may_appoint: Bool) {
       }
       <ul class="list" tabindex="-1">
         for entry in @ready {
-          <PersonRow roster={roster} entry={entry}>
+          <PersonRow entry={entry} note={wording.outlook(roster, entry)}>
             if may_appoint and not @is_full {
               <AppointButton entry={entry} starts={roster.academy.starts}/>
             }
@@ -47,15 +46,4 @@ pub view Seats(roster: Roster, may_appoint: Bool) {
       </ul>
     </section>
   </div>
-}
-
-view PersonRow(roster: Roster, entry: Entry, children: view()) {
-  <li>
-    <Avatar name={entry.name}/>
-    <div>
-      <a class="name" href="/candidates/{entry.id}">{entry.name}</a>
-      <small>{wording.outlook(roster, entry)}</small>
-    </div>
-    children()
-  </li>
 }
