@@ -56,3 +56,19 @@ test "the chief moves the start, after being told what it costs" {
       and tab.texts(css(".stats dd")) == ["1", "1", "0", "0"]
   })
 }
+
+test "the chart has each week's count, to scale, and a click tries that week" {
+  play(() => {
+    tab = sample_list().chief.open_tab("/try")
+
+    // Cy is ready until May 2, Ben until May 3, Gus until May 17 and Ana until August 9.
+    expect tab.texts(css(".column b")).join("") == "4444" + "3" + "22" + "111111111111" + "000000"
+    expect tab.texts(css(".week small"))
+      == ["Apr 5", "May 3", "May 31", "Jun 28", "Jul 26", "Aug 23", "Sep 20"]
+    expect tab.attribute(css(".planned .column"), "style")?.contains("75%") == true
+    expect tab.attribute(css(".seat-line"), "style")?.contains("75%") == true
+    tab.click("Aug 16: 0 ready")
+    expect tab.texts(css("#sent-back .name")) == ["Ana Ruiz", "Ben Cho", "Gus Patel"]
+    expect tab.is_visible("Fitness test ends Jul 19, 2027; Interview ends May 17, 2027")
+  })
+}

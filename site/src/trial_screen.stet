@@ -11,6 +11,7 @@ import ../../src/academy
 import ../../src/account
 import ./academy_form { NoAcademy }
 import ./layout { Shell }
+import ./trial_chart { ReadyByWeek, weeks_after, weeks_before }
 import ./trial_outcome { Outcome }
 import ./wording
 
@@ -32,6 +33,7 @@ view TrialScreen(edit date: Date? = none) at "/try" in Shell {
     </header>
     <div class="card stack">
       <DatePicker roster={roster} day={day} on.pick={@date = value}/>
+      <ReadyByWeek roster={roster} tried={day} on.pick={@date = value}/>
     </div>
     if day < roster.today {
       <p class="empty">"That day has gone by. Try today or a later one."</p>
@@ -62,8 +64,8 @@ view DatePicker(roster: Roster, day: Date, on.pick: Date) {
       <input
         type="range"
         aria-label="Days of delay"
-        min={max(-28, roster.today.day_number() - @starts.day_number())}
-        max="140"
+        min={max(-7 * weeks_before, roster.today.day_number() - @starts.day_number())}
+        max={7 * weeks_after}
         value={@delay}
         on.input={on.pick(shifted(@starts, value))}
       />
