@@ -6,7 +6,7 @@ import server/private_rows
 import ../share/readiness { Check }
 import ../share/roster { Academy, Roster }
 import ./roles { Role }
-import ./state { Candidate, Contact, Event, State }
+import ./state { Candidate, Contact, Event, PhoneCall, State }
 
 // Every account may look at the list, since only the chief's invitation makes one.
 pub table Right | least_role: Role | refusal: Str {
@@ -55,6 +55,11 @@ pub fn roster(db: State, user: User, now: Moment) -> Roster? {
   permit(user, :look)
   entries = db.candidates.all().map(row => row.value().entry(row.key()))
   Roster { today: db.today(now), academy: try db.academy, checks: db.checks, entries }
+}
+
+pub fn phone_call(db: State, user: User, candidate_id: Str, check_id: Str) -> PhoneCall? {
+  permit(user, :look)
+  db.phone_calls.get((candidate_id, check_id))
 }
 
 // Gives the newest first.

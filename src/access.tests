@@ -4,6 +4,7 @@ import server/scenarios { TestClient, anonymous }
 import server/two_worlds
 import ./academy { class_27, moving }
 import ./appointments { appointing }
+import ./call_backs { calling }
 import ./candidates { as_seen, Details }
 import ./checks { set_up_academy }
 import ./main { play }
@@ -62,6 +63,7 @@ fn try_writes(outsiders: [TestClient], id: Str) {
     _ = outsider.post_call(Server.candidates.reinstate(id, as_seen(chief, id)))
     _ = outsider.post_call(Server.appointments.take_back(id, as_seen(chief, id)))
     _ = outsider.post_call(moving(chief, "2027-06-01"))
+    _ = outsider.post_call(calling(chief, id, :no_answer))
     _ = outsider.post_call(appointing(chief, id))
   }
 }
@@ -74,10 +76,11 @@ const not_for_strangers = """
 const not_for_observers: Text = """
   {not_for_strangers} /_calls/account/*
   /_calls/academy/roster /_calls/academy/time_zones /_calls/checks/list /_calls/history/*
-  /_calls/candidates/profile
+  /_calls/candidates/profile /_calls/call_backs/list
   """
 
-const not_for_recruiters: Text = "{not_for_observers} /_calls/candidates/* /_calls/passes/*"
+const not_for_recruiters: Text =
+  "{not_for_observers} /_calls/candidates/* /_calls/passes/* /_calls/call_backs/*"
 
 // This is called for each of two users, on one server.
 fn set_up_users(name: Str) -> Customer {

@@ -21,8 +21,8 @@ pub data Line {
 
 pub Line is fields.Fields
 
-pub fn record(edit db: State, edit tx: Tx, text: Str) {
-  db.history.insert(("", tx.new_id()), Event { at: tx.now, user_id: tx.user_id, text })
+pub fn record(edit db: State, edit tx: Tx, text: Str, candidate_id: Str = "") {
+  db.history.insert((candidate_id, tx.new_id()), Event { at: tx.now, user_id: tx.user_id, text })
 }
 
 // Every change to a candidate is saved by this, so that it's in their history.

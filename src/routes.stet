@@ -5,6 +5,7 @@ import ./academy
 import ./account
 import ./account_mail
 import ./appointments
+import ./call_backs
 import ./candidates
 import ./checks
 import ./history
@@ -24,6 +25,7 @@ pub fn add(edit router: backend.Router) {
   academy.add_routes(edit router)
   account.add_routes(edit router)
   appointments.add_routes(edit router)
+  call_backs.add_routes(edit router)
   candidates.add_routes(edit router)
   checks.add_routes(edit router)
   history.add_routes(edit router)

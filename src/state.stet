@@ -41,6 +41,11 @@ pub data Contact { phone: Text, email: Text }
 // Every contact has this owner, since all the recruiters share them.
 pub const recruiting_office = "recruiting"
 
+pub type Outcome = no_answer | left_message | booked(Date)
+
+// `about_pass` is the date of their newest pass of that check, when the call was made.
+pub data PhoneCall { outcome: Outcome, at: Moment, user_id: Text, about_pass: Date? }
+
 pub data Event { at: Moment, user_id: Text, text: Text }
 pub data EventIndexes { id: store.Index<Text> }
 
@@ -54,6 +59,9 @@ pub type State {
   pub checks: List<Check> = [],
   pub candidates: store.Table<Text, Candidate, store.InMemory, CandidateIndexes> = store.Table(),
   pub contacts: store.Table<Text, Private<Contact>> = store.Table(),  // By candidate id.
+
+  // The latest call, by the ids of the candidate and the check.
+  pub phone_calls: store.Table<(Text, Text), PhoneCall> = store.Table(),
 
   // The key is the candidate's id, or "" if it's about no candidate, and then the event's own.
   pub history: store.Table<(Text, Text), Event, store.InMemory, EventIndexes> = store.Table(),
@@ -91,7 +99,7 @@ pub State is saved_state.Stored {
   // the prover show that no mutation can break that rule, including any that's added later.
   fn rules(before: State, after: State, edit tx: saved_state.Tx) {
     // A new field won't compile until it's listed here, which is the time to give it a rule.
-    State { names, academy, checks, candidates, contacts, history: _ } = after
+    State { names, academy, checks, candidates, contacts, phone_calls, history: _ } = after
     is_chief = tx.role >= Role.chief.rank()
     is_recruiter = tx.role >= Role.recruiter.rank()
     today = after.today(tx.now)
@@ -105,6 +113,7 @@ pub State is saved_state.Stored {
 
     same_candidates = candidates.all_changes(before.candidates, (_, _, _) => false)
       and contacts.all_changes(before.contacts, (_, _, _) => false)
+      and phone_calls.all_changes(before.phone_calls, (_, _, _) => false)
     kept_observers =
       tx.keeps_rule("an observer changes no candidate", is_recruiter or same_candidates)
     proved require kept_observers

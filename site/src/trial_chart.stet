@@ -39,7 +39,9 @@ pub view ReadyByWeek(roster: Roster, tried: Date, on.pick: Date) {
 fn weeks_around(roster: Roster) -> List<Date> {
   var days = List<Date>()
   for week in -weeks_before..=weeks_after {
-    if roster.academy.starts.plus_days(week * 7) is some(day) and day >= roster.today { days.push(day) }
+    if roster.academy.starts.plus_days(week * 7) is some(day) and day >= roster.today {
+      days.push(day)
+    }
   }
 
   days

@@ -1,0 +1,39 @@
+// Who should be called back, for what, and when.
+import time { Date }
+import ./period { is_within }
+import ./readiness { Check, gaps, has_valid_pass }
+import ./roster { Entry, Roster }
+
+// The required checks whose passes won't last. A missing pass isn't a retake, but a recruit who
+// already has a seat has to be called about that too.
+pub fn checks_to_retake(roster: Roster, entry: Entry) -> List<Check> {
+  // Nobody is sent to retake a check that they already hold for the start date.
+  claim every check in result {
+    not has_valid_pass(check, entry.passes, roster.academy.starts)
+  }
+
+  if not entry.is_on_list() { return [] }
+  starts = roster.academy.starts
+  gaps(roster.checks, entry.passes, starts).filter(check => {
+    entry.status is :appointed or check.standing(entry.passes, starts) is :expired(_)
+  })
+}
+
+// The first day on which a retake is worth doing. The last is the start date.
+pub fn first_useful_day(roster: Roster, check: Check) -> Date {
+  claim every day: Date {
+    (result <= day <= roster.academy.starts)
+      == (day >= roster.today and is_within(check.period, day, roster.academy.starts))
+  }
+
+  max(roster.today, check.period.earliest_pass(roster.academy.starts))
+}
+
+// Says why a retake that's booked for `day` wouldn't help. A good booking can go bad when the
+// start moves, so this is worked out afresh each time.
+pub fn booking_problem(roster: Roster, check: Check, day: Date) -> Literal? {
+  if day < roster.today { return "no pass was recorded" }
+  if day > roster.academy.starts { return "that's after the start" }
+  if day < first_useful_day(roster, check) { return "that's too early to last" }
+  none
+}

@@ -1,0 +1,85 @@
+// The retakes that recruiters have to arrange, and the calls that they've made about them.
+import calls { Seen }
+import time { Date }
+import server/backend { Now, Tx, User }
+import ../share/readiness { Check, Pass }
+import ../share/retakes { checks_to_retake }
+import ../share/roster { Entry }
+import ./access
+import ./account
+import ./candidates { Details, details_of, refuse_if_off_list }
+import ./history { date_text }
+import ./state { PhoneCall, State }
+
+pub type Outcome = state.Outcome
+
+pub data LastCall { outcome: Outcome, at: Moment, who: Text }
+
+// One retake. An observer gets no `details`.
+pub data CallBack { entry: Entry, check: Check, details: Details?, last_call: LastCall? }
+
+export query list(user: User, db: State, now: Now) -> List<CallBack> {
+  roster = access.roster(db, user, now) else return []
+  roster.entries.flat_map(entry => checks_to_retake(roster, entry).map(check => CallBack {
+    entry,
+    check,
+    details: details_of(db, user, entry.id),
+    last_call: last_call(db, user, entry, check.id),
+  }))
+}
+
+// `seen` keeps an old screen's "no answer" from replacing a booking that someone has just made.
+export mutation log_call(
+  user: User,
+  edit db: State,
+  edit tx: Tx,
+  id: Text,
+  check_id: Text,
+  seen: Seen<LastCall?>,
+  outcome: Outcome,
+) {
+  check = access.find_check(db, user, check_id, :recruit)
+  candidate = access.candidate(db, user, id, :recruit)
+  refuse_if_off_list(candidate)
+  seen.check_unchanged(
+    last_call(db, user, candidate.entry(id), check_id),
+    message: "Someone has just logged another call about this. Read that first.",
+  )
+  if outcome is :booked(day) and day < db.today(tx.now) {
+    fail calls.invalid("That day has gone by. If they passed on it, record the pass instead.")
+  }
+
+  about_pass = newest_pass(candidate.passes, check_id)
+  db.phone_calls.put((id, check_id), PhoneCall {
+    outcome,
+    at: tx.now,
+    user_id: user.id,
+    about_pass,
+  })
+
+  history.record(
+    edit db,
+    edit tx,
+    "Called about {check.name}: {describe(outcome)}",
+    candidate_id: id,
+  )
+}
+
+// A newer pass settles a call, so that it isn't taken for one about the next retake.
+fn last_call(db: State, user: User, entry: Entry, check_id: Str) -> LastCall? {
+  call = try access.phone_call(db, user, entry.id, check_id)
+  if call.about_pass != newest_pass(entry.passes, check_id) { return none }
+  LastCall { outcome: call.outcome, at: call.at, who: account.name_of(db, call.user_id) }
+}
+
+fn newest_pass(passes: [Pass], check_id: Str) -> Date? {
+  passes.filter(pass => pass.check_id == check_id).map(pass => pass.passed_on).max()
+}
+
+fn describe(outcome: Outcome) -> Text {
+  match outcome {
+    :no_answer => "no answer"
+    :left_message => "left a message"
+    :booked(day) => "booked for {date_text(day)}"
+  }
+}

@@ -1,0 +1,69 @@
+import tasks
+import server/scenarios { TestClient }
+import ../share/period { date }
+import ./academy { set_start }
+import ./appointments { give_seat }
+import ./checks { check_named }
+import ./main { play }
+import ./passes { record_pass, strike_pass }
+import ./people { observer, recruiter }
+import ./sample { Sample, sample_list }
+
+with scenarios
+
+// The first call about someone's fitness test.
+pub fn calling(user: TestClient, id: Str, outcome: Outcome) -> calls.ExportCall<()> {
+  Server.call_backs.log_call(id, check_named(user, "Fitness test").id, Seen.of(none), outcome)
+}
+
+fn to_call(user: TestClient) -> List<Text> {
+  user.send(Server.call_backs.list()).map(it => "{it.entry.name}: {it.check.name}").sorted()
+}
+
+test "the call-backs are for passes that won't last, and for whatever a recruit lacks" {
+  play(() => {
+    Sample { chief, ana, cy, .. } = sample_list()
+    expect to_call(chief) == ["Cy Dunn: Fitness test", "Dee Okafor: Interview"]
+    record_pass(chief, cy, "Fitness test", "2027-03-01")
+    give_seat(chief, ana)
+    strike_pass(chief, ana, "Interview", "2026-10-01")
+
+    // Fay's fitness test ends before this too, but she has withdrawn.
+    set_start(chief, "2027-05-15")
+    expect to_call(chief)
+      == ["Ana Ruiz: Interview", "Ben Cho: Fitness test", "Dee Okafor: Interview"]
+  })
+}
+
+test "of two recruiters who log a call at once, the second is asked to read the first's" {
+  play(() => {
+    (cy, users) = (sample_list().cy, [recruiter("rae"), recruiter("raj")])
+    call = calling(users[0], cy, :no_answer)
+    replies = tasks.map_index(2, i => users[i].post_call(call))
+    expect replies.count(reply => reply.status() == 200) == 1
+    expect replies.count(reply => reply.contains("has just logged another call")) == 1
+  })
+}
+
+test "no call is logged by an observer, for someone who has withdrawn, or for a day gone by" {
+  play(() => {
+    Sample { chief, cy, fay, .. } = sample_list()
+    expect observer("olu").send(calling(chief, cy, :no_answer)) fails e and e.kind is :forbidden
+    expect chief.send(calling(chief, fay, :no_answer)) fails e
+      and e.message == "Fay Novak has withdrawn."
+    expect chief.send(calling(chief, cy, :booked(date("2027-02-28")))) fails e
+      and e.message.starts_with("That day has gone by")
+  })
+}
+
+test "a booking is forgotten once there's a newer pass, but not for an older one" {
+  play(() => {
+    Sample { chief, cy, .. } = sample_list()
+    chief.send(calling(chief, cy, :booked(date("2027-03-01"))))
+    (passed_on, is_kept) = each(("2027-03-01", false), ("2026-01-01", true))
+    record_pass(chief, cy, "Fitness test", passed_on)
+    set_start(chief, "2027-09-15")
+    expect to_call(chief).has("Cy Dunn: Fitness test")
+    expect chief.send(Server.call_backs.list()).any(it => it.last_call is not none) == is_kept
+  })
+}
