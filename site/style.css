@@ -26,6 +26,7 @@
 .account small { display: block; color: var(--muted-foreground); text-transform: capitalize }
 
 /* Forms */
+dialog { white-space: normal; text-align: start }  /* One in a table would inherit its cell's. */
 .form-card { max-width: 30rem }
 .field-pair { display: grid; grid-template-columns: 1fr 1fr; gap: 1rem; align-items: start }
 .date-picker { display: flex; flex-wrap: wrap; gap: 1rem 2rem }
@@ -39,6 +40,7 @@
 .mark.ending { color: var(--ending); font-weight: 600 }
 .mark.ended { color: var(--ended); font-weight: 600 }
 .mark.missing { color: var(--muted-foreground) }
+.two-lines { display: grid; gap: 0.1rem; padding-block: 0.25rem }
 .badges { display: inline-flex; gap: 0.35rem }
 a.name { color: inherit; font-weight: 600; text-decoration: none }
 a.name:hover { text-decoration: underline }

@@ -5,6 +5,7 @@ import site
 import ./layout { Layout }
 import ./academy_screen
 import ./account_screen
+import ./call_backs_screen
 import ./candidate_screen
 import ./checks_screen
 import ./history_screen

@@ -30,6 +30,9 @@ pub view Shell(children: view()) in Layout {
       <a class="brand" href="/"><Icon name={icons.flame}/>"Academy Day"</a>
       <nav>
         <a href="/" aria-current={current_if("")}><Icon name={icons.list_checks}/>"Readiness"</a>
+        <a href="/call-backs" aria-current={current_if("call-backs")}>
+          <Icon name={icons.phone_call}/>"Call-backs"
+        </a>
         <a href="/try" aria-current={current_if("try")}>
           <Icon name={icons.calendar_search}/>"Try a date"
         </a>

@@ -33,12 +33,13 @@ pub view StandingMark(standing: Standing, today: Date) {
   }
 }
 
-pub view ContactLinks(details: Details) {
+// With `is_brief`, the email address only shows if there's no phone number.
+pub view ContactLinks(details: Details, is_brief: Bool = false) {
   <p class="contact">
     if not details.phone.is_blank() {
       <a href="tel:{details.phone}"><Icon name={icons.phone}/>{details.phone}</a>
     }
-    if not details.email.is_blank() {
+    if not details.email.is_blank() and (not is_brief or details.phone.is_blank()) {
       <a href="mailto:{details.email}"><Icon name={icons.mail}/>{details.email}</a>
     }
   </p>

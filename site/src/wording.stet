@@ -1,7 +1,8 @@
 // Phrases that several screens use.
 import locale
 import time { Date }
-import ../../share/readiness { gaps }
+import ../../share/readiness { Check, gaps }
+import ../../share/retakes { first_useful_day }
 import ../../share/roster { Entry, Roster }
 
 pub fn days_between(a: Date, b: Date) -> Text {
@@ -20,6 +21,19 @@ pub fn outlook(roster: Roster, entry: Entry) -> Text {
   if roster.days_to_spare(entry) is some(days) { return "{days.with_noun("day", "days")} to spare" }
   lacking = gaps(roster.checks, entry.passes, roster.academy.starts).map(check => Text(check.name))
   if lacking.is_empty() { "No check is required yet" } else { "Needs {locale.list(lacking)}" }
+}
+
+// The days on which a retake would be valid for the start date.
+pub fn retake_window(roster: Roster, check: Check) -> Text {
+  (first, last) = (first_useful_day(roster, check), roster.academy.starts)
+  if first > last { return "Too late for this class" }
+  opens: Text = if first == roster.today { "Now" } else { short_date(first, roster.today) }
+  "{opens} to {short_date(last, roster.today)}"
+}
+
+// Leaves out the year if it's this one.
+pub fn short_date(day: Date, today: Date) -> Text {
+  locale.date(day, if day.year == today.year { :month_and_day } else { :medium })
 }
 
 pub fn by_name(take entries: List<Entry>) -> List<Entry> {

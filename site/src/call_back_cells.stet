@@ -1,0 +1,95 @@
+// The cells of one retake's row.
+import calls
+import locale
+import ../../share/readiness { Check }
+import ../../share/retakes { booking_problem }
+import ../../share/roster { Roster }
+import ../../src/call_backs { CallBack }
+import ./call_form { CallForm }
+import ./marks { ContactLinks, SeatBadge, StandingMark }
+import ./pass_forms { PassForm }
+import ./wording
+
+pub view Who(call_back: CallBack) {
+  <div class="two-lines">
+    <span class="badges">
+      <a class="name" href="/candidates/{call_back.entry.id}">{call_back.entry.name}</a>
+      <SeatBadge status={call_back.entry.status}/>
+    </span>
+    if call_back.details is some(details) { <ContactLinks details={details} is_brief={true}/> }
+  </div>
+}
+
+pub view What(roster: Roster, call_back: CallBack) {
+  live standing = call_back.check.standing(call_back.entry.passes, roster.academy.starts)
+
+  <div class="two-lines">
+    <span class="check-name">{call_back.check.name}</span>
+    <small><StandingMark standing={@standing} today={roster.today}/></small>
+  </div>
+}
+
+pub view When(roster: Roster, check: Check) {
+  <span class="window">{wording.retake_window(roster, check)}</span>
+}
+
+pub view LatestCall(roster: Roster, call_back: CallBack) {
+  <div class="two-lines latest-call">
+    if call_back.last_call is some(call) {
+      match call.outcome {
+        :no_answer => <span>"No answer"</span>
+        :left_message => <span>"Left a message"</span>
+        :booked(day) => {
+          booking = "Booked for {wording.short_date(day, roster.today)}"
+          if booking_problem(roster, call_back.check, day) is some(problem) {
+            <span class="danger">"{booking}, but {problem}"</span>
+          } else {
+            <span class="success">{booking}</span>
+          }
+        }
+      }
+      <small class="muted">"{call.who}, {locale.moment_date(call.at, :month_and_day)}"</small>
+    } else {
+      <span class="muted">"Not called yet"</span>
+    }
+  </div>
+}
+
+pub view Actions(roster: Roster, call_back: CallBack) {
+  live entry = call_back.entry
+  live check = call_back.check
+  live decision = calls.deciding_on(call_back.last_call)
+  var is_logging = false
+  var is_recording = false
+
+  <span class="badges">
+    <button
+      class="small"
+      aria-label="Log call to {@entry.name} about {@check.name}"
+      on.click={@is_logging = true}
+    >
+      "Log call"
+    </button>
+    <button
+      class="small"
+      aria-label="Record pass of {@check.name} for {@entry.name}"
+      on.click={@is_recording = true}
+    >
+      "Record pass"
+    </button>
+  </span>
+  if @is_logging {
+    <CallForm
+      roster={roster}
+      call_back={call_back}
+      on.log={
+        await Server.call_backs.log_call(@entry.id, @check.id, @decision.seen, value)
+        @is_logging = false
+      }
+      on.close={@is_logging = false}
+    />
+  }
+  if @is_recording {
+    <PassForm entry={@entry} check={@check} today={roster.today} on.close={@is_recording = false}/>
+  }
+}

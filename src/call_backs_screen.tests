@@ -1,0 +1,76 @@
+import test_tabs { css }
+import server/scenarios { wait }
+import ../share/period { date }
+import ../share/readiness { Terms }
+import ./academy { set_start }
+import ./appointments { give_seat }
+import ./call_backs { calling }
+import ./checks { set_terms, set_up_academy }
+import ./main { play }
+import ./people { observer, recruiter }
+import ./sample { Sample, sample_list }
+
+with scenarios, test_tabs
+
+test "a recruiter books a retake, and recording the pass takes it off the list" {
+  play(() => {
+    _ = sample_list()
+    tab = recruiter("rae").open_tab("/call-backs")
+    expect tab.texts(css("tbody .mark")) == ["Ends May 2, 2027", "Ended Feb 9, 2027"]
+    expect tab.texts(css(".contact")) == ["555-0100", "555-0100"]
+    tab.click("Log call to Dee Okafor about Interview")
+    tab.click("Log the call")
+    tab.click("Log call to Cy Dunn about Fitness test")
+    tab.type("How it went", "Booked a retake")
+    tab.type("Booked for", "2027-05-04")
+    expect tab.is_visible("A pass on that day wouldn't count, since that's after the start.")
+    tab.type("Booked for", "2027-05-03")
+    tab.click("Log the call")
+    expect tab.texts(css(".latest-call > *"))
+      == ["Booked for May 3", "rae, Mar 1", "No answer", "rae, Mar 1"]
+    expect tab.is_visible("2 retakes due by May 3, 2027, for 2 candidates. 1 booked so far.")
+
+    tab.click("Record pass of Fitness test for Cy Dunn")
+    tab.click("Record")
+    expect tab.texts(css("tbody .name")) == ["Dee Okafor"]
+  })
+}
+
+test "a recruit with a seat comes first, and an observer gets no numbers or buttons" {
+  play(() => {
+    Sample { chief, gus, .. } = sample_list()
+    give_seat(chief, gus)
+    set_start(chief, "2027-06-01")
+    tab = observer("olu").open_tab("/call-backs")
+    expect tab.texts(css("tbody .name"))
+      == ["Gus Patel", "Ben Cho", "Cy Dunn", "Dee Okafor", "Dee Okafor"]
+    expect tab.texts(css(".check-name"))
+      == ["Interview", "Fitness test", "Fitness test", "Fitness test", "Interview"]
+    expect tab.is_visible("5 retakes due by Jun 1, 2027, for 4 candidates. 0 booked so far.")
+    expect tab.count(css("tbody button")) == 0 and not tab.received_text().contains("555-")
+  })
+}
+
+test "a booking is flagged once it's too early to last, or has gone by with no pass" {
+  play(() => {
+    Sample { chief, cy, .. } = sample_list()
+    chief.send(calling(chief, cy, :booked(date("2027-03-01"))))
+    tab = chief.open_tab("/call-backs")
+    expect tab.is_visible("Booked for Mar 1") and tab.texts(css(".window"))[0] == "Now to May 3"
+
+    set_terms(chief, Terms { name: "Fitness test", length: 63, unit: :days })
+    wait(15s)
+    expect tab.is_visible("Booked for Mar 1, but that's too early to last")
+    expect tab.texts(css(".window"))[0] == "Mar 2 to May 3" and tab.screen().contains("0 booked")
+
+    tab.close()
+    wait(15h)
+    expect chief.open_tab("/call-backs").is_visible("Booked for Mar 1, but no pass was recorded")
+  })
+}
+
+test "an empty list says so" {
+  play(() => {
+    expect set_up_academy().open_tab("/call-backs").is_visible("Nobody needs to be called back.")
+  })
+}
