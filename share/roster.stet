@@ -15,7 +15,8 @@ pub data Academy { name: Name, starts: Date, seats: Seats, time_zone: Text }
 // Everyone may see all of it, and the chief sets all of it.
 pub Academy is Json
 
-pub type Status = waiting | withdrawn | appointed
+// Someone is `appointed` while they have a seat, and `enrolled` once their class has begun.
+pub type Status = waiting | withdrawn | appointed | enrolled
 
 // Why someone withdrew. These are fixed, to keep anything personal out of the history.
 pub table Reason | words: Str {
@@ -38,9 +39,10 @@ pub table Verdict | label: Str {
   needs_retake    | "Needs a retake"
   still_testing   | "Still testing"
   withdrawn       | "Withdrawn"
+  enrolled        | "Enrolled"
 }
 
-pub fn Entry.is_on_list(self) -> Bool { @status is not :withdrawn }
+pub fn Entry.is_on_list(self) -> Bool { @status is :waiting | :appointed }
 
 pub fn Roster.is_ready_on(self, entry: Entry, day: Date) -> Bool {
   entry.is_on_list() and is_ready(@checks, entry.passes, day)
@@ -55,7 +57,8 @@ pub fn Roster.verdict(self, entry: Entry) -> Verdict {
     == (entry.status is :waiting | :appointed
       and is_qualified(@checks, entry.passes, @academy.starts))
 
-  if not entry.is_on_list() { return :withdrawn }
+  if entry.status is :withdrawn { return :withdrawn }
+  if entry.status is :enrolled { return :enrolled }
   if @is_ready_on(entry, @academy.starts) { return :ready }
   if @required_standings(entry).any(it => it is :expired(_)) {
     :needs_retake

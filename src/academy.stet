@@ -44,7 +44,7 @@ export mutation move_start(user: User, edit db: State, edit tx: Tx, seen: Seen<M
   revise(edit db, edit tx, saved, Academy { ..saved, starts: seen.value.to })
 }
 
-fn plan(edit db: State, edit tx: Tx, academy: Academy) {
+pub fn plan(edit db: State, edit tx: Tx, academy: Academy) {
   check_time_zone(academy)
   db.academy = academy
   check_not_past(db, tx, academy)

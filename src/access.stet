@@ -6,7 +6,7 @@ import server/private_rows
 import ../share/readiness { Check }
 import ../share/roster { Academy, Roster }
 import ./roles { Role }
-import ./state { Candidate, Contact, Event, PhoneCall, State }
+import ./state { Candidate, Contact, Event, PastClass, PhoneCall, State }
 
 // Every account may look at the list, since only the chief's invitation makes one.
 pub table Right | least_role: Role | refusal: Str {
@@ -53,8 +53,15 @@ pub fn find_check(db: State, user: User, id: Str, right: Right) -> Check {
 
 pub fn roster(db: State, user: User, now: Moment) -> Roster? {
   permit(user, :look)
-  entries = db.candidates.all().map(row => row.value().entry(row.key()))
+  var entries = db.candidates.all().map(row => row.value().entry(row.key()))
+  entries.retain(entry => entry.status != :enrolled)
   Roster { today: db.today(now), academy: try db.academy, checks: db.checks, entries }
+}
+
+// Gives the newest first.
+pub fn past_classes(db: State, user: User) -> List<(Text, PastClass)> {
+  permit(user, :look)
+  db.past_classes.all().reversed().to_list()
 }
 
 pub fn phone_call(db: State, user: User, candidate_id: Str, check_id: Str) -> PhoneCall? {

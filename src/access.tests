@@ -7,6 +7,7 @@ import ./appointments { appointing }
 import ./call_backs { calling }
 import ./candidates { as_seen, Details }
 import ./checks { set_up_academy }
+import ./classes { enrolling }
 import ./main { play }
 import ./people { invited, observer, recruiter, the_chief }
 import ./sample { add_tested }
@@ -60,10 +61,12 @@ fn try_writes(outsiders: [TestClient], id: Str) {
   for outsider in outsiders {
     _ = outsider.post_call(Server.academy.plan_first(class_27()))
     _ = outsider.post_call(Server.academy.update(Edit.of(class_27(), class_27())))
+    _ = outsider.post_call(Server.candidates.withdraw(id, as_seen(chief, id), :mistake))
     _ = outsider.post_call(Server.candidates.reinstate(id, as_seen(chief, id)))
     _ = outsider.post_call(Server.appointments.take_back(id, as_seen(chief, id)))
     _ = outsider.post_call(moving(chief, "2027-06-01"))
     _ = outsider.post_call(calling(chief, id, :no_answer))
+    _ = outsider.post_call(enrolling(chief))
     _ = outsider.post_call(appointing(chief, id))
   }
 }
@@ -76,7 +79,7 @@ const not_for_strangers = """
 const not_for_observers: Text = """
   {not_for_strangers} /_calls/account/*
   /_calls/academy/roster /_calls/academy/time_zones /_calls/checks/list /_calls/history/*
-  /_calls/candidates/profile /_calls/call_backs/list
+  /_calls/candidates/profile /_calls/call_backs/list /_calls/classes/past
   """
 
 const not_for_recruiters: Text =

@@ -16,7 +16,10 @@ pub data Profile { entry: Entry, roster: Roster, details: Details?, history: Lis
 
 export query profile(user: User, db: State, now: Now, id: Text) -> Profile {
   candidate = access.candidate(db, user, id, :look)
-  (academy, checks) = (access.academy(db, user, :look), access.checks(db, user))
+  their_class =
+    access.past_classes(db, user).first_where(it => it.1.recruit_ids.has(id)).map(it => it.1)
+  academy = their_class?.academy else access.academy(db, user, :look)
+  checks = their_class?.checks else access.checks(db, user)
   Profile {
     entry: candidate.entry(id),
     roster: Roster { today: db.today(now), academy, checks, entries: [] },
@@ -102,6 +105,9 @@ export mutation reinstate(
 
 pub fn refuse_if_off_list(candidate: Candidate) {
   if candidate.status is :withdrawn { fail calls.invalid("{candidate.name} has withdrawn.") }
+  if candidate.status is :enrolled {
+    fail calls.invalid("{candidate.name} has been enrolled, so that can't be changed.")
+  }
 }
 
 // People are picked by name on every screen, so two alike would soon get each other's passes.

@@ -12,7 +12,7 @@ pub fn add_candidate(user: TestClient, name: Str) -> Text {
 }
 
 pub fn entry_of(user: TestClient, id: Str) -> Entry {
-  current_roster(user).entries.first_where(entry => entry.id == id) else panic("not listed")
+  user.send(Server.candidates.profile(id)).entry
 }
 
 pub fn as_seen(user: TestClient, id: Str) -> Seen<Text> { Seen.of(entry_of(user, id).revision) }

@@ -8,6 +8,7 @@ import ./appointments
 import ./call_backs
 import ./candidates
 import ./checks
+import ./classes
 import ./history
 import ./passes
 import ./people
@@ -28,6 +29,7 @@ pub fn add(edit router: backend.Router) {
   call_backs.add_routes(edit router)
   candidates.add_routes(edit router)
   checks.add_routes(edit router)
+  classes.add_routes(edit router)
   history.add_routes(edit router)
   passes.add_routes(edit router)
   people.add_routes(edit router)

@@ -21,6 +21,28 @@ pub fn only_the_ready_are_appointed(before: State, after: State, today: Date) ->
   })
 }
 
+// Enrolling a class also plans the next, so this goes by the academy as it was before.
+pub fn enrollment_is_earned_and_final(
+  before: State,
+  after: State,
+  at: Moment,
+  is_chief: Bool,
+) -> Bool {
+  after.candidates.all_changes(before.candidates, (_, was, now) => {
+    if was?.status == :enrolled {
+      return now?.status == :enrolled and now?.passes == was?.passes
+    }
+
+    candidate = now else return true
+    if candidate.status != :enrolled { return true }
+    academy = before.academy else return false
+    is_chief
+      and was?.status == :appointed
+      and academy.starts <= before.today(at)
+      and is_ready(before.checks, candidate.passes, academy.starts)
+  })
+}
+
 // A proof starts from any rows at all, so this says that a class can't become overfull.
 pub fn seats_suffice(before: State, after: State) -> Bool {
   is_overfull(before) or not is_overfull(after)

@@ -46,6 +46,9 @@ pub type Outcome = no_answer | left_message | booked(Date)
 // `about_pass` is the date of their newest pass of that check, when the call was made.
 pub data PhoneCall { outcome: Outcome, at: Moment, user_id: Text, about_pass: Date? }
 
+// This keeps the checks as they were, which the chief may have changed since.
+pub data PastClass { academy: Academy, checks: List<Check>, recruit_ids: List<Text> }
+
 pub data Event { at: Moment, user_id: Text, text: Text }
 pub data EventIndexes { id: store.Index<Text> }
 
@@ -57,6 +60,7 @@ pub type State {
   pub names: store.Table<Text, Name> = store.Table(),  // The users' names, by user id.
   pub academy: Academy? = none,
   pub checks: List<Check> = [],
+  pub past_classes: store.Table<Text, PastClass> = store.Table(),
   pub candidates: store.Table<Text, Candidate, store.InMemory, CandidateIndexes> = store.Table(),
   pub contacts: store.Table<Text, Private<Contact>> = store.Table(),  // By candidate id.
 
@@ -99,7 +103,8 @@ pub State is saved_state.Stored {
   // the prover show that no mutation can break that rule, including any that's added later.
   fn rules(before: State, after: State, edit tx: saved_state.Tx) {
     // A new field won't compile until it's listed here, which is the time to give it a rule.
-    State { names, academy, checks, candidates, contacts, phone_calls, history: _ } = after
+    State { names, academy, checks, past_classes, candidates, contacts, phone_calls, history: _ } =
+      after
     is_chief = tx.role >= Role.chief.rank()
     is_recruiter = tx.role >= Role.recruiter.rank()
     today = after.today(tx.now)
@@ -107,7 +112,9 @@ pub State is saved_state.Stored {
     only_own_name = names.all_changes(before.names, (id, _, _) => id == tx.user_id)
     tx.guard_rule("only the chief can set someone else's name", only_own_name or is_chief)
 
-    same_terms = academy == before.academy and checks == before.checks
+    same_terms = academy == before.academy
+      and checks == before.checks
+      and past_classes.all_changes(before.past_classes, (_, _, _) => false)
     kept_terms = tx.keeps_rule("only the chief sets the terms", is_chief or same_terms)
     proved require kept_terms
 
@@ -135,6 +142,12 @@ pub State is saved_state.Stored {
       rules.seats_suffice(before, after),
     )
     proved require kept_seats
+
+    kept_enrollment = tx.keeps_rule(
+      "only a recruit who was ready on the day is enrolled, and that's final",
+      rules.enrollment_is_earned_and_final(before, after, tx.now, is_chief),
+    )
+    proved require kept_enrollment
 
     kept_start = tx.keeps_rule(
       "the start date is never moved into the past",

@@ -9,6 +9,7 @@ fn sample_state() -> State {
   sample.candidates.insert("ana", Candidate { name: "Ana" })
   sample.candidates.insert("ben", Candidate { name: "Ben", status: :appointed })
   sample.candidates.insert("fay", Candidate { name: "Fay", status: :withdrawn })
+  sample.candidates.insert("gus", Candidate { name: "Gus", status: :enrolled })
   sample.history.insert(("ana", "1"), event_by("me"))
   sample
 }
@@ -110,4 +111,15 @@ test "a class never has more recruits than seats" {
     force(edit db, "ana", :appointed, just_in_time())
     db.academy = Academy { ..class_27(), seats: 1 }
   }) == "a class never has more recruits than seats"
+}
+
+test "only a recruit who was ready on the day is enrolled, and that's final" {
+  rule = "only a recruit who was ready on the day is enrolled, and that's final"
+  (eve, day) = ("2027-05-02", "2027-05-03")
+  expect broken_by(:chief, day, db => force(edit db, "ben", :enrolled, just_in_time())) is none
+  expect broken_by(:chief, eve, db => force(edit db, "ben", :enrolled, just_in_time())) == rule
+  expect broken_by(:chief, day, db => force(edit db, "ben", :enrolled)) == rule
+  expect broken_by(:chief, day, db => force(edit db, "ana", :enrolled, just_in_time())) == rule
+  expect broken_by(:chief, day, db => force(edit db, "gus", :enrolled, just_in_time())) == rule
+  expect broken_by(:chief, day, db => force(edit db, "gus", :withdrawn)) == rule
 }
