@@ -41,6 +41,11 @@ export mutation enroll(user: User, edit db: State, edit tx: Tx, seen: Seen<Roll>
   }
 
   for id in recruit_ids {
+    // The history only grows, so each event that's added here is new.
+    invariant every key: (Text, Text) {
+      if (old db).history.row(key) is not none { db.history.row(key) is not none }
+    }
+
     var candidate = access.candidate(db, user, id, :command)
     if not is_ready(db.checks, candidate.passes, academy.starts) {
       reasons = reasons_not_ready(db, candidate, academy.starts)
