@@ -48,6 +48,13 @@ a.name:hover { text-decoration: underline }
 .contact a { display: inline-flex; align-items: center; gap: 0.4em; text-decoration: none }
 
 /* Signing in */
+.porch { display: grid; grid-template-columns: 1fr 1fr; min-height: 100dvh }
+.porch > header { display: grid; align-content: center; gap: 1rem; padding: 2rem 12%; background: var(--navy); color: white }
+.porch > header svg { width: 3.5rem; height: 3.5rem; color: var(--ember) }
+.porch > header strong { font-size: clamp(1.75rem, 4vw, 3rem); line-height: 1.1; letter-spacing: -0.02em }
+.porch > header p { max-width: 26rem; font-size: 1.1rem; color: #c3cee0 }
+.porch > main { place-self: center; width: min(24rem, 100% - 2rem); padding-block: 2rem }
+@media (width < 48rem) { .porch { grid-template: auto 1fr / 1fr } }
 .sign-in { width: 100%; max-width: 24rem; margin-inline: auto }
 .signed-out { visibility: hidden }
 .sign-in-again { width: 26rem; border: 0; background: none; box-shadow: none }

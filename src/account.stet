@@ -1,14 +1,17 @@
 // Signing in, and a user's own account.
-import server/backend { Password, Session, User }
+import calls { Edit }
+import server/backend { Password, Session, Tx, User }
+import ../share/roster { Name }
 import ./access
+import ./history
 import ./roles
 import ./roles { Role }
 import ./state { database, State }
 
 // The page offers a button only if one of these says that the server would allow it.
-pub data Me { name: Text, role: Role, may_recruit: Bool, may_command: Bool }
+pub data Me { name: Name, role: Role, may_recruit: Bool, may_command: Bool }
 
-pub fn name_of(db: State, user_id: Str) -> Text { db.names.get(user_id) else "" }
+pub fn name_of(db: State, user_id: Str) -> Name { db.names.get(user_id) else "Unknown" }
 
 export query me(user: User, db: State) -> Me {
   Me {
@@ -17,6 +20,19 @@ export query me(user: User, db: State) -> Me {
     may_recruit: access.may(user, :recruit),
     may_command: access.may(user, :command),
   }
+}
+
+export mutation rename(user: User, edit db: State, edit tx: Tx, change: Edit<Name>) -> Name {
+  saved = name_of(db, user.id)
+  name = change.over(saved)
+  db.names.put(user.id, name)
+
+  // The history shows current names, so it has to show that one has changed.
+  if name != saved {
+    history.record(edit db, edit tx, "Changed their own name from {saved} to {name}")
+  }
+
+  name
 }
 
 export mutation sign_in(edit session: Session, email: Text, password: Password) by anyone {

@@ -35,3 +35,14 @@ test "signing in takes the right password, which its owner can change" with scen
     expect tab.is_visible("Your password has been changed.")
   })
 }
+
+test "a user changes their name, and the history says so" with scenarios, test_tabs {
+  play(() => {
+    tab = recruiter("rae").open_tab("/account")
+    tab.type("Your name", "Rae Lindqvist")
+    tab.click("Save name")
+    tab.click("History")
+    expect tab.is_visible("Changed their own name from rae to Rae Lindqvist")
+    expect not tab.is_visible("People")
+  })
+}

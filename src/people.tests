@@ -27,8 +27,9 @@ fn id_of(chief: TestClient, name: Str) -> Text {
 
 test "the chief invites another chief, demotes them, and disables them" with scenarios, test_tabs {
   play(() => {
-    (office, since) = (the_chief().open_tab("/account"), checkpoint())
+    (office, since) = (the_chief().open_tab("/"), checkpoint())
     office.click("People")
+    office.click("Invite someone")
     office.type("Their name", "ann")
     office.type("Their email", "ann@example.com")
     office.type("Their role", "chief")
@@ -37,9 +38,11 @@ test "the chief invites another chief, demotes them, and disables them" with sce
 
     ann = signed_in("ann")
     expect ann.send(Server.people.list()).size == 2
-    office.click("Make ann@example.com observer")
+    office.click("Change ann@example.com")
+    office.click("Make observer")
     expect ann.send(Server.people.list()) fails e and e.kind is :forbidden
-    office.click("Disable ann@example.com")
+    office.click("Change ann@example.com")
+    office.click("Disable")
     expect ann.send(Server.people.list()) fails e and e.kind is :signed_out
   })
 }

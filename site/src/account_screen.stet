@@ -1,25 +1,50 @@
 // A user's own account.
+import editing { Draft }
+import widgets/toasts
+import ../../share/roster { Name }
 import ../../src/account
 import ./forms { Field }
 import ./layout { Shell }
 
 view AccountScreen() at "/account" in Shell {
   live me = await Server.account.me()
-  var is_changed = false
 
   <title>"Your account"</title>
-  <nav class="row">
-    <a href="/">"Back"</a>
-    if @me.may_command { <a href="/people">"People"</a> }
-  </nav>
-  <h1>"Your account"</h1>
+  <header>
+    <h1>"Your account"</h1>
+    // A phone's bar has no room for this link.
+    if @me.may_command {
+      <a class="button narrow-only" href="/people">"Manage people"</a>
+    }
+  </header>
+  <NameForm name={@me.name}/>
+  <PasswordForm/>
+}
+
+view NameForm(name: Name) {
+  var draft = Draft.of(name)
+
   <form
-    class="card"
+    class="card form-card"
+    edits={edit @draft}
+    key="name"
     on.submit={
-      @is_changed = false
+      await Server.account.rename(form)
+      toasts.show("Your name has been saved.", kind: :success)
+    }
+  >
+    <Field label="Your name" value={edit @draft} required autocomplete="name"/>
+    <footer><button>"Save name"</button></footer>
+  </form>
+}
+
+view PasswordForm() {
+  <form
+    class="card form-card"
+    on.submit={
       await Server.account.change_password(form)
       form.reset()
-      @is_changed = true
+      toasts.show("Your password has been changed.", kind: :success)
     }
   >
     <Field
@@ -36,9 +61,6 @@ view AccountScreen() at "/account" in Shell {
       required
       autocomplete="new-password"
     />
-    <button class="primary">"Change password"</button>
-    <p role="status">
-      if @is_changed { "Your password has been changed." }
-    </p>
+    <footer><button>"Change password"</button></footer>
   </form>
 }

@@ -1,8 +1,7 @@
 // The page. Each screen is a view with an address. To add one, write it in a file of its own and
 // import that file here.
 import calls { CallError }
-import site
-import ./layout { Layout }
+import ./layout { Porch }
 import ./academy_screen
 import ./account_screen
 import ./call_backs_screen
@@ -15,15 +14,14 @@ import ./reset_screens
 import ./sign_in { SignInForm }
 import ./trial_screen
 
-// The page's settings, which an ordinary app leaves as they are.
-const config = site.Config {}
-
 // This takes a screen's place if there's no such address, or if a query that the screen awaits is
 // refused.
-view ErrorPage(error: CallError) at else in Layout {
+view ErrorPage(error: CallError) at else in Porch {
   // If a session has just ended, the layout is already offering a sign-in.
   if error.kind is :signed_out and not Server.session_ended {
+    <h1>"Welcome back"</h1>
     <SignInForm/>
+    <p class="muted">"To get an account, ask your hiring chief for an invitation."</p>
   } else {
     <h1>{error.message}</h1>
     <a href="/">"Go to the list"</a>

@@ -29,22 +29,15 @@ pub view Shell(children: view()) in Layout {
     <header class="dark">
       <a class="brand" href="/"><Icon name={icons.flame}/>"Academy Day"</a>
       <nav>
-        <a href="/" aria-current={current_if("")}><Icon name={icons.list_checks}/>"Readiness"</a>
-        <a href="/call-backs" aria-current={current_if("call-backs")}>
-          <Icon name={icons.phone_call}/>"Call-backs"
-        </a>
-        <a href="/try" aria-current={current_if("try")}>
-          <Icon name={icons.calendar_search}/>"Try a date"
-        </a>
-        <a href="/academy" aria-current={current_if("academy")}>
-          <Icon name={icons.graduation_cap}/>"Academy"
-        </a>
-        <a href="/checks" aria-current={current_if("checks")}>
-          <Icon name={icons.clipboard_check}/>"Checks"
-        </a>
-        <a href="/history" aria-current={current_if("history")}>
-          <Icon name={icons.history}/>"History"
-        </a>
+        <NavLink segment=""><Icon name={icons.list_checks}/>"Readiness"</NavLink>
+        <NavLink segment="call-backs"><Icon name={icons.phone_call}/>"Call-backs"</NavLink>
+        <NavLink segment="try"><Icon name={icons.calendar_search}/>"Try a date"</NavLink>
+        <NavLink segment="academy"><Icon name={icons.graduation_cap}/>"Academy"</NavLink>
+        <NavLink segment="checks"><Icon name={icons.clipboard_check}/>"Checks"</NavLink>
+        <NavLink segment="history"><Icon name={icons.history}/>"History"</NavLink>
+        if @me.may_command {
+          <NavLink segment="people" class="wide-only"><Icon name={icons.users}/>"People"</NavLink>
+        }
       </nav>
       <div class="row account">
         <a href="/account" aria-label="Your account">
@@ -62,7 +55,25 @@ pub view Shell(children: view()) in Layout {
   <toasts.ToastList/>
 }
 
-// The `aria-current` for a link to the screen whose path begins with `segment`.
-fn current_if(segment: Str) -> Literal? {
-  if (router.segments().first() else "") == segment { "page" } else { none }
+view NavLink(segment: Str, children: view(), ...a) {
+  live is_current = (router.segments().first() else "") == segment
+  live address: Href = if segment == "" { "/" } else { "/{segment}" }
+
+  <a href={@address} aria-current={if @is_current { "page" }} ...>
+    children()
+  </a>
+}
+
+// Goes around signing in, and whatever else a visitor can see.
+pub view Porch(children: view()) in Layout {
+  <div class="porch">
+    <header class="dark">
+      <Icon name={icons.flame}/>
+      <strong>"Ready on Academy Day"</strong>
+      <p>
+        "Know whose results will still hold when training begins, and whom to call back before they run out."
+      </p>
+    </header>
+    <main class="stack">children()</main>
+  </div>
 }

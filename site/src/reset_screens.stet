@@ -2,9 +2,9 @@
 import router
 import ../../src/reset
 import ./forms { Field }
-import ./layout { Layout }
+import ./layout { Porch }
 
-view ForgotPassword() at "/forgot-password" in Layout {
+view ForgotPassword() at "/forgot-password" in Porch {
   var is_sent = false
 
   <title>"Forgot your password?"</title>
@@ -29,7 +29,7 @@ view ForgotPassword() at "/forgot-password" in Layout {
 }
 
 // The mailed link is /reset#CODE. Opening a second one in the same tab changes only the code.
-view ChoosePassword() at "/reset" in Layout {
+view ChoosePassword() at "/reset" in Porch {
   var is_set = false
 
   <title>"Choose a password"</title>
