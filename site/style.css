@@ -15,7 +15,9 @@
 }
 
 /* The frame */
+@media print { .shell > header { display: none } }
 .shell > header { background: var(--navy); color: var(--foreground) }
+.shell > header nav { background: var(--navy) }
 .shell > header nav a { color: #c3cee0 }
 .shell > header nav a:hover { background: #ffffff14 }
 .shell > header nav a[aria-current] { background: #ffffff1f; color: white }
@@ -29,12 +31,17 @@
 dialog { white-space: normal; text-align: start }  /* One in a table would inherit its cell's. */
 .form-card { max-width: 30rem }
 .field-pair { display: grid; grid-template-columns: 1fr 1fr; gap: 1rem; align-items: start }
+.labeled { display: grid; gap: 0.4rem }
 .date-picker { display: flex; flex-wrap: wrap; gap: 1rem 2rem }
 .date-picker > :last-child { flex: 1 1 14rem }
 
 /* Totals and marks */
+main > .alert, .seats-taken { max-width: none }
+:is(.alert, .card) + :is(.stats, .seats-taken) { margin-top: 1.75rem }
+.list small { white-space: normal }
 .stats .ready dd:first-of-type { color: var(--valid) }
 .stats .needs_retake dd:first-of-type { color: var(--ending) }
+@media (width > 48rem) { .readiness tr > :not(:first-child, :last-child) { padding-inline: 0.45rem } }
 .mark { display: inline-flex; align-items: center; gap: 0.4em; white-space: nowrap; vertical-align: middle }
 .mark.valid svg { color: var(--valid) }
 .mark.ending { color: var(--ending); font-weight: 600 }

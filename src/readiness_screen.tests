@@ -25,12 +25,12 @@ test "the first screen shows how each candidate stands on the start date" {
       "with a check yet to pass",
     ]
     expect tab.texts(css("tbody tr > *")).chunks(6).map(cells => cells.join(" | ")) == [
-      "Ana Ruiz | Ready | Good to Jun 14, 2028 | Good to Aug 9, 2027 | Good to Sep 30, 2027 | 98",
-      "Ben Cho | Ready | Good to Jun 14, 2028 | Good to May 3, 2027 | Good to Sep 30, 2027 | 0",
-      "Cy Dunn | Needs a retake | Good to Jun 14, 2028 | Ends May 2, 2027 | Good to Sep 30, 2027 | ",
-      "Dee Okafor | Needs a retake | Good to Jun 14, 2028 | Good to May 19, 2027 | Ended Feb 9, 2027 | ",
-      "Eli Marsh | Still testing | Good to Jun 14, 2028 | No pass | No pass | ",
-      "Gus Patel | Ready | Good to Jun 14, 2028 | Good to Jul 19, 2027 | Good to May 17, 2027 | 14",
+      "Ana Ruiz | Ready | To Jun 14, 2028 | To Aug 9 | To Sep 30 | 98",
+      "Ben Cho | Ready | To Jun 14, 2028 | To May 3 | To Sep 30 | 0",
+      "Cy Dunn | Needs a retake | To Jun 14, 2028 | Ends May 2 | To Sep 30 | ",
+      "Dee Okafor | Needs a retake | To Jun 14, 2028 | To May 19 | Ended Feb 9 | ",
+      "Eli Marsh | Still testing | To Jun 14, 2028 | No pass | No pass | ",
+      "Gus Patel | Ready | To Jun 14, 2028 | To Jul 19 | To May 17 | 14",
     ]
   })
 }

@@ -65,7 +65,10 @@ view NavLink(segment: Str, children: view(), ...a) {
 }
 
 // Goes around signing in, and whatever else a visitor can see.
-pub view Porch(children: view()) in Layout {
+pub view PorchLayout(children: view()) in Layout { <Porch>children()</Porch> }
+
+// The error page draws this itself, since it stays in the layout of the screen that it replaces.
+pub view Porch(children: view()) {
   <div class="porch">
     <header class="dark">
       <Icon name={icons.flame}/>

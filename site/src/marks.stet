@@ -6,6 +6,7 @@ import time { Date }
 import ../../share/readiness { Standing }
 import ../../share/roster { Entry, Status, Verdict }
 import ../../src/candidates { Details }
+import ./wording
 
 pub view VerdictBadge(verdict: Verdict) {
   <span class="badge" class.success={verdict is :ready} class.warning={verdict is :needs_retake}>
@@ -17,19 +18,22 @@ pub view SeatBadge(status: Status) {
   if status is :appointed { <span class="badge primary">"Appointed"</span> }
 }
 
-// A pass that's too old for the start date may still be valid `today`.
-pub view StandingMark(standing: Standing, today: Date) {
-  match standing {
-    :valid(last_day) => <span class="mark valid">
-      <Icon name={icons.circle_check}/>"Good to {locale.date(last_day)}"
-    </span>
-    :expired(last_day) if last_day >= today => <span class="mark ending">
-      <Icon name={icons.hourglass}/>"Ends {locale.date(last_day)}"
-    </span>
-    :expired(last_day) => <span class="mark ended">
-      <Icon name={icons.circle_x}/>"Ended {locale.date(last_day)}"
-    </span>
-    :missing => <span class="mark missing"><Icon name={icons.circle_dashed}/>"No pass"</span>
+// A pass that's too old for the start date may still be valid `today`. `is_brief` suits a column.
+pub view StandingMark(standing: Standing, today: Date, is_brief: Bool = false) {
+  if standing.last_day() is some(last_day) {
+    day = if is_brief { wording.short_date(last_day, today) } else { locale.date(last_day) }
+    if standing is :valid(_) {
+      <span class="mark valid">
+        <Icon name={icons.circle_check}/>
+        if is_brief { "To {day}" } else { "Good to {day}" }
+      </span>
+    } else if last_day >= today {
+      <span class="mark ending"><Icon name={icons.hourglass}/>"Ends {day}"</span>
+    } else {
+      <span class="mark ended"><Icon name={icons.circle_x}/>"Ended {day}"</span>
+    }
+  } else {
+    <span class="mark missing"><Icon name={icons.circle_dashed}/>"No pass"</span>
   }
 }
 

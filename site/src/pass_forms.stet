@@ -42,6 +42,7 @@ pub view TestDayForm(roster: Roster, on.close) {
         <label>
           "Check"
           <select name="check_id" required autofocus>
+            <option value="">"Choose one"</option>
             for check in roster.checks { <option value={check.id}>{check.name}</option> }
           </select>
         </label>

@@ -34,13 +34,13 @@ pub view ReadinessTable(roster: Roster, entries: List<Entry>) {
       label = if check.is_required { "{check.name}" } else { "{check.name} (optional)" }
       column(check.id, label, has_data: false)
     })
-    + [column("days_to_spare", "Days to spare", searchable: false)]
+    + [column("days_to_spare", "Days spare", searchable: false)]
   live table = data_table.table(@rows, row => row.id, @columns, default_sort: "name")
 
   <data_table.DataTable
     table={@table}
     label="Candidates"
-    class="pin-first"
+    class="readiness pin-first"
     empty="There's nobody here yet."
   >
     view cell(row, field) {
@@ -48,6 +48,7 @@ pub view ReadinessTable(roster: Roster, entries: List<Entry>) {
         <StandingMark
           standing={check.standing(row.passes, roster.academy.starts)}
           today={roster.today}
+          is_brief={true}
         />
       } else {
         match field {

@@ -2,9 +2,9 @@
 import router
 import ../../src/reset
 import ./forms { Field }
-import ./layout { Porch }
+import ./layout { PorchLayout }
 
-view ForgotPassword() at "/forgot-password" in Porch {
+view ForgotPassword() at "/forgot-password" in PorchLayout {
   var is_sent = false
 
   <title>"Forgot your password?"</title>
@@ -29,7 +29,7 @@ view ForgotPassword() at "/forgot-password" in Porch {
 }
 
 // The mailed link is /reset#CODE. Opening a second one in the same tab changes only the code.
-view ChoosePassword() at "/reset" in Porch {
+view ChoosePassword() at "/reset" in PorchLayout {
   var is_set = false
 
   <title>"Choose a password"</title>

@@ -11,7 +11,7 @@ figcaption { display: flex; justify-content: space-between; gap: 1rem; color: va
 .planned small { color: var(--foreground); font-weight: 600 }
 
 .column { position: absolute; inset: auto 0 0; border-radius: 3px 3px 0 0; background: light-dark(#ccd7e8, #33445f) }
-.column b { position: absolute; inset: auto 0 100%; z-index: 1; text-align: center; font-size: 0.8em; font-weight: 500 }
+.column b { position: absolute; bottom: 100%; left: 50%; translate: -50%; z-index: 1; padding-inline: 0.2em; background: var(--card); font-size: 0.8em; font-weight: 500; white-space: nowrap }
 .week:hover .column { background: light-dark(#9fb3d3, #4a618a) }
 .week.planned .column { background: light-dark(var(--navy), #a9bfe3) }
 .week[aria-pressed=true] .column { background: var(--valid-fill) }
