@@ -79,3 +79,25 @@ test "a recruit whom a delay catches out keeps their seat, and is flagged" {
     expect tab.texts(css(".alert")) == ["Appointed, but no longer ready on the day: Ben Cho."]
   })
 }
+
+test "a new date, period or check shows whom it would send back, before it's saved" {
+  play(() => {
+    tab = sample_list().chief.open_tab("/academy")
+    tab.click("Edit date and seats")
+    expect tab.count(css(".impact")) == 0
+    tab.type("Start date", "2027-05-04")
+    expect tab.texts(css(".impact")) == ["2 would be ready, instead of 3. This sends back Ben Cho."]
+    tab.click("Cancel")
+
+    tab.click("Checks")
+    tab.click("Edit Fitness test")
+    tab.type("Valid for", "7")
+    expect tab.texts(css(".impact")) == ["4 would be ready, instead of 3."]
+    tab.click("Cancel")
+    tab.click("Add a check")
+    tab.type("Name", "Medical")
+    tab.type("Valid for", "6")
+    expect tab.texts(css(".impact"))
+      == ["0 would be ready, instead of 3. This sends back Ana Ruiz, Ben Cho, and Gus Patel."]
+  })
+}

@@ -3,9 +3,10 @@ import editing { Draft }
 import icons { Icon }
 import locale
 import widgets/combobox
-import ../../share/roster { Academy }
+import ../../share/roster { Academy, Roster }
 import ../../src/academy
 import ./forms { Buttons, Field, FormDialog }
+import ./impact { Impact }
 
 // Takes a screen's place until there's a start date to judge passes by.
 pub view NoAcademy(may_command: Bool) {
@@ -14,7 +15,11 @@ pub view NoAcademy(may_command: Bool) {
       <h1>"Plan your first academy"</h1>
       <p>"Every pass is judged against its start date. You can move that later."</p>
     </hgroup>
-    <PlanForm class="card form-card" on.plan={await Server.academy.plan_first(value)}>
+    <PlanForm
+      time_zone={locale.zone_name() else "UTC"}
+      class="card form-card"
+      on.plan={await Server.academy.plan_first(value)}
+    >
       <button class="primary">"Plan the academy"</button>
     </PlanForm>
   } else {
@@ -26,9 +31,8 @@ pub view NoAcademy(may_command: Bool) {
 }
 
 // `children` is for the buttons.
-pub view PlanForm(on.plan: Academy, children: view(), ...form) {
-  var draft =
-    Draft<Academy>.blank().preset((edit new) => new.time_zone.set(locale.zone_name() else "UTC"))
+pub view PlanForm(time_zone: Text, on.plan: Academy, children: view(), ...form) {
+  var draft = Draft<Academy>.blank().preset((edit new) => new.time_zone.set(time_zone))
 
   <form edits={edit @draft} key="new" on.submit={await on.plan(form)} ...>
     <AcademyFields draft={edit @draft}/>
@@ -36,8 +40,8 @@ pub view PlanForm(on.plan: Academy, children: view(), ...form) {
   </form>
 }
 
-pub view AcademyEditor(academy: Academy, on.close) {
-  var draft = Draft.of(academy)
+pub view AcademyEditor(roster: Roster, on.close) {
+  var draft = Draft.of(roster.academy)
 
   <FormDialog title="Edit the academy" on.close={on.close()}>
     <form
@@ -49,6 +53,9 @@ pub view AcademyEditor(academy: Academy, on.close) {
       }
     >
       <AcademyFields draft={edit @draft}/>
+      if @draft.value() is some(typed) {
+        <Impact saved={roster} edited={Roster { ..roster, academy: typed }}/>
+      }
       <Buttons submit="Save" on.cancel={on.close()}/>
     </form>
   </FormDialog>

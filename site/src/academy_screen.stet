@@ -20,7 +20,7 @@ view AcademyScreen() at "/academy" in Shell {
   if @roster is some(roster) {
     <Heading roster={roster} me={@me}/>
     <Warnings roster={roster}/>
-    <Seats roster={roster} may_appoint={@me.may_command}/>
+    <Seats roster={roster} may_command={@me.may_command}/>
     <PastClasses past={@past}/>
   } else {
     <NoAcademy may_command={@me.may_command}/>
@@ -42,6 +42,6 @@ view Heading(roster: Roster, me: Me) {
     }
   </header>
   if @is_editing {
-    <AcademyEditor academy={roster.academy} on.close={@is_editing = false}/>
+    <AcademyEditor roster={roster} on.close={@is_editing = false}/>
   }
 }

@@ -2,10 +2,12 @@
 import editing { Draft }
 import ../../share/readiness { Check, Terms }
 import ../../share/period { Unit }
+import ../../share/roster { Roster }
 import ../../src/checks
 import ./forms { Buttons, Field, FormDialog }
+import ./impact { Impact }
 
-pub view NewCheck(on.close) {
+pub view NewCheck(roster: Roster?, on.close) {
   var draft = Draft<Terms>.blank()
 
   <FormDialog title="Add a check" on.close={on.close()}>
@@ -18,12 +20,13 @@ pub view NewCheck(on.close) {
       }
     >
       <CheckFields draft={edit @draft}/>
+      <Preview roster={roster} check={@draft.value()?.to_check("new")}/>
       <Buttons submit="Add" on.cancel={on.close()}/>
     </form>
   </FormDialog>
 }
 
-pub view CheckEditor(check: Check, on.close) {
+pub view CheckEditor(check: Check, roster: Roster?, on.close) {
   var draft = Draft.of(check.terms())
 
   <FormDialog title="Edit the check" on.close={on.close()}>
@@ -36,6 +39,7 @@ pub view CheckEditor(check: Check, on.close) {
       }
     >
       <CheckFields draft={edit @draft}/>
+      <Preview roster={roster} check={@draft.value()?.to_check(check.id)}/>
       <Buttons submit="Save" on.cancel={on.close()}/>
     </form>
   </FormDialog>
@@ -55,4 +59,11 @@ view CheckFields(edit draft: Draft<Terms>) {
   <label>
     <input type="checkbox" checked={edit @draft.is_required}/>"Every candidate needs it"
   </label>
+}
+
+view Preview(roster: Roster?, check: Check?) {
+  if roster is some(saved) and check is some(typed) {
+    edited_checks = saved.checks.filter(other => other.id != typed.id) + [typed]
+    <Impact saved={saved} edited={Roster { ..saved, checks: edited_checks }}/>
+  }
 }

@@ -43,7 +43,9 @@ view ChecksScreen() at "/checks" in Shell {
       <CheckRow check={check} roster={@roster} may_edit={@me.may_command}/>
     }
   </ul>
-  if @is_adding { <NewCheck on.close={@is_adding = false}/> }
+  if @is_adding {
+    <NewCheck roster={@roster} on.close={@is_adding = false}/>
+  }
 }
 
 view CheckRow(check: Check, roster: Roster?, may_edit: Bool) {
@@ -79,7 +81,7 @@ view CheckRow(check: Check, roster: Roster?, may_edit: Bool) {
       </button>
     }
     if @is_editing {
-      <CheckEditor check={check} on.close={@is_editing = false}/>
+      <CheckEditor roster={roster} check={check} on.close={@is_editing = false}/>
     }
   </li>
 }

@@ -24,6 +24,7 @@ pub view EnrollButton(roster: Roster) {
       </p>
       <h3>"The next class"</h3>
       <PlanForm
+        time_zone={roster.academy.time_zone}
         on.plan={
           await Server.classes.enroll(@decision.seen, value)
           @is_asking = false

@@ -4,7 +4,7 @@ import ./appointment_buttons { AppointButton, TakeBackButton }
 import ./marks { PersonRow, VerdictBadge }
 import ./wording { by_name }
 
-pub view Seats(roster: Roster, may_appoint: Bool) {
+pub view Seats(roster: Roster, may_command: Bool) {
   live recruits = by_name(roster.recruits())
   live ready = by_name(
     roster.entries.filter(entry => entry.status is :waiting and roster.verdict(entry) is :ready)
@@ -23,7 +23,7 @@ pub view Seats(roster: Roster, may_appoint: Bool) {
         for entry in @recruits {
           <PersonRow entry={entry} note={wording.outlook(roster, entry)}>
             <VerdictBadge verdict={roster.verdict(entry)}/>
-            if may_appoint { <TakeBackButton entry={entry}/> }
+            if may_command { <TakeBackButton entry={entry}/> }
           </PersonRow>
         }
       </ul>
@@ -38,7 +38,7 @@ pub view Seats(roster: Roster, may_appoint: Bool) {
       <ul class="list" tabindex="-1">
         for entry in @ready {
           <PersonRow entry={entry} note={wording.outlook(roster, entry)}>
-            if may_appoint and not @is_full {
+            if may_command and not @is_full {
               <AppointButton entry={entry} starts={roster.academy.starts}/>
             }
           </PersonRow>
