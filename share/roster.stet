@@ -44,6 +44,8 @@ pub table Verdict | label: Str {
 
 pub fn Entry.is_on_list(self) -> Bool { @status is :waiting | :appointed }
 
+pub fn Roster.is_start_past(self) -> Bool { @academy.starts < @today }
+
 pub fn Roster.is_ready_on(self, entry: Entry, day: Date) -> Bool {
   entry.is_on_list() and is_ready(@checks, entry.passes, day)
 }

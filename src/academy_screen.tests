@@ -1,14 +1,19 @@
-import test_tabs { css }
+import test_tabs { BrowserTab, css }
 import server/scenarios { wait }
 import ./academy { set_start }
 import ./appointments { give_seat }
-import ./candidates { entry_of }
+import ./candidates { entry_of, record_withdrawal }
 import ./main { play }
 import ./passes { strike_pass }
 import ./people { recruiter }
 import ./sample { add_tested, Sample, sample_list }
 
 with scenarios, test_tabs
+
+fn press_appoint(tab: BrowserTab, name: Str) {
+  tab.click("Appoint {name}")
+  tab.click("Yes, appoint")
+}
 
 test "the chief fills the seats from those who are ready, and takes one back" {
   play(() => {
@@ -18,7 +23,7 @@ test "the chief fills the seats from those who are ready, and takes one back" {
     expect tab.texts(css("#ready .name")) == ["Ana Ruiz", "Ben Cho", "Gus Patel", "Hal Weiss"]
     expect tab.texts(css("#ready small"))
       == ["98 days to spare", "0 days to spare", "14 days to spare", "1 day to spare"]
-    for name in ["Gus Patel", "Ana Ruiz", "Ben Cho"] { tab.click("Appoint {name}") }
+    for name in ["Gus Patel", "Ana Ruiz", "Ben Cho"] { press_appoint(tab, name) }
     expect tab.is_visible("3 of 3 seats taken") and not tab.is_visible("Appoint Hal Weiss")
 
     tab.click("Take back Ben Cho's seat")
@@ -47,11 +52,36 @@ test "the chief is told why, if a pass is struck out while an appointment is on 
     (Sample { chief, ben, .. }, rae) = (sample_list(), recruiter("rae"))
     tab = chief.open_tab(each("/academy", "/candidates/{ben}"))
     tab.set_network(:late_request(2s))
-    tab.click("Appoint Ben Cho")
+    press_appoint(tab, "Ben Cho")
     strike_pass(rae, ben, "Fitness test", "2026-11-04")
     wait(5s)
     expect tab.is_visible("Ben Cho won't be ready on May 3, 2027: Fitness test has no pass.")
     expect entry_of(chief, ben).status is :waiting
+  })
+}
+
+test "the question is taken away if the candidate withdraws while it's being asked" {
+  play(() => {
+    (Sample { chief, ben, .. }, rae) = (sample_list(), recruiter("rae"))
+    tab = chief.open_tab("/academy")
+    tab.click("Appoint Ben Cho")
+    record_withdrawal(rae, ben)
+    wait(15s)
+    expect tab.screen().contains("This page changed before you")
+    expect not tab.is_visible("Yes, appoint") and entry_of(chief, ben).status is :withdrawn
+  })
+}
+
+test "a screen that's left open overnight stops offering seats once the start has gone by" {
+  play(() => {
+    chief = sample_list().chief
+    set_start(chief, "2027-03-01")
+    wait(14h + 55m)
+    tab = chief.open_tab("/academy")
+    expect tab.is_visible("Appoint Ben Cho")
+    wait(10m)
+    expect tab.is_visible("Was to start Monday, March 1, 2027, 1 day ago")
+    expect not tab.is_visible("Appoint Ben Cho")
   })
 }
 
@@ -62,9 +92,9 @@ test "Appoint is stopped once if the date moved while the chief was away" {
     tab.hide()
     set_start(chief, "2027-06-01")
     tab.show()
-    tab.click("Appoint Ana Ruiz")
+    press_appoint(tab, "Ana Ruiz")
     expect tab.screen().contains("has changed since") and entry_of(chief, ana).status is :waiting
-    tab.click("Appoint Ana Ruiz")
+    press_appoint(tab, "Ana Ruiz")
     expect entry_of(chief, ana).status is :appointed
   })
 }

@@ -54,7 +54,7 @@ pub view AcademyEditor(roster: Roster, on.close) {
     >
       <AcademyFields draft={edit @draft}/>
       if @draft.value() is some(typed) {
-        <Impact saved={roster} edited={Roster { ..roster, academy: typed }}/>
+        <Impact saved={roster} edited={Roster { ..(copy roster), academy: typed }}/>
       }
       <Buttons submit="Save" on.cancel={on.close()}/>
     </form>

@@ -1,5 +1,6 @@
 // The chief's two decisions. Each sends what was on the screen, and the server has the last word.
 import calls
+import locale
 import time { Date }
 import widgets/dialog
 import widgets/toasts
@@ -13,8 +14,12 @@ pub view AppointButton(entry: Entry, starts: Date, ...button) {
   <button
     aria-label="Appoint {entry.name}"
     on.click={
-      await Server.appointments.appoint(@decision.seen)
-      toasts.show("{entry.name} is appointed.", kind: :success)
+      // Rows move up as they're appointed, so without this a double click could appoint two.
+      detail = "They'll start on {locale.date(starts, :full)}."
+      if await dialog.confirm("Appoint {entry.name}?", detail, accept: "Yes, appoint") {
+        await Server.appointments.appoint(@decision.seen)
+        toasts.show("{entry.name} is appointed.", kind: :success)
+      }
     }
     ...
   >

@@ -31,7 +31,7 @@ view CandidateScreen(id: Text) at "/candidates/{id}" in Shell {
       if @me.may_recruit { <WithdrawalButton entry={@entry}/> }
       if @me.may_command and @entry.status is :appointed {
         <TakeBackButton entry={@entry}/>
-      } else if @me.may_command and @verdict is :ready {
+      } else if @me.may_command and @verdict is :ready and not @profile.roster.is_start_past() {
         <AppointButton class="primary" entry={@entry} starts={@profile.roster.academy.starts}/>
       }
     </div>

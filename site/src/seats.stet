@@ -38,7 +38,7 @@ pub view Seats(roster: Roster, may_command: Bool) {
       <ul class="list" tabindex="-1">
         for entry in @ready {
           <PersonRow entry={entry} note={wording.outlook(roster, entry)}>
-            if may_command and not @is_full {
+            if may_command and not @is_full and not roster.is_start_past() {
               <AppointButton entry={entry} starts={roster.academy.starts}/>
             }
           </PersonRow>

@@ -18,7 +18,7 @@ pub view Warnings(roster: Roster) {
       </span>
     </p>
   }
-  if roster.academy.starts < roster.today {
+  if roster.is_start_past() {
     <p class="alert warning">
       "The start date has gone by, and passes are still judged by it. The chief can move it, or enroll this class and plan the next."
     </p>
