@@ -12,6 +12,18 @@ pub fn checks_to_retake(roster: Roster, entry: Entry) -> List<Check> {
     not has_valid_pass(check, entry.passes, roster.academy.starts)
   }
 
+  // Nobody on the list turns up with a pass that ran out, and wasn't called about it.
+  claim every check in roster.checks {
+    if entry.status is :waiting | :appointed
+        and check.is_required
+        and (any pass in entry.passes {
+          pass.check_id == check.id and pass.passed_on <= roster.academy.starts
+        })
+        and not has_valid_pass(check, entry.passes, roster.academy.starts) {
+      result.has(check)
+    }
+  }
+
   if not entry.is_on_list() { return [] }
   starts = roster.academy.starts
   gaps(roster.checks, entry.passes, starts).filter(check => {
