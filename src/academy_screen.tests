@@ -131,3 +131,14 @@ test "a new date, period or check shows whom it would send back, before it's sav
       == ["0 would be ready, instead of 3. This sends back Ana Ruiz, Ben Cho, and Gus Patel."]
   })
 }
+
+test "if an edit would send back many, five are named and the rest are counted" {
+  play(() => {
+    chief = sample_list().chief
+    for name in ["Hal", "Ida", "Jo", "Kit"] { _ = add_tested(chief, name, fitness: "2027-02-01") }
+    tab = chief.open_tab("/academy")
+    tab.click("Edit date and seats")
+    tab.type("Start date", "2028-01-01")
+    expect tab.has_text(css(".impact"), "Ana Ruiz, Ben Cho, Gus Patel, Hal, Ida and 2 more.")
+  })
+}

@@ -74,3 +74,14 @@ test "an empty list says so" {
     expect set_up_academy().open_tab("/call-backs").is_visible("Nobody needs to be called back.")
   })
 }
+
+test "the list can be narrowed to those whom nobody has tried yet" {
+  play(() => {
+    Sample { chief, cy, .. } = sample_list()
+    chief.send(calling(chief, cy, :left_message))
+    tab = chief.open_tab("/call-backs")
+    tab.click(css("button:not(th *)", text: "Progress"))
+    tab.click(css("label", text: "To call 1"))
+    expect tab.texts(css("tbody .name")) == ["Dee Okafor"]
+  })
+}

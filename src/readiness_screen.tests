@@ -5,10 +5,10 @@ import ../share/roster { Academy }
 import ../share/readiness { Terms }
 import ./academy { class_27 }
 import ./candidates { add_candidate }
-import ./checks { set_terms }
+import ./checks { set_terms, set_up_academy }
 import ./main { play }
 import ./people { observer, recruiter, the_chief }
-import ./sample { sample_list }
+import ./sample { add_tested, sample_list }
 
 with scenarios, test_tabs
 
@@ -100,5 +100,22 @@ test "a test day is recorded once for everyone who passed, whatever the network 
       "Passed Written exam on Jun 15, 2026",
       "Added to the list",
     ]
+  })
+}
+
+test "a pass hasn't ended until its last day is over" {
+  play(() => {
+    chief = set_up_academy()
+    _ = add_tested(chief, "Ana Ruiz", fitness: "2026-09-02", interview: "2026-03-01")
+    expect chief.open_tab("/").texts(css(".mark"))[1..] == ["Ends Mar 1", "Ended Feb 28"]
+  })
+}
+
+test "a test day doesn't offer someone who has withdrawn" {
+  play(() => {
+    tab = sample_list().chief.open_tab("/")
+    tab.click("Record passes")
+    tab.type("Who passed", "f")
+    expect tab.texts(css("[role=option]")) == ["Dee Okafor"]
   })
 }

@@ -1,7 +1,7 @@
 import test_tabs { css }
 import server/scenarios
 import ../share/period { date }
-import ./academy { current_roster }
+import ./academy { current_roster, set_start }
 import ./appointments { give_seat }
 import ./main { play }
 import ./people { observer }
@@ -70,5 +70,23 @@ test "the chart has each week's count, to scale, and a click tries that week" {
     tab.click("Aug 16: 0 ready")
     expect tab.texts(css("#sent-back .name")) == ["Ana Ruiz", "Ben Cho", "Gus Patel"]
     expect tab.is_visible("Fitness test ends Jul 19, 2027; Interview ends May 17, 2027")
+  })
+}
+
+test "the chart leaves out weeks that have gone by, and its line is at the number of seats" {
+  play(() => {
+    chief = sample_list().chief
+    set_start(chief, "2027-03-08")
+    tab = chief.open_tab("/try")
+    expect tab.name_of(css(".week:first-child")) == "Mar 1: 4 ready"
+    expect tab.attribute(css(".planned .column"), "style")?.contains("100%") == true
+    expect tab.attribute(css(".seat-line"), "style")?.contains("75%") == true
+  })
+}
+
+test "someone who is still testing is listed too, if a delay would cost them a pass" {
+  play(() => {
+    tab = sample_list().chief.open_tab("/try?date={each("2028-06-15", "9999-12-31")}")
+    expect tab.texts(css("#behind .name")) == ["Cy Dunn", "Dee Okafor", "Eli Marsh"]
   })
 }
