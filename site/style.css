@@ -58,7 +58,7 @@ a.name:hover { text-decoration: underline }
 .porch { display: grid; grid-template-columns: 1fr 1fr; min-height: 100dvh }
 .porch > header { display: grid; align-content: center; gap: 1rem; padding: 2rem 12%; background: var(--navy); color: white }
 .porch > header svg { width: 3.5rem; height: 3.5rem; color: var(--ember) }
-.porch > header strong { font-size: clamp(1.75rem, 4vw, 3rem); line-height: 1.1; letter-spacing: -0.02em }
+.porch > header strong { font-size: clamp(1.75rem, 4vw, 3rem); line-height: 1.1; letter-spacing: -0.02em; text-wrap: balance }
 .porch > header p { max-width: 26rem; font-size: 1.1rem; color: #c3cee0 }
 .porch > main { place-self: center; width: min(24rem, 100% - 2rem); padding-block: 2rem }
 @media (width < 48rem) { .porch { grid-template: auto 1fr / 1fr } }

@@ -65,7 +65,7 @@ view AcademyFields(edit draft: Draft<Academy>) {
   live zone = @draft.time_zone.text()
   live zones = Server.academy.time_zones(@zone)
 
-  <Field label="Class name" placeholder="Class 27" value={edit @draft.name} required autofocus/>
+  <Field label="Class name" placeholder="Fall class" value={edit @draft.name} required autofocus/>
   <div class="field-pair">
     <Field label="Start date" type="date" value={edit @draft.starts} required/>
     <Field label="Seats" inputmode="numeric" value={edit @draft.seats} required/>

@@ -17,15 +17,17 @@ import ./trial_screen
 // This takes a screen's place if there's no such address, or if a query that the screen awaits is
 // refused.
 view ErrorPage(error: CallError) at else in Layout {
-  <Porch>
-    // If a session has just ended, the layout is already offering a sign-in.
-    if error.kind is :signed_out and not Server.session_ended {
+  // If a session has just ended, the layout is already offering a sign-in.
+  if error.kind is :signed_out and not Server.session_ended {
+    <Porch>
       <h1>"Welcome back"</h1>
       <SignInForm/>
       <p class="muted">"To get an account, ask your hiring chief for an invitation."</p>
-    } else {
+    </Porch>
+  } else {
+    <div class="empty">
       <h1>{error.message}</h1>
-      <a href="/">"Go to the list"</a>
-    }
-  </Porch>
+      <a class="button" href="/">"Go to the list"</a>
+    </div>
+  }
 }
