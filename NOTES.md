@@ -45,3 +45,17 @@ Someone who isn't signed in sees nothing and changes nothing.
 - No pass is recorded for a day that hasn't come.
 - The start date is never moved into the past.
 - Every change to a candidate's name, passes or status is in the history, under the name of whoever made it. The history is never edited, and no candidate is ever deleted.
+
+## Other rules
+
+- Today is the date in the academy's time zone, which the chief sets.
+- One class is recruited for at a time. Enrolling it and planning the next are one step, and everyone who wasn't enrolled stays on the list.
+- A new period applies to the passes that are already recorded. An enrolled recruit's record keeps the periods that they were enrolled under.
+- An optional check is shown, and holds nobody back. A check with passes on record can't be removed, and there can be at most 20.
+- A failed attempt isn't recorded, so it doesn't cancel an earlier pass. To cancel one, strike it out.
+- The same pass entered twice is kept once. A test day is recorded for all of its candidates, or for none.
+- No two candidates have the same name, whatever its capitals or spaces. That includes those who have withdrawn or been enrolled.
+- A recruit who withdraws loses their seat. Putting them back on the list restores their passes, but not the seat. While they're withdrawn, no pass or call can be recorded for them.
+- Someone who has never passed a check is "still testing", and isn't called back for it unless they have a seat.
+- A retake can be booked for a day that wouldn't count, with a warning, but not for one that has gone by. A newer pass clears the last call about that check.
+- The history shows people's current names, and says when someone has changed their own.
