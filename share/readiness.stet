@@ -34,6 +34,10 @@ pub fn Terms.to_check(self, id: Str) -> Check {
 pub type Standing = valid(Date) | expired(Date) | missing
 
 pub fn Standing.last_day(self) -> Date? {
+  claim every day: Date {
+    (result == day) == (self == :valid(day) or self == :expired(day))
+  }
+
   match self {
     :valid(last_day) | :expired(last_day) => last_day
     :missing => none
@@ -44,6 +48,12 @@ pub spec fn has_valid_pass(check: Check, passes: [Pass], day: Date) -> Bool {
   any pass in passes {
     pass.check_id == check.id and is_within(check.period, pass.passed_on, day)
   }
+}
+
+// They had passed it by `day`, but no pass lasts that long.
+pub spec fn has_run_out(check: Check, passes: [Pass], day: Date) -> Bool {
+  (any pass in passes { pass.check_id == check.id and pass.passed_on <= day })
+    and not has_valid_pass(check, passes, day)
 }
 
 // The brief's rule. An empty list of required checks qualifies nobody.
@@ -57,6 +67,15 @@ pub fn Check.standing(self, passes: [Pass], day: Date) -> Standing {
   claim (result is :valid(_)) == has_valid_pass(self, passes, day)
   claim (result is :missing)
     == every pass in passes { pass.check_id != @id or pass.passed_on > day }
+  claim (result is :expired(_)) == has_run_out(self, passes, day)
+
+  // The date is the very last on which any pass that they had by `day` is valid.
+  spec held = passes.filter(pass => pass.passed_on <= day)
+  claim if result is :valid(last) | :expired(last) {
+    has_valid_pass(self, held, last) and every later: Date {
+      if later > last { not has_valid_pass(self, held, later) }
+    }
+  }
 
   passed_by_then = passes.filter(pass => pass.check_id == @id and pass.passed_on <= day)
   last_days = passed_by_then.map(pass => @period.last_day(pass.passed_on))
@@ -73,9 +92,8 @@ pub fn is_ready(checks: [Check], passes: [Pass], day: Date) -> Bool {
 
 // The required checks that have no valid pass on `day`.
 pub fn gaps(checks: [Check], passes: [Pass], day: Date) -> List<Check> {
-  claim every check in checks {
-    result.has(check) == (check.is_required and not has_valid_pass(check, passes, day))
-  }
+  claim result
+    == checks.filter(check => check.is_required and not has_valid_pass(check, passes, day))
 
   checks.filter(check => check.is_required and check.standing(passes, day) is not :valid(_))
 }

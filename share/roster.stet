@@ -1,7 +1,7 @@
 // The recruiting list, as everyone in the department may see it.
 import json { Json }
 import time { Date }
-import ./readiness { Check, is_qualified, is_ready, Pass, Standing }
+import ./readiness { Check, has_run_out, is_qualified, is_ready, Pass, Standing }
 
 // A form shows the message that follows each `where`.
 pub type Name = Text
@@ -58,6 +58,14 @@ pub fn Roster.verdict(self, entry: Entry) -> Verdict {
   claim (result is :ready)
     == (entry.status is :waiting | :appointed
       and is_qualified(@checks, entry.passes, @academy.starts))
+  claim (result is :needs_retake)
+    == (entry.status is :waiting | :appointed and any check in @checks {
+      check.is_required and has_run_out(check, entry.passes, @academy.starts)
+    })
+
+  // That leaves "Still testing" for everyone else on the list.
+  claim (result is :withdrawn) == (entry.status is :withdrawn)
+  claim (result is :enrolled) == (entry.status is :enrolled)
 
   if entry.status is :withdrawn { return :withdrawn }
   if entry.status is :enrolled { return :enrolled }
