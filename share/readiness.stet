@@ -83,6 +83,21 @@ pub fn Check.standing(self, passes: [Pass], day: Date) -> Standing {
   if day <= last_day { :valid(last_day) } else { :expired(last_day) }
 }
 
+// The last day before they'd lack a valid pass, if they have one on `start`. Unlike a standing,
+// this counts a retake from after that day, as long as it leaves no gap.
+pub fn Check.held_until(self, passes: [Pass], start: Date) -> Date {
+  claim result >= start
+  claim every day: Date { if start < day <= result { has_valid_pass(self, passes, day) } }
+  claim if result.plus_days(1) is some(next) { not has_valid_pass(self, passes, next) }
+
+  var reached = start
+  while reached.plus_days(1) is some(next) and @standing(passes, next) is :valid(last_day) {
+    reached = last_day
+  }
+
+  reached
+}
+
 pub fn is_ready(checks: [Check], passes: [Pass], day: Date) -> Bool {
   claim result == is_qualified(checks, passes, day)
 

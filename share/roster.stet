@@ -83,8 +83,21 @@ pub fn Roster.count(self, verdict: Verdict) -> Int {
 
 // How many days the start could slip with them still ready, or none if they aren't ready.
 pub fn Roster.days_to_spare(self, entry: Entry) -> Int? {
+  claim (result is not none)
+    == (entry.status is :waiting | :appointed
+      and is_qualified(@checks, entry.passes, @academy.starts))
+
+  // A delay of up to that many days keeps them ready, and one more sends them back.
+  claim if result is some(spare) {
+    spare >= 0 and @academy.starts.plus_days(spare) is not none and every day: Date {
+      delay = day.day_number() - @academy.starts.day_number()
+      if 0 <= delay <= spare + 1 { is_qualified(@checks, entry.passes, day) == (delay <= spare) }
+    }
+  }
+
   if not @is_ready_on(entry, @academy.starts) { return none }
-  first_to_end = try @required_standings(entry).filter_map(it => it.last_day()).min()
+  required = @checks.filter(check => check.is_required)
+  first_to_end = try required.map(check => check.held_until(entry.passes, @academy.starts)).min()
   first_to_end.day_number() - @academy.starts.day_number()
 }
 

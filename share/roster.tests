@@ -19,3 +19,14 @@ test "only a required pass that has run out means a retake, even if another is m
   optional = Check { ..fitness(), is_required: false }
   expect roster_on("2027-03-01", [written(), optional]).verdict(too_old) is :still_testing
 }
+
+test "once the start has gone by, a retake since then adds days to spare, unless there's a gap" {
+  // The first fitness test lasts to May 3, and the written exam to August 31.
+  (retaken_on, spare) = each(("2027-05-04", 90), ("2027-05-05", 0))
+  passes = [
+    pass("written", "2026-09-01"),
+    pass("fitness", "2027-02-03"),
+    pass("fitness", retaken_on),
+  ]
+  expect roster_on("2027-05-10").days_to_spare(ana(passes)) == spare
+}
