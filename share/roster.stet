@@ -51,6 +51,10 @@ pub fn Roster.is_ready_on(self, entry: Entry, day: Date) -> Bool {
 }
 
 pub fn Roster.count_ready_on(self, day: Date) -> Int {
+  claim result == @entries.count(entry => {
+    entry.status is :waiting | :appointed and is_qualified(@checks, entry.passes, day)
+  })
+
   @entries.count(entry => @is_ready_on(entry, day))
 }
 
