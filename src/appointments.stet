@@ -7,6 +7,7 @@ import ../share/roster { Academy }
 import ./access
 import ./candidates
 import ./history { date_text, save_candidate }
+import ./roles { Role }
 import ./state { Candidate, State }
 
 // What the chief was looking at.
@@ -15,6 +16,24 @@ pub data Appointment { candidate_id: Text, revision: Text, starts: Date }
 // Nothing from the screen is used to decide whether they're ready. If they are, but the screen was
 // out of date, the chief is still asked to look again.
 export mutation appoint(user: User, edit db: State, edit tx: Tx, seen: Seen<Appointment>) {
+  // From a screen that's up to date, the chief can appoint anyone who may be appointed.
+  spec shown = seen.value
+  claim succeeds
+    == (user.role >= Role.chief.rank()
+      and (old db).academy is some(planned)
+      and (old db).candidates.row(shown.candidate_id) is some(chosen)
+      and shown.starts == planned.starts
+      and shown.revision == chosen.revision
+      and may_be_appointed(old db, planned, chosen, (old db).today(old tx.now)))
+
+  // That candidate gets the seat, and keeps their passes. Nobody else is changed.
+  claim if succeeds {
+    db.candidates.row(shown.candidate_id) is some(recruit)
+      and recruit.status is :appointed
+      and recruit.passes == (old db).candidates.row(shown.candidate_id)?.passes
+      and db.candidates.differs_only_at((old db).candidates, shown.candidate_id)
+  }
+
   id = seen.value.candidate_id
   academy = access.academy(db, user, :command)
   var candidate = access.candidate(db, user, id, :command)
@@ -44,13 +63,16 @@ export mutation take_back(
   save_candidate(edit db, edit tx, id, candidate, "Appointment taken back")
 }
 
+// The rules would all hold if nobody were ever appointed, so this says exactly who may be.
+spec fn may_be_appointed(db: State, academy: Academy, candidate: Candidate, today: Date) -> Bool {
+  candidate.status is :waiting
+    and today <= academy.starts
+    and is_qualified(db.checks, candidate.passes, academy.starts)
+    and db.seats_taken() < academy.seats
+}
+
 fn check_appointment(db: State, academy: Academy, candidate: Candidate, today: Date) {
-  // The rules would all hold if nobody were ever appointed, so this says exactly who may be.
-  claim succeeds
-    == (candidate.status is :waiting
-      and today <= academy.starts
-      and is_qualified(db.checks, candidate.passes, academy.starts)
-      and db.seats_taken() < academy.seats)
+  claim succeeds == may_be_appointed(db, academy, candidate, today)
 
   candidates.refuse_if_off_list(candidate)
   if candidate.status is :appointed { fail calls.invalid("{candidate.name} is already appointed.") }

@@ -77,6 +77,11 @@ pub fn State.today(self, now: Moment) -> Date {
 }
 
 pub fn State.seats_taken(self) -> Int {
+  // The rule about seats and the mutations both count by this. The store stops at 2 to the 50th.
+  spec counted = @candidates.rows_with(it => it.status, Int(Status.appointed))
+  claim result == min(counted.size(), 1 << 50)
+  claim every id: Text { counted.has(id) == (@candidates.row(id)?.status == :appointed) }
+
   @candidates.count_by(it => it.status, Int(Status.appointed))
 }
 
