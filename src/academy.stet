@@ -44,7 +44,14 @@ export mutation move_start(user: User, edit db: State, edit tx: Tx, seen: Seen<M
   revise(edit db, edit tx, saved, Academy { ..saved, starts: seen.value.to })
 }
 
+// Its time zone exists, and its start hasn't gone by there.
+pub spec fn may_be_planned(academy: Academy, now: Moment) -> Bool {
+  tzdata.load(academy.time_zone) is some(zone) and academy.starts >= zone.to_local(now).date
+}
+
 pub fn plan(edit db: State, edit tx: Tx, academy: Academy) {
+  claim succeeds == may_be_planned(academy, old tx.now)
+
   check_time_zone(academy)
   db.academy = academy
   check_not_past(db, tx, academy)

@@ -1,5 +1,6 @@
 import test_tabs { css }
 import server/scenarios { TestClient, wait }
+import ../share/period { date }
 import ../share/readiness { Terms }
 import ./academy { class_27, current_roster, set_start }
 import ./appointments { give_seat }
@@ -77,5 +78,21 @@ test "a recruit who wasn't ready on the day holds up the class, even if they pas
 
     record_pass(chief, ben, "Interview", "2027-03-01")
     chief.send(enrolling(chief))
+  })
+}
+
+test "if the next class can't be planned, nobody is enrolled" {
+  play(() => {
+    Sample { chief, ana, .. } = sample_list()
+    give_seat(chief, ana)
+    set_start(chief, "2027-03-01")
+    (next, field) = each(
+      (Academy { ..class_27(), starts: date("2027-02-28") }, "starts"),
+      (Academy { ..class_27(), time_zone: "Mars/Olympus" }, "time_zone"),
+    )
+    before = current_roster(chief)
+    roll = Roll { name: "Class 27", starts: date("2027-03-01"), recruit_ids: [ana] }
+    expect chief.send(Server.classes.enroll(Seen.of(roll), next)) fails e and e.field == field
+    expect current_roster(chief) == before and chief.send(Server.classes.past()).is_empty()
   })
 }

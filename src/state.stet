@@ -80,9 +80,19 @@ pub fn State.seats_taken(self) -> Int {
   // The rule about seats and the mutations both count by this. The store stops at 2 to the 50th.
   spec counted = @candidates.rows_with(it => it.status, Int(Status.appointed))
   claim result == min(counted.size(), 1 << 50)
-  claim every id: Text { counted.has(id) == (@candidates.row(id)?.status == :appointed) }
+  claim every id: Text {
+    counted.has(id) == (@candidates.row(id)?.status == :appointed)
+  }
 
   @candidates.count_by(it => it.status, Int(Status.appointed))
+}
+
+pub fn State.recruit_ids(self) -> List<Text> {
+  claim every id: Text {
+    result.has(id) == (@candidates.row(id)?.status == :appointed)
+  }
+
+  @candidates.all_with_key(it => it.status, Int(Status.appointed)).keys()
 }
 
 pub State is store.Tables
