@@ -43,6 +43,24 @@ pub fn enrollment_is_earned_and_final(
   })
 }
 
+// An enrolled recruit's record is shown by the terms in their class, so each needs a true one.
+pub fn classes_are_saved_as_enrolled(before: State, after: State) -> Bool {
+  is_each_true = after.past_classes.all_changes(before.past_classes, (_, _, now) => {
+    class = now else return true
+    class.academy == before.academy
+      and class.checks == before.checks
+      and class.recruit_ids == before.recruit_ids()
+      and class.recruit_ids.all(id => after.candidates.get(id)?.status == :enrolled)
+  })
+
+  is_none_saved = after.past_classes.all_changes(before.past_classes, (_, _, _) => false)
+  is_nobody_enrolled = after.candidates.all_changes(before.candidates, (_, was, now) => {
+    now?.status != :enrolled or was?.status == :enrolled
+  })
+
+  if is_none_saved { is_nobody_enrolled } else { is_each_true }
+}
+
 // A proof starts from any rows at all, so this says that a class can't become overfull.
 pub fn seats_suffice(before: State, after: State) -> Bool {
   is_overfull(before) or not is_overfull(after)

@@ -164,6 +164,18 @@ pub State is saved_state.Stored {
     )
     proved require kept_enrollment
 
+    kept_classes = tx.keeps_rule(
+      "a past class is never changed or removed",
+      past_classes.all_old_rows(before.past_classes, _ => false),
+    )
+    proved require kept_classes
+
+    kept_class_terms = tx.keeps_rule(
+      "a class is saved as it's enrolled, with its recruits and their terms",
+      rules.classes_are_saved_as_enrolled(before, after),
+    )
+    proved require kept_class_terms
+
     kept_start = tx.keeps_rule(
       "the start date is never moved into the past",
       rules.start_is_not_backdated(before, after, today),

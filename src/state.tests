@@ -10,8 +10,13 @@ fn sample_state() -> State {
   sample.candidates.insert("ben", Candidate { name: "Ben", status: :appointed })
   sample.candidates.insert("fay", Candidate { name: "Fay", status: :withdrawn })
   sample.candidates.insert("gus", Candidate { name: "Gus", status: :enrolled })
+  sample.past_classes.insert("26", class_of(["gus"]))
   sample.history.insert(("ana", "1"), event_by("me"))
   sample
+}
+
+fn class_of(recruit_ids: [Text]) -> PastClass {
+  PastClass { academy: class_27(), checks: [fitness()], recruit_ids }
 }
 
 fn event_by(user_id: Str) -> Event { Event { at: Moment.epoch(), user_id, text: "Did something" } }
@@ -113,13 +118,40 @@ test "a class never has more recruits than seats" {
   }) == "a class never has more recruits than seats"
 }
 
+fn enroll_ben(edit db: State, class: PastClass) {
+  force(edit db, "ben", :enrolled, just_in_time())
+  db.past_classes.put("27", class)
+}
+
 test "only a recruit who was ready on the day is enrolled, and that's final" {
   rule = "only a recruit who was ready on the day is enrolled, and that's final"
   (eve, day) = ("2027-05-02", "2027-05-03")
-  expect broken_by(:chief, day, db => force(edit db, "ben", :enrolled, just_in_time())) is none
+  expect broken_by(:chief, day, db => enroll_ben(edit db, class_of(["ben"]))) is none
   expect broken_by(:chief, eve, db => force(edit db, "ben", :enrolled, just_in_time())) == rule
   expect broken_by(:chief, day, db => force(edit db, "ben", :enrolled)) == rule
   expect broken_by(:chief, day, db => force(edit db, "ana", :enrolled, just_in_time())) == rule
   expect broken_by(:chief, day, db => force(edit db, "gus", :enrolled, just_in_time())) == rule
   expect broken_by(:chief, day, db => force(edit db, "gus", :withdrawn)) == rule
+}
+
+test "a past class is never changed or removed" {
+  rule = "a past class is never changed or removed"
+  rewritten = PastClass { ..class_of(["gus"]), checks: [] }
+  expect broken_by(:chief, db => db.past_classes.put("26", rewritten)) == rule
+  expect broken_by(:chief, db => db.past_classes.remove("26")) == rule
+}
+
+test "a class is saved as it's enrolled, with its recruits and their terms" {
+  rule = "a class is saved as it's enrolled, with its recruits and their terms"
+  (day, class) = ("2027-05-03", class_of(["ben"]))
+  expect broken_by(:chief, day, db => force(edit db, "ben", :enrolled, just_in_time())) == rule
+  expect broken_by(:chief, day, db => db.past_classes.put("27", class)) == rule
+
+  untrue = each(
+    class_of([]),
+    class_of(["ben", "gus"]),
+    PastClass { ..class, checks: [] },
+    PastClass { ..class, academy: Academy { ..class_27(), starts: date("2027-08-02") } },
+  )
+  expect broken_by(:chief, day, db => enroll_ben(edit db, untrue)) == rule
 }
