@@ -114,6 +114,7 @@ fn enroll_recruits(user: User, edit db: State, edit tx: Tx, academy: Academy) {
     }
 
     // The history only grows, so each event that's added here is new.
+    invariant db.history.count_in(:under("")) >= (old db).history.count_in(:under(""))
     invariant every key: (Text, Text) {
       if (old db).history.row(key) is not none { db.history.row(key) is not none }
     }

@@ -89,6 +89,11 @@ pub fn changes_are_recorded(before: State, after: State) -> Bool {
   })
 }
 
+// `subject` is a candidate's id, or "" for the academy and its checks.
+pub fn adds_a_line_about(before: State, after: State, subject: Str) -> Bool {
+  after.history.count_under(subject) > before.history.count_under(subject)
+}
+
 pub fn history_only_grows(before: State, after: State, user_id: Str) -> Bool {
   after.history.all_changes(
     before.history,

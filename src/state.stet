@@ -194,6 +194,12 @@ pub State is saved_state.Stored {
     )
     proved require kept_record
 
+    kept_terms_record = tx.keeps_rule(
+      "every change to the terms is in the history",
+      same_terms or rules.adds_a_line_about(before, after, ""),
+    )
+    proved require kept_terms_record
+
     kept_history = tx.keeps_rule(
       "the history is only added to, in one's own name",
       rules.history_only_grows(before, after, tx.user_id),

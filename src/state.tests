@@ -1,6 +1,6 @@
 // These tests break each rule on purpose. The mutations never do, so nothing else would notice if
 // one were weakened.
-import ../share/period { date }
+import ../share/period { date, days }
 import ../share/readiness { fitness, pass }
 import ./academy { class_27 }
 
@@ -67,13 +67,34 @@ test "every change to a candidate is in the history, and none is deleted" {
 
 fn move_start(edit db: State, starts: Str) {
   db.academy = Academy { ..class_27(), starts: date(starts) }
+  db.history.put(("", "2"), event_by("me"))
+}
+
+fn set_checks(edit db: State, checks: [Check]) {
+  db.checks = checks
+  db.history.put(("", "2"), event_by("me"))
 }
 
 test "only the chief sets the terms" {
-  expect broken_by(:chief, db => db.checks.clear()) is none
-  expect broken_by(:recruiter, db => db.checks.clear()) == "only the chief sets the terms"
+  expect broken_by(:chief, db => set_checks(edit db, [])) is none
+  expect broken_by(:recruiter, db => set_checks(edit db, [])) == "only the chief sets the terms"
   expect broken_by(:recruiter, db => move_start(edit db, "2027-06-01"))
     == "only the chief sets the terms"
+}
+
+test "every change to the terms is in the history" {
+  rule = "every change to the terms is in the history"
+  (later, shorter) =
+    (Academy { ..class_27(), starts: date("2027-06-01") }, Check { ..fitness(), period: days(30) })
+  expect broken_by(:chief, db => set_checks(edit db, [shorter])) is none
+  expect broken_by(:chief, db => { db.checks = [shorter] }) == rule
+  expect broken_by(:chief, db => { db.academy = later }) == rule
+
+  // A line about a candidate doesn't do.
+  expect broken_by(:chief, db => {
+    db.academy = later
+    force(edit db, "ana", :withdrawn)
+  }) == rule
 }
 
 test "the start date is never moved into the past" {
@@ -121,6 +142,7 @@ test "a class never has more recruits than seats" {
 fn enroll_ben(edit db: State, class: PastClass) {
   force(edit db, "ben", :enrolled, just_in_time())
   db.past_classes.put("27", class)
+  move_start(edit db, "2027-08-02")
 }
 
 test "only a recruit who was ready on the day is enrolled, and that's final" {
