@@ -26,6 +26,11 @@ export mutation record(
   pass = Pass { check_id, passed_on }
   news = "Passed {check.name} on {date_text(passed_on)}"
   for id in candidate_ids {
+    // An id may come twice, but whoever is on the list now was on it at first.
+    invariant every other: Text {
+      db.candidates.row(other)?.status == (old db).candidates.row(other)?.status
+    }
+
     var candidate = access.candidate(db, user, id, :recruit)
     candidates.refuse_if_off_list(candidate)
     if candidate.passes.has(pass) { continue }

@@ -82,6 +82,26 @@ pub fn no_pass_is_postdated(before: State, after: State, today: Date) -> Bool {
   })
 }
 
+// Nor does leaving the list or coming back change anyone's passes.
+pub fn leavers_are_left_alone(before: State, after: State) -> Bool {
+  are_passes_kept = after.candidates.all_changes(before.candidates, (_, was, now) => {
+    candidate = now else return true
+    if was?.status != :withdrawn and candidate.status != :withdrawn { return true }
+    candidate.passes == was?.passes
+  })
+
+  are_passes_kept and after.phone_calls.all_changes(before.phone_calls, (key, _, now) => {
+    status = after.candidates.get(key.0)?.status
+    now is none or status == :waiting or status == :appointed
+  })
+}
+
+pub fn no_booking_is_backdated(before: State, after: State, today: Date) -> Bool {
+  after.phone_calls.all_new_values(before.phone_calls, call => call.outcome, outcome => {
+    not (outcome is :booked(day) and day < today)
+  })
+}
+
 pub fn changes_are_recorded(before: State, after: State) -> Bool {
   after.candidates.all_changes(before.candidates, (id, _, now) => {
     candidate = now else return false

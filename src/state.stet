@@ -188,6 +188,18 @@ pub State is saved_state.Stored {
     )
     proved require kept_passes
 
+    kept_off_list = tx.keeps_rule(
+      "no pass or call is recorded for someone who is off the list",
+      rules.leavers_are_left_alone(before, after),
+    )
+    proved require kept_off_list
+
+    kept_bookings = tx.keeps_rule(
+      "no retake is booked for a day that has gone by",
+      rules.no_booking_is_backdated(before, after, today),
+    )
+    proved require kept_bookings
+
     kept_record = tx.keeps_rule(
       "every change to a candidate is in the history, and none is deleted",
       rules.changes_are_recorded(before, after),

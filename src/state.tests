@@ -177,3 +177,25 @@ test "a class is saved as it's enrolled, with its recruits and their terms" {
   )
   expect broken_by(:chief, day, db => enroll_ben(edit db, untrue)) == rule
 }
+
+fn log_call(edit db: State, id: Str, outcome: Outcome) {
+  call = PhoneCall { outcome, at: Moment.epoch(), user_id: "me", about_pass: none }
+  db.phone_calls.put((id, "fitness"), call)
+}
+
+test "no pass or call is recorded for someone who is off the list" {
+  rule = "no pass or call is recorded for someone who is off the list"
+  expect broken_by(:chief, db => force(edit db, "fay", :waiting)) is none
+  expect broken_by(:chief, db => force(edit db, "fay", :withdrawn, just_in_time())) == rule
+  expect broken_by(:chief, db => force(edit db, "fay", :waiting, just_in_time())) == rule
+  expect broken_by(:chief, db => force(edit db, "ana", :withdrawn, just_in_time())) == rule
+  expect broken_by(:chief, db => log_call(edit db, each("ana", "ben"), :no_answer)) is none
+  expect broken_by(:chief, db => log_call(edit db, each("fay", "gus", "nobody"), :no_answer))
+    == rule
+}
+
+test "no retake is booked for a day that has gone by" {
+  expect broken_by(:chief, db => log_call(edit db, "ana", :booked(date("2027-03-01")))) is none
+  expect broken_by(:chief, db => log_call(edit db, "ana", :booked(date("2027-02-28"))))
+    == "no retake is booked for a day that has gone by"
+}
