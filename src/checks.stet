@@ -65,6 +65,7 @@ fn add_check(edit db: State, edit tx: Tx, terms: Terms) {
   }
 
   added = terms.to_check(tx.new_id())
+  if db.checks.any(check => check.id == added.id) { panic("a new id is in use") }
   refuse_taken_name(db, added)
   db.checks.push(added)
   history.record(edit db, edit tx, "Added the check {summary(added)}")

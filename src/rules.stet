@@ -82,7 +82,33 @@ pub fn no_pass_is_postdated(before: State, after: State, today: Date) -> Bool {
   })
 }
 
-// Nor does leaving the list or coming back change anyone's passes.
+// This reads the candidates only when a check has been removed.
+pub fn passed_checks_are_kept(before: State, after: State) -> Bool {
+  before.checks.all(check => has_check(after, check.id) or not is_passed(after, check.id))
+}
+
+pub fn new_passes_have_checks(before: State, after: State) -> Bool {
+  after.candidates.all_changes(before.candidates, (_, was, now) => {
+    candidate = now else return true
+    candidate.passes.all(pass => {
+      has_check(after, pass.check_id) or (was is some(earlier) and earlier.passes.has(pass))
+    })
+  })
+}
+
+fn has_check(db: State, id: Str) -> Bool { db.checks.any(check => check.id == id) }
+
+fn is_passed(db: State, check_id: Str) -> Bool {
+  db.candidates.all().values().any(candidate => candidate.passes.any(pass => pass.check_id == check_id))
+}
+
+pub fn no_check_is_repeated(before: State, after: State) -> Bool {
+  after.checks.all(check => times_listed(after, check.id) <= max(1, times_listed(before, check.id)))
+}
+
+fn times_listed(db: State, id: Str) -> Int { db.checks.count(check => check.id == id) }
+
+// Someone who withdraws, or comes back, does so with just the passes that they had.
 pub fn leavers_are_left_alone(before: State, after: State) -> Bool {
   are_passes_kept = after.candidates.all_changes(before.candidates, (_, was, now) => {
     candidate = now else return true

@@ -188,6 +188,16 @@ pub State is saved_state.Stored {
     )
     proved require kept_passes
 
+    kept_checks = tx.keeps_rule(
+      "no pass is left without its check",
+      rules.passed_checks_are_kept(before, after) and rules.new_passes_have_checks(before, after),
+    )
+    proved require kept_checks
+
+    kept_check_ids =
+      tx.keeps_rule("no check is listed twice", rules.no_check_is_repeated(before, after))
+    proved require kept_check_ids
+
     kept_off_list = tx.keeps_rule(
       "no pass or call is recorded for someone who is off the list",
       rules.leavers_are_left_alone(before, after),

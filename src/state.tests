@@ -1,7 +1,7 @@
 // These tests break each rule on purpose. The mutations never do, so nothing else would notice if
 // one were weakened.
 import ../share/period { date, days }
-import ../share/readiness { fitness, pass }
+import ../share/readiness { fitness, pass, written }
 import ./academy { class_27 }
 
 fn sample_state() -> State {
@@ -23,7 +23,10 @@ fn event_by(user_id: Str) -> Event { Event { at: Moment.epoch(), user_id, text: 
 
 // Returns the first rule that this edit breaks, if the user "me" makes it in that role.
 fn broken_by(role: Role, today: Str = "2027-03-01", make_edit: fn(edit State)) -> Text? {
-  before = sample_state()
+  broken_from(sample_state(), role, today, make_edit)
+}
+
+fn broken_from(before: State, role: Role, today: Str, make_edit: fn(edit State)) -> Text? {
   var after = copy before, tx = saved_state.fake_tx("me", date(today).start_of_day(), role.rank())
   make_edit(edit after)
   saved_state.run_rules(before, after, edit tx)
@@ -198,4 +201,23 @@ test "no retake is booked for a day that has gone by" {
   expect broken_by(:chief, db => log_call(edit db, "ana", :booked(date("2027-03-01")))) is none
   expect broken_by(:chief, db => log_call(edit db, "ana", :booked(date("2027-02-28"))))
     == "no retake is booked for a day that has gone by"
+}
+
+test "no pass is left without its check" {
+  rule = "no pass is left without its check"
+  unknown = [pass("swimming", "2027-02-03")]
+  expect broken_by(:chief, db => force(edit db, each("ana", "new"), :waiting, unknown)) == rule
+
+  // The pass is already on record, whoever has it.
+  var before = sample_state()
+  status = each(Status.waiting, :withdrawn, :enrolled)
+  before.candidates.insert("hal", Candidate { name: "Hal", status, passes: just_in_time() })
+  expect broken_from(before, :chief, "2027-03-01", db => set_checks(edit db, [])) == rule
+}
+
+test "no check is listed twice" {
+  expect broken_by(:chief, db => set_checks(edit db, [fitness(), written()])) is none
+  renamed = Check { ..fitness(), name: "Stair climb" }
+  expect broken_by(:chief, db => set_checks(edit db, [fitness(), written(), renamed]))
+    == "no check is listed twice"
 }
