@@ -87,7 +87,10 @@ pub fn Check.standing(self, passes: [Pass], day: Date) -> Standing {
 // this counts a retake from after that day, as long as it leaves no gap.
 pub fn Check.held_until(self, passes: [Pass], start: Date) -> Date {
   claim result >= start
-  claim every day: Date { if start < day <= result { has_valid_pass(self, passes, day) } }
+  claim every day: Date {
+    if start < day <= result { has_valid_pass(self, passes, day) }
+  }
+
   claim if result.plus_days(1) is some(next) { not has_valid_pass(self, passes, next) }
 
   var reached = start

@@ -58,6 +58,23 @@ pub fn checks_to_retake(roster: Roster, entry: Entry) -> List<Check> {
   })
 }
 
+pub fn all_retakes(roster: Roster) -> List<(Entry, Check)> {
+  claim every retake in result {
+    (entry, check) = retake
+    roster.entries.has(entry)
+      and roster.checks.has(check)
+      and is_due(check, entry, roster.academy.starts)
+  }
+
+  claim every entry in roster.entries {
+    every check in roster.checks {
+      if is_due(check, entry, roster.academy.starts) { result.has((entry, check)) }
+    }
+  }
+
+  roster.entries.flat_map(entry => checks_to_retake(roster, entry).map(check => (entry, check)))
+}
+
 // The first day on which a retake is worth doing. The last is the start date.
 pub fn first_useful_day(roster: Roster, check: Check) -> Date {
   claim every day: Date {

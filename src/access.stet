@@ -4,7 +4,7 @@ import calls
 import server/backend { User }
 import server/private_rows
 import ../share/readiness { Check }
-import ../share/roster { Academy, Roster }
+import ../share/roster { Academy, Entry, Roster }
 import ./roles { Role }
 import ./state { Candidate, Contact, Event, PastClass, PhoneCall, State }
 
@@ -52,8 +52,19 @@ pub fn find_check(db: State, user: User, id: Str, right: Right) -> Check {
 }
 
 pub fn roster(db: State, user: User, now: Moment) -> Roster? {
+  claim succeeds == (user.role >= Role.observer.rank())
+  claim if succeeds { (result is none) == (db.academy is none) }
+
+  // Every list is judged by the saved terms, and has everyone who hasn't been enrolled.
+  claim if succeeds and result is some(list) {
+    list.academy == db.academy
+      and list.checks == db.checks
+      and list.today == db.today(now)
+      and every entry: Entry { list.entries.has(entry) == db.is_listed(entry) }
+  }
+
   permit(user, :look)
-  var entries = db.candidates.all().map(row => row.value().entry(row.key()))
+  var entries = db.candidates.all().to_list().map(((id, saved)) => saved.entry(id))
   entries.retain(entry => entry.status != :enrolled)
   Roster { today: db.today(now), academy: try db.academy, checks: db.checks, entries }
 }

@@ -3,7 +3,7 @@ import calls { Seen }
 import time { Date }
 import server/backend { Now, Tx, User }
 import ../share/readiness { Check, Pass }
-import ../share/retakes { checks_to_retake }
+import ../share/retakes { all_retakes, is_due }
 import ../share/roster { Entry }
 import ./access
 import ./account
@@ -19,13 +19,33 @@ pub data LastCall { outcome: Outcome, at: Moment, who: Text }
 pub data CallBack { entry: Entry, check: Check, details: Details?, last_call: LastCall? }
 
 export query list(user: User, db: State, now: Now) -> List<CallBack> {
+  // By what's saved, every call-back is due, and none that's due is left out.
+  claim if succeeds {
+    every shown in result {
+      db.academy is some(academy)
+        and db.is_listed(shown.entry)
+        and db.checks.has(shown.check)
+        and is_due(shown.check, shown.entry, academy.starts)
+    }
+  }
+
+  claim if succeeds and db.academy is some(academy) {
+    every entry: Entry {
+      every check in db.checks {
+        if db.is_listed(entry) and is_due(check, entry, academy.starts) {
+          any shown in result { shown.entry == entry and shown.check == check }
+        }
+      }
+    }
+  }
+
   roster = access.roster(db, user, now) else return []
-  roster.entries.flat_map(entry => checks_to_retake(roster, entry).map(check => CallBack {
+  all_retakes(roster).map(((entry, check)) => CallBack {
     entry,
     check,
     details: details_of(db, user, entry.id),
     last_call: last_call(db, user, entry, check.id),
-  }))
+  })
 }
 
 // `seen` keeps an old screen's "no answer" from replacing a booking that someone has just made.

@@ -99,7 +99,9 @@ pub fn new_passes_have_checks(before: State, after: State) -> Bool {
 fn has_check(db: State, id: Str) -> Bool { db.checks.any(check => check.id == id) }
 
 fn is_passed(db: State, check_id: Str) -> Bool {
-  db.candidates.all().values().any(candidate => candidate.passes.any(pass => pass.check_id == check_id))
+  db.candidates.all()
+    .values()
+    .any(candidate => candidate.passes.any(pass => pass.check_id == check_id))
 }
 
 pub fn no_check_is_repeated(before: State, after: State) -> Bool {
@@ -123,9 +125,11 @@ pub fn leavers_are_left_alone(before: State, after: State) -> Bool {
 }
 
 pub fn no_booking_is_backdated(before: State, after: State, today: Date) -> Bool {
-  after.phone_calls.all_new_values(before.phone_calls, call => call.outcome, outcome => {
-    not (outcome is :booked(day) and day < today)
-  })
+  after.phone_calls.all_new_values(
+    before.phone_calls,
+    call => call.outcome,
+    outcome => { not (outcome is :booked(day) and day < today) },
+  )
 }
 
 pub fn changes_are_recorded(before: State, after: State) -> Bool {

@@ -95,6 +95,16 @@ pub fn State.recruit_ids(self) -> List<Text> {
   @candidates.all_with_key(it => it.status, Int(Status.appointed)).keys()
 }
 
+// Whether `entry` is a candidate who hasn't been enrolled, just as they're saved.
+pub spec fn State.is_listed(self, entry: Entry) -> Bool {
+  @candidates.row(entry.id) is some(saved)
+    and saved.status != :enrolled
+    and entry.name == saved.name
+    and entry.status == saved.status
+    and entry.passes == saved.passes
+    and entry.revision == saved.revision
+}
+
 pub State is store.Tables
 
 pub const database = saved_state.Database<State>.new()
