@@ -57,5 +57,5 @@ Someone who isn't signed in sees nothing and changes nothing.
 - No two candidates have the same name, whatever its capitals or spaces. That includes those who have withdrawn or been enrolled.
 - A recruit who withdraws loses their seat. Putting them back on the list restores their passes, but not the seat. While they're withdrawn, no pass or call can be recorded for them.
 - Someone who has never passed a check is "still testing", and isn't called back for it unless they have a seat.
-- A retake can be booked for a day that wouldn't count, with a warning, but not for one that has gone by. A newer pass clears the last call about that check.
+- A retake can be booked for a day that wouldn't count, with a warning, but not for one that has gone by. A newer pass clears the last call about that check, for as long as it's on record. Striking out a pass clears no call.
 - The history shows people's current names, and says when someone has changed their own.

@@ -87,8 +87,19 @@ export mutation log_call(
 
 // A newer pass settles a call, so that it isn't taken for one about the next retake.
 fn last_call(db: State, user: User, entry: Entry, check_id: Str) -> LastCall? {
+  claim if succeeds {
+    (result is not none)
+      == (db.phone_calls.row((entry.id, check_id)) is some(saved) and every pass in entry.passes {
+        if pass.check_id == check_id { saved.about_pass is some(known) and pass.passed_on <= known }
+      })
+  }
+
   call = try access.phone_call(db, user, entry.id, check_id)
-  if call.about_pass != newest_pass(entry.passes, check_id) { return none }
+  if newest_pass(entry.passes, check_id) is some(newest) {
+    known = try call.about_pass
+    if newest > known { return none }
+  }
+
   LastCall { outcome: call.outcome, at: call.at, who: account.name_of(db, call.user_id) }
 }
 

@@ -67,3 +67,16 @@ test "a booking is forgotten once there's a newer pass, but not for an older one
     expect chief.send(Server.call_backs.list()).any(it => it.last_call is not none) == is_kept
   })
 }
+
+test "striking out a pass doesn't lose the booking for its retake" {
+  play(() => {
+    Sample { chief, cy, .. } = sample_list()
+    chief.send(calling(chief, cy, :booked(date("2027-03-08"))))
+
+    // A recruiter corrects the date of the pass that ran out.
+    strike_pass(chief, cy, "Fitness test", "2026-11-03")
+    record_pass(chief, cy, "Fitness test", "2026-10-03")
+    his = chief.send(Server.call_backs.list()).first_where(it => it.entry.id == cy)
+    expect his?.last_call?.outcome == :booked(date("2027-03-08"))
+  })
+}
