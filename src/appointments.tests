@@ -1,7 +1,8 @@
 import tasks
 import server/scenarios { TestClient, anonymous, wait }
+import ../share/period { date }
 import ../share/readiness { Terms }
-import ./academy { class_27, current_roster, set_start }
+import ./academy { class_27, current_roster, moving, set_start }
 import ./candidates { as_seen, entry_of, record_withdrawal }
 import ./checks { set_terms, set_up_academy }
 import ./main { play }
@@ -97,6 +98,24 @@ test "four appointments race for three seats, and exactly three are made" {
 
     shrinking = Server.academy.update(calls.Edit.of(class_27(), Academy { ..class_27(), seats: 2 }))
     expect chief.send(shrinking) fails e and e.field == "seats"
+  })
+}
+
+test "an appointment that races a delay is only made if it comes first" {
+  play(() => {
+    Sample { chief, ben, .. } = sample_list()
+    (racing, first) = ([appointing(chief, ben), moving(chief, "2027-05-04")], each(0, 1))
+    _ = tasks.map_index(2, i => chief.post_call(racing[(first + i) % 2]))
+    expect current_roster(chief).academy.starts == date("2027-05-04")
+
+    // Ben is only ready for May 3.
+    lines = chief.send(Server.candidates.profile(ben)).history.map(line => line.text)
+    made = lines.filter(text => text.starts_with("Appointed"))
+    if entry_of(chief, ben).status is :appointed {
+      expect made == ["Appointed to Class 27, starting May 3, 2027"]
+    } else {
+      expect made.is_empty()
+    }
   })
 }
 

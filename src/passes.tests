@@ -75,3 +75,19 @@ test "a check that someone has passed can't be removed" {
         == "Interview has passes on record, so it can't be removed. Make it optional instead."
   })
 }
+
+test "if a check is removed just as a pass of it is recorded, only one of them is saved" {
+  play(() => {
+    chief = set_up_academy()
+    (ana, interview) = (add_candidate(chief, "Ana Ruiz"), check_named(chief, "Interview"))
+    racing = [
+      Server.passes.record([ana], interview.id, date("2027-02-01")),
+      Server.checks.remove(interview.id, calls.Seen.of(interview.terms())),
+    ]
+    first = each(0, 1)
+    replies = tasks.map_index(2, i => chief.post_call(racing[(first + i) % 2]))
+    expect replies.count(reply => reply.status() == 200) == 1
+    expect chief.send(Server.checks.list()).has(interview)
+      == (entry_of(chief, ana).passes.size == 1)
+  })
+}
