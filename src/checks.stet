@@ -60,6 +60,17 @@ export mutation remove(user: User, edit db: State, edit tx: Tx, id: Text, seen: 
 }
 
 fn add_check(edit db: State, edit tx: Tx, terms: Terms) {
+  // `add_usual` calls this three times, and the proofs about the history take them in turn.
+  claim tx.user_id == old tx.user_id
+  claim if succeeds {
+    db.history.count_in(:under("")) > (old db).history.count_in(:under(""))
+  }
+
+  claim every key: (Text, Text) {
+    (was, now) = ((old db).history.row(key), db.history.row(key))
+    identical(now, was) or (was is none and now?.user_id == tx.user_id)
+  }
+
   if db.checks.size >= max_checks {
     fail calls.invalid("There can be at most {max_checks} checks.")
   }
