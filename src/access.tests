@@ -55,6 +55,23 @@ test "an observer can't tell what a candidate's phone number or email address is
   })
 }
 
+test "nor can an observer tell what details a candidate was first added with" with scenarios {
+  set_time_limit(5m)
+  two_worlds.run(play, worlds => {
+    (chief, olu) = (set_up_academy(), observer("olu"))
+    ana = add_tested(chief, "Ana", fitness: "2026-01-01")
+    one = Details { name: "Ben", phone: "555-0111", email: "one@example.org" }
+    _ = worlds.secretly_either(
+      owner: chief,
+      outsiders: [copy olu],
+      () => chief.post_call(Server.candidates.add(one)),
+      () => chief.post_call(Server.candidates.add(Details { name: "Ben" })),
+    )
+    _ = olu.post_call(Server.candidates.update(ana, Edit.of(one, one)))
+    try_writes([olu], ana)
+  })
+}
+
 // two_worlds can't make up the arguments for these.
 fn try_writes(outsiders: [TestClient], id: Str) {
   chief = the_chief()
