@@ -30,6 +30,8 @@ Someone who isn't signed in sees nothing and changes nothing.
 - A candidate is ready only if every required check has a pass that's valid on the start date itself.
 - Nobody is ready while no check is required, and someone who has withdrawn is never ready.
 - Trying another date names exactly those who are ready for the start date and wouldn't be for that one. It saves nothing.
+- A delay of someone's days to spare keeps them ready, and one day more sends them back. Once the start has gone by, that counts a retake since then, though "Good to" doesn't.
+- Nobody is called back after they've withdrawn, for an optional check, or twice for one check. A recruit with a seat is called back for every required check that they lack.
 - A retake on any of the days that the call-backs suggest is valid on the start date.
 
 ### Appointments
@@ -39,23 +41,26 @@ Someone who isn't signed in sees nothing and changes nothing.
 - Nobody is appointed once the start date has gone by.
 - A class never has more recruits than seats.
 - Nobody is enrolled unless they were appointed, the start date has come, and they were ready on it. Their results never change after that.
+- A past class is never changed or removed, so an enrolled recruit's record keeps the periods that they were enrolled under.
 
 ### Records
 
 - No pass is recorded for a day that hasn't come.
-- The start date is never moved into the past.
-- Every change to a candidate's name, passes or status is in the history, under the name of whoever made it. The history is never edited, and no candidate is ever deleted.
+- No pass or call is recorded for someone who has withdrawn.
+- A check with passes on record is never removed.
+- The start date is never moved into the past, and no retake is booked for a day that has gone by.
+- Every change to the academy, to its checks, or to a candidate's name, passes or status is in the history, under the name of whoever made it. The history is never edited, and no candidate is ever deleted.
 
 ## Other rules
 
 - Today is the date in the academy's time zone, which the chief sets.
 - One class is recruited for at a time. Enrolling it and planning the next are one step, and everyone who wasn't enrolled stays on the list.
-- A new period applies to the passes that are already recorded. An enrolled recruit's record keeps the periods that they were enrolled under.
-- An optional check is shown, and holds nobody back. A check with passes on record can't be removed, and there can be at most 20.
+- A new period applies to the passes that are already recorded.
+- An optional check is shown, and holds nobody back. There can be at most 20 checks.
 - A failed attempt isn't recorded, so it doesn't cancel an earlier pass. To cancel one, strike it out.
 - The same pass entered twice is kept once. A test day is recorded for all of its candidates, or for none.
 - No two candidates have the same name, whatever its capitals or spaces. That includes those who have withdrawn or been enrolled.
-- A recruit who withdraws loses their seat. Putting them back on the list restores their passes, but not the seat. While they're withdrawn, no pass or call can be recorded for them.
+- A recruit who withdraws loses their seat. Putting them back on the list restores their passes, but not the seat.
 - Someone who has never passed a check is "still testing", and isn't called back for it unless they have a seat.
-- A retake can be booked for a day that wouldn't count, with a warning, but not for one that has gone by. A newer pass clears the last call about that check, for as long as it's on record. Striking out a pass clears no call.
+- A retake can be booked for a day that wouldn't count, with a warning. A newer pass clears the last call about that check, for as long as it's on record. Striking out a pass clears no call.
 - The history shows people's current names, and says when someone has changed their own.

@@ -27,18 +27,36 @@ Open http://127.0.0.1:8080 and sign in as that chief. Plan the academy, add the 
 - Nobody is appointed unless they're on the list, the start hasn't gone by, and every required pass, as saved, is valid on the saved start date.
 - A class never comes to have more recruits than seats.
 - Only a recruit who is ready for a start date that has come is enrolled, and their passes and status never change after that.
-- No pass is recorded for a day that hasn't come, and the start isn't moved into the past.
-- Each change to a candidate's name, passes or status adds a line to their history, under the account that made it. No line and no candidate is ever removed. What a line says is only tested.
+- A class is saved as it's enrolled, with its recruits, its date and its periods. It's never changed or removed.
+- No pass is recorded for a day that hasn't come. Neither the start nor a booking is moved into the past.
+- No pass or call is recorded for someone who has withdrawn, and they come back with the passes that they had.
+- A pass is only recorded for a check that exists, and a check that has passes is never removed.
+- No check comes to be listed twice. That a new check's id is unused is checked on every call.
+- Each change to a candidate's name, passes or status adds a line to their history, and each change to the academy or its checks adds one to the department's. It's under the account that made it, and no line and no candidate is ever removed. What a line says is only tested.
 
-**Proved of the functions that decide,** for all inputs (share/, and `check_appointment`):
+These are about changes, so they say nothing of rows from a backup or an earlier release. That only the chief sets someone else's name is checked on each write, and isn't proved.
 
-- Someone is called ready exactly when they're on the list, some check is required, and each required check has a pass whose period covers the day.
-- Trying a date sends back exactly those who are ready for the start date and wouldn't be for that one.
-- The call-backs have every required pass, of anyone on the list, that has run out by the start date, and none that's still valid. The days suggested for a retake are exactly those from today on whose pass would be valid on the start date.
-- The test for an appointment accepts anyone who is waiting and ready, while there's a seat and the start hasn't gone by.
-- Only `access.contact` can read a saved phone number or email address, and it gives an observer none.
+**Proved of appointing and enrolling** (the mutations `appoint` and `enroll`):
 
-**Only tested:** what the pages show, that the queries hand those functions the right rows, what day it is in the academy's time zone, days to spare, warnings about bookings, signing in, refusing strangers, and stopping a press from a screen that's out of date. The scenes also cover people acting at once, lost replies, and a crash or a failing disk during an appointment.
+- An appointment is accepted exactly when the chief makes it from an up-to-date screen, for someone who is waiting and ready, while there's a seat and the start hasn't gone by. That candidate gets the seat, and no other is changed.
+- An enrollment is accepted exactly when the chief makes it from an up-to-date screen, the start has come, every recruit was ready on it, and the next class has a real time zone and a date that hasn't gone by. Every recruit is enrolled, and no other candidate is changed.
+
+**Proved of what people read,** for all inputs (share/, `access.roster` and src/call_backs.stet):
+
+- The list has the saved start date and checks, and everyone who hasn't been enrolled, as they're saved.
+- Someone is "Ready" exactly when they're on the list, some check is required, and each required check has a pass whose period covers the day. Anyone else on the list "Needs a retake" if a required pass has run out by then, and is otherwise "Still testing".
+- The date after "Good to", "Ends" or "Ended" is the very last that's covered by a pass that they had by the start date.
+- A delay of up to someone's days to spare keeps them ready, and one day more doesn't.
+- Trying a date sends back exactly those who are ready for the start date and wouldn't be for that one, and spares exactly those for whom it's the other way round. Those who fall further behind are exactly the rest who would lose a required pass. The number who would be ready is the number now, less those sent back, plus those spared.
+- The call-backs are exactly the required checks that have run out by the start date for someone who is waiting, and those that a recruit with a seat lacks for any reason. One person's retakes never have a check twice. That the whole list repeats no row is only tested.
+- The days suggested for a retake are exactly those from today on whose pass would be valid on the start date, and a booking gets a warning exactly when it's for any other.
+- The last call about a check is kept unless there's a newer pass than there was when it was made.
+
+**Proved of contact details** (src/privacy.stet): only `access.contact` can read a saved phone number or email address. Changing a saved one makes no difference to any reply or refusal that an observer gets from the seven queries that show them saved data, or from trying to edit a candidate. A new query needs a proof of its own. That adding or editing a candidate copies them nowhere else, such as the history, is only tested, and nothing checks how long a reply takes.
+
+**Where the proofs stop.** They're about calls that end without a panic, and take Stet's store, sign-in and time zones on trust. They end at a function's answer, before it's sent or drawn.
+
+**Only tested:** what the pages show, that the call-backs' query is answered, which terms a candidate's own screen is given, what day it is in the academy's time zone, the wording of refusals and warnings, signing in, and refusing strangers. So is that the other mutations accept a valid request, save what was asked, and stop a press from a screen that's out of date. src/model.tests compares the server with a plain model, over generated passes, withdrawals, appointments, delays, periods, enrollments and crashes. The scenes also cover people acting at once, lost replies, and a crash or a failing disk during an appointment.
 
 ## Finding your way
 

@@ -1,4 +1,4 @@
-// Proves that an observer learns nothing of a candidate's phone number or email address. Nothing
+// Proves that no reply to an observer depends on a saved phone number or email address. Nothing
 // calls this code. Add a function here for each new query that reads the State.
 import calls { Edit }
 import extra/data_table { Query }
