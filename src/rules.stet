@@ -84,7 +84,7 @@ pub fn no_pass_is_postdated(before: State, after: State, today: Date) -> Bool {
 
 // This reads the candidates only when a check has been removed.
 pub fn passed_checks_are_kept(before: State, after: State) -> Bool {
-  before.checks.all(check => has_check(after, check.id) or not is_passed(after, check.id))
+  before.checks.all(check => has_check(after, check.id) or not is_passed(before, check.id))
 }
 
 pub fn new_passes_have_checks(before: State, after: State) -> Bool {

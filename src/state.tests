@@ -213,6 +213,13 @@ test "no pass is left without its check" {
   status = each(Status.waiting, :withdrawn, :enrolled)
   before.candidates.insert("hal", Candidate { name: "Hal", status, passes: just_in_time() })
   expect broken_from(before, :chief, "2027-03-01", db => set_checks(edit db, [])) == rule
+
+  // Nor can its passes be removed along with it.
+  before.candidates.put("hal", Candidate { name: "Hal", passes: just_in_time() })
+  expect broken_from(before, :chief, "2027-03-01", db => {
+    force(edit db, "hal", :waiting)
+    set_checks(edit db, [])
+  }) == rule
 }
 
 test "no check is listed twice" {
