@@ -36,3 +36,35 @@ test "a test day isn't recorded without someone whose name was typed but not pic
     expect tab.is_visible("Recorded 2 passes.")
   })
 }
+
+type Sending = by_button | by_enter_in_the_date | by_enter_in_the_names
+
+test "however a test day is sent, it's saved for everyone whom it names, or stays open" {
+  play(() => {
+    chief = sample_list().chief
+    (before, tab) = (current_roster(chief), chief.open_tab("/"))
+    begin_test_day(tab)
+    pick(tab, "Dee Okafor")
+
+    // Part of a name, someone who has withdrawn, a stranger, and no name at all.
+    leftover = each("Eli", "Fay Novak", "Nobody", " ")
+    tab.type("Who passed", leftover)
+    match Sending.all[each(0..3)] {
+      :by_button => {
+        tab.focus("Passed on")
+        tab.click("Record")
+      }
+      :by_enter_in_the_date => tab.press_in("Passed on", "enter")
+      :by_enter_in_the_names => {
+        tab.press("escape")
+        tab.press("enter")
+      }
+    }
+
+    if leftover.is_blank() {
+      expect tab.is_visible("Recorded 1 pass.")
+    } else {
+      expect current_roster(chief) == before and tab.has_text(css("dialog[open]"), "Dee Okafor")
+    }
+  })
+}
