@@ -61,10 +61,12 @@ test "however a test day is sent, it's saved for everyone whom it names, or stay
       }
     }
 
-    if leftover.is_blank() {
-      expect tab.is_visible("Recorded 1 pass.")
-    } else {
+    if not leftover.is_blank() {
       expect current_roster(chief) == before and tab.has_text(css("dialog[open]"), "Dee Okafor")
+      tab.type("Who passed", "")
+      tab.press_in("Passed on", "enter")
     }
+
+    expect tab.is_visible("Recorded 1 pass.")
   })
 }

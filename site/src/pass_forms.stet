@@ -1,4 +1,5 @@
 // The forms in which a recruiter records one pass, or a whole test day's.
+import calls
 import locale
 import text_search
 import time { Date }
@@ -32,6 +33,11 @@ pub view TestDayForm(roster: Roster, on.close) {
   <FormDialog title="Record passes" on.close={on.close()}>
     <form
       on.submit={
+        // Only those who have been picked are sent, so this one would be left out.
+        if not @search.is_blank() {
+          fail calls.invalid("Pick “{@search}” from the list, or clear it.", field: "candidate_ids")
+        }
+
         // allow(unchecked-edit): The form only suggests today's date.
         await Server.passes.record(form)
         toasts.show("Recorded {@chosen.size.with_noun("pass", "passes")}.", kind: :success)
