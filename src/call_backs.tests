@@ -80,3 +80,15 @@ test "striking out a pass doesn't lose the booking for its retake" {
     expect his?.last_call?.outcome == :booked(date("2027-03-08"))
   })
 }
+
+test "nor does correcting that pass to a later date, which still won't last" {
+  play(() => {
+    Sample { chief, cy, .. } = sample_list()
+    set_start(chief, "2027-06-01")
+    chief.send(calling(chief, cy, :booked(date("2027-03-08"))))
+    strike_pass(chief, cy, "Fitness test", "2026-11-03")
+    record_pass(chief, cy, "Fitness test", "2026-11-13")
+    his = chief.send(Server.call_backs.list()).first_where(it => it.entry.id == cy)
+    expect his?.last_call?.outcome == :booked(date("2027-03-08"))
+  })
+}
