@@ -18,6 +18,17 @@ pub data LastCall { outcome: Outcome, at: Moment, who: Text }
 // One retake. An observer gets no `details`.
 pub data CallBack { entry: Entry, check: Check, details: Details?, last_call: LastCall? }
 
+// The booking that's saved about this check, if every pass of it is from before the day of the
+// call. None of those can be the retake that was booked.
+spec fn untaken_booking(db: State, entry: Entry, check_id: Str) -> Outcome? {
+  saved = try db.phone_calls.row((entry.id, check_id))
+  is_untaken = every pass in entry.passes {
+    if pass.check_id == check_id { pass.passed_on < db.today(saved.at) }
+  }
+
+  if saved.outcome is :booked(_) and is_untaken { saved.outcome } else { none }
+}
+
 export query list(user: User, db: State, now: Now) -> List<CallBack> {
   // By what's saved, every call-back is due, and none that's due is left out.
   claim if succeeds {
@@ -35,6 +46,15 @@ export query list(user: User, db: State, now: Now) -> List<CallBack> {
         if db.is_listed(entry) and is_due(check, entry, academy.starts) {
           any shown in result { shown.entry == entry and shown.check == check }
         }
+      }
+    }
+  }
+
+  // Nobody's booking goes missing before they could have taken the retake.
+  claim if succeeds {
+    every shown in result {
+      if untaken_booking(db, shown.entry, shown.check.id) is some(booking) {
+        shown.last_call?.outcome == booking
       }
     }
   }
@@ -92,6 +112,10 @@ fn last_call(db: State, user: User, entry: Entry, check_id: Str) -> LastCall? {
       == (db.phone_calls.row((entry.id, check_id)) is some(saved) and every pass in entry.passes {
         if pass.check_id == check_id { saved.about_pass is some(known) and pass.passed_on <= known }
       })
+  }
+
+  claim if succeeds and result is some(shown) {
+    shown.outcome == db.phone_calls.row((entry.id, check_id))?.outcome
   }
 
   call = try access.phone_call(db, user, entry.id, check_id)
