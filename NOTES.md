@@ -62,5 +62,5 @@ Someone who isn't signed in sees nothing and changes nothing.
 - No two candidates have the same name, whatever its capitals or spaces. That includes those who have withdrawn or been enrolled.
 - A recruit who withdraws loses their seat. Putting them back on the list restores their passes, but not the seat.
 - Someone who has never passed a check is "still testing", and isn't called back for it unless they have a seat.
-- A retake can be booked for a day that wouldn't count, with a warning. A newer pass clears the last call about that check, for as long as it's on record. Striking out a pass clears no call.
+- A retake can be booked for a day that wouldn't count, with a warning. A newer pass clears the last call about that check, for as long as it's on record, but a pass from before the day that a booking was made never clears that. Striking out a pass clears no call.
 - The history shows people's current names, and says when someone has changed their own.

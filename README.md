@@ -50,7 +50,7 @@ These are about changes, so they say nothing of rows from a backup or an earlier
 - Trying a date sends back exactly those who are ready for the start date and wouldn't be for that one, and spares exactly those for whom it's the other way round. Those who fall further behind are exactly the rest who would lose a required pass. The number who would be ready is the number now, less those sent back, plus those spared.
 - The call-backs are exactly the required checks that have run out by the start date for someone who is waiting, and those that a recruit with a seat lacks for any reason. One person's retakes never have a check twice. That the whole list repeats no row is only tested.
 - The days suggested for a retake are exactly those from today on whose pass would be valid on the start date, and a booking gets a warning exactly when it's for any other.
-- The last call about a check is kept unless there's a newer pass than there was when it was made.
+- A booked retake stays on its call-back for as long as every pass of that check is from before the day of the call. Otherwise the last call is kept unless there's a newer pass than there was when it was made.
 
 **Proved of contact details** (src/privacy.stet): only `access.contact` can read a saved phone number or email address. Changing a saved one makes no difference to any reply or refusal that an observer gets from the seven queries that show them saved data, or from trying to edit a candidate. A new query needs a proof of its own. That adding or editing a candidate copies them nowhere else, such as the history, is only tested, and nothing checks how long a reply takes.
 

@@ -105,13 +105,17 @@ export mutation log_call(
   )
 }
 
-// A newer pass settles a call, so that it isn't taken for one about the next retake.
+// A newer pass settles a call, so that it isn't taken for one about the next retake. But a pass
+// from before a booking was made is a correction or a late entry, and the booking stands.
 fn last_call(db: State, user: User, entry: Entry, check_id: Str) -> LastCall? {
   claim if succeeds {
     (result is not none)
-      == (db.phone_calls.row((entry.id, check_id)) is some(saved) and every pass in entry.passes {
-        if pass.check_id == check_id { saved.about_pass is some(known) and pass.passed_on <= known }
-      })
+      == (untaken_booking(db, entry, check_id) is not none
+        or (db.phone_calls.row((entry.id, check_id)) is some(saved) and every pass in entry.passes {
+          if pass.check_id == check_id {
+            saved.about_pass is some(known) and pass.passed_on <= known
+          }
+        }))
   }
 
   claim if succeeds and result is some(shown) {
@@ -119,12 +123,16 @@ fn last_call(db: State, user: User, entry: Entry, check_id: Str) -> LastCall? {
   }
 
   call = try access.phone_call(db, user, entry.id, check_id)
-  if newest_pass(entry.passes, check_id) is some(newest) {
-    known = try call.about_pass
-    if newest > known { return none }
+  if newest_pass(entry.passes, check_id) is some(newest) and settles(db, call, newest) {
+    return none
   }
 
   LastCall { outcome: call.outcome, at: call.at, who: account.name_of(db, call.user_id) }
+}
+
+fn settles(db: State, call: PhoneCall, passed_on: Date) -> Bool {
+  if call.about_pass is some(known) and passed_on <= known { return false }
+  call.outcome is not :booked(_) or passed_on >= db.today(call.at)
 }
 
 fn newest_pass(passes: [Pass], check_id: Str) -> Date? {

@@ -1,7 +1,8 @@
 import tasks
 import server/scenarios { TestClient }
 import ../share/period { date }
-import ./academy { set_start }
+import ../share/roster { Academy }
+import ./academy { class_27, set_start }
 import ./appointments { give_seat }
 import ./checks { check_named }
 import ./main { play }
@@ -90,5 +91,29 @@ test "nor does correcting that pass to a later date, which still won't last" {
     record_pass(chief, cy, "Fitness test", "2026-11-13")
     his = chief.send(Server.call_backs.list()).first_where(it => it.entry.id == cy)
     expect his?.last_call?.outcome == :booked(date("2027-03-08"))
+  })
+}
+
+test "a pass settles a booking from the day of the call, by the academy's clock" {
+  play(() => {
+    Sample { chief, cy, .. } = sample_list()
+
+    // It's still February 28 there. No pass from then lasts to the start.
+    in_honolulu = Academy {
+      ..class_27(),
+      starts: date("2027-09-15"),
+      time_zone: "Pacific/Honolulu",
+    }
+
+    _ = chief.send(Server.academy.update(calls.Edit.of(class_27(), in_honolulu)))
+    (outcome, passed_on, is_kept) = each(
+      (Outcome.booked(date("2027-04-05")), "2027-02-27", true),
+      (Outcome.booked(date("2027-04-05")), "2027-02-28", false),
+      (Outcome.no_answer, "2027-02-27", false),
+    )
+    chief.send(calling(chief, cy, outcome))
+    record_pass(chief, cy, "Fitness test", passed_on)
+    expect to_call(chief).has("Cy Dunn: Fitness test")
+    expect chief.send(Server.call_backs.list()).any(it => it.last_call is not none) == is_kept
   })
 }
