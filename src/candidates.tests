@@ -87,3 +87,12 @@ test "a candidate is added once, even if that's sent again after the server is k
     expect current_roster(chief).entries.size == 1
   })
 }
+
+test "a name that's pasted with a no-break space doesn't make a second record" {
+  play(() => {
+    chief = set_up_academy()
+    _ = add_candidate(chief, "Ana Ruiz")
+    expect add_candidate(chief, "Ana\u{a0}Ruiz") fails e
+      and e.message.starts_with("Ana Ruiz already has a record.")
+  })
+}
