@@ -59,7 +59,7 @@ Someone who isn't signed in sees nothing and changes nothing.
 - An optional check is shown, and holds nobody back. There can be at most 20 checks.
 - A failed attempt isn't recorded, so it doesn't cancel an earlier pass. To cancel one, strike it out.
 - The same pass entered twice is kept once. A test day is recorded for all of its candidates, or for none, and not while a name is typed but not picked.
-- No two candidates have the same name, whatever its capitals or spaces. That includes those who have withdrawn or been enrolled.
+- No candidate is given another's name, whatever its capitals, its invisible characters, or the kind and number of spaces between its words. That includes the names of those who have withdrawn or been enrolled.
 - A recruit who withdraws loses their seat. Putting them back on the list restores their passes, but not the seat.
 - Someone who has never passed a check is "still testing", and isn't called back for it unless they have a seat.
 - A retake can be booked for a day that wouldn't count, with a warning. A newer pass clears the last call about that check, for as long as it's on record, but a pass from before the day that a booking was made never clears that. Striking out a pass clears no call.

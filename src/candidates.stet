@@ -112,8 +112,8 @@ pub fn refuse_if_off_list(candidate: Candidate) {
 
 // People are picked by name on every screen, so two alike would soon get each other's passes.
 fn refuse_taken_name(db: State, id: Str, name: Name) {
-  if db.candidates.find(it => it.name, name_key(name)) is some((other_id, other))
-      and other_id != id {
+  alike = db.candidates.all_with_key(it => it.name, name_key(name)).to_list()
+  if alike.first_where(it => it.0 != id) is some((_, other)) {
     fail calls.invalid(
       "{other.name} already has a record. If this is someone else, add a middle name or an initial.",
       field: "name",

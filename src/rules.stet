@@ -1,7 +1,15 @@
 // The tests behind `State.rules`. Each compares the State before a change with the one after it.
 import time { Date }
 import ../share/readiness { is_ready }
-import ./state { State }
+import ./state { name_key, State }
+
+pub fn new_names_are_unused(before: State, after: State) -> Bool {
+  after.candidates.all_new_values(
+    before.candidates,
+    candidate => candidate.name,
+    name => after.candidates.count_by(it => it.name, name_key(name)) == 1,
+  )
+}
 
 // A recruit may still withdraw, which is their own decision.
 pub fn appointments_are_left_alone(before: State, after: State) -> Bool {

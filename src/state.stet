@@ -9,6 +9,7 @@ import server/saved_state
 import server/store
 import ../share/readiness { Check, Pass }
 import ../share/roster { Academy, Entry, Name, Status }
+import ../share/typed_text { tidy }
 import ./roles { Role }
 import ./rules
 
@@ -28,13 +29,14 @@ pub data CandidateIndexes { name: store.Index<Text>, status: store.Index<Int> }
 
 pub CandidateIndexes is store.Indexes<Text, Candidate> {
   fn add_keys(edit self, _id: Text, candidate: Candidate) {
-    @name.add_unique(name_key(candidate.name))
+    // A rule keeps names apart. A unique key would stop the server if two saved ones were alike.
+    @name.add(name_key(candidate.name))
     @status.add(Int(candidate.status))
   }
 }
 
-// Two names that differ only in capitals or spaces have the same key.
-pub fn name_key(name: Str) -> Text { unicode.name_key(name.words().list().join(" ")) }
+// Two names that read the same, but for their capitals, have the same key.
+pub fn name_key(name: Str) -> Text { unicode.name_key(tidy(name)) }
 
 pub data Contact { phone: Text, email: Text }
 
@@ -136,6 +138,8 @@ pub State is saved_state.Stored {
 
     only_own_name = names.all_changes(before.names, (id, _, _) => id == tx.user_id)
     tx.guard_rule("only the chief can set someone else's name", only_own_name or is_chief)
+
+    tx.guard_rule("no candidate is given another's name", rules.new_names_are_unused(before, after))
 
     same_terms = academy == before.academy
       and checks == before.checks

@@ -46,6 +46,16 @@ fn force(edit db: State, id: Str, status: Status, passes: [Pass] = []) {
   db.history.put((id, "2"), event_by("me"))
 }
 
+test "no candidate is given another's name" {
+  rule = "no candidate is given another's name"
+  expect broken_by(:chief, db => force(edit db, "BEN", :waiting)) == rule
+
+  // Two that were already saved alike can still be changed.
+  var twins = sample_state()
+  twins.candidates.insert("BEN", Candidate { name: "BEN" })
+  expect broken_from(twins, :chief, "2027-03-01", db => force(edit db, "BEN", :withdrawn)) is none
+}
+
 test "an observer changes no candidate" {
   expect broken_by(:recruiter, db => force(edit db, "ana", :withdrawn)) is none
   expect broken_by(:observer, db => force(edit db, each("ana", "new"), :withdrawn))
