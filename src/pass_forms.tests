@@ -70,3 +70,12 @@ test "however a test day is sent, it's saved for everyone whom it names, or stay
     expect tab.is_visible("Recorded 1 pass.")
   })
 }
+
+test "a name is found with the space that a phone's keyboard puts after it" {
+  play(() => {
+    tab = sample_list().chief.open_tab("/")
+    begin_test_day(tab)
+    tab.type("Who passed", "Ben Cho ")
+    expect tab.texts(css("[role=option]")) == ["Ben Cho"]
+  })
+}
