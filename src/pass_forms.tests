@@ -2,6 +2,8 @@
 import test_tabs { BrowserTab, css }
 import server/scenarios
 import ./academy { current_roster }
+import ./candidates { add_candidate, entry_of }
+import ./checks { set_up_academy }
 import ./main { play }
 import ./sample { sample_list }
 
@@ -77,5 +79,36 @@ test "a name is found with the space that a phone's keyboard puts after it" {
     begin_test_day(tab)
     tab.type("Who passed", "Ben Cho ")
     expect tab.texts(css("[role=option]")) == ["Ben Cho"]
+  })
+}
+
+// These all read the same on a screen.
+fn spacings(first: Str, last: Str) -> List<Text> {
+  [
+    "{first} {last}",
+    " {first} {last} ",
+    "{first}  {last}",
+    "{first}\u{a0}{last}",
+    "\u{200e}{first} \u{200b}{last}",
+  ]
+}
+
+test "each field that offers choices finds one, however it's spaced or was saved" {
+  play(() => {
+    chief = set_up_academy()
+    id = add_candidate(chief, spacings("Ben", "Cho")[each(0..5)])
+    (_, tab) = (add_candidate(chief, "Ben Chan"), chief.open_tab("/"))
+    begin_test_day(tab)
+    for typed in spacings("ben", "cho") {
+      tab.type("Who passed", typed)
+      expect tab.count(css("[role=option]")) == 1
+    }
+
+    tab.press("enter")
+    tab.press_in("Passed on", "enter")
+    expect entry_of(chief, id).passes.size == 1
+    for typed in spacings("los", "angeles") {
+      expect chief.send(Server.academy.time_zones(typed)) == ["America/Los_Angeles"]
+    }
   })
 }
