@@ -5,6 +5,7 @@ import tzdata
 import server/backend { Now, Tx, User }
 import ../share/roster { Academy, Roster }
 import ../share/trial { Move }
+import ../share/typed_text { tidy }
 import ./access
 import ./history { date_text }
 import ./state { State }
@@ -13,7 +14,8 @@ import ./state { State }
 export query roster(user: User, db: State, now: Now) -> Roster? { access.roster(db, user, now) }
 
 export query time_zones(_user: User, search: Text) -> List<Text> {
-  var names = tzdata.names().filter(name => text_search.contains(name, search.replace(" ", "_")))
+  typed = tidy(search).replace(" ", "_")
+  var names = tzdata.names().filter(name => text_search.contains(name, typed))
   names.truncate(20)
   names
 }

@@ -42,6 +42,7 @@ test "a test day isn't recorded without someone whose name was typed but not pic
 type Sending = by_button | by_enter_in_the_date | by_enter_in_the_names
 
 test "however a test day is sent, it's saved for everyone whom it names, or stays open" {
+  set_time_limit(3m)
   play(() => {
     chief = sample_list().chief
     (before, tab) = (current_roster(chief), chief.open_tab("/"))

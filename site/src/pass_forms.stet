@@ -7,6 +7,7 @@ import widgets/combobox { Option }
 import widgets/toasts
 import ../../share/readiness { Check }
 import ../../share/roster { Entry, Roster }
+import ../../share/typed_text { tidy }
 import ../../src/passes
 import ./forms { Buttons, Field, FormDialog }
 
@@ -73,8 +74,11 @@ pub view TestDayForm(roster: Roster, on.close) {
 }
 
 fn matching(roster: Roster, search: Str) -> List<Option> {
-  found =
-    roster.entries.filter(entry => entry.is_on_list() and text_search.contains(entry.name, search))
+  typed = tidy(search)
+  found = roster.entries.filter(entry => {
+    entry.is_on_list() and text_search.contains(tidy(entry.name), typed)
+  })
+
   var options = found.map(entry => Option { value: entry.id, label: entry.name })
   locale.sort_by(edit options, option => option.label)
   options.truncate(50)
