@@ -1,6 +1,6 @@
 // The forms that record passes save just what they show.
 import test_tabs { BrowserTab, css }
-import server/scenarios
+import server/scenarios { wait }
 import ./academy { current_roster }
 import ./candidates { add_candidate, entry_of }
 import ./checks { set_up_academy }
@@ -111,5 +111,17 @@ test "each field that offers choices finds one, however it's spaced or was saved
     for typed in spacings("los", "angeles") {
       expect chief.send(Server.academy.time_zones(typed)) == ["America/Los_Angeles"]
     }
+  })
+}
+
+test "a test day that's being entered at midnight keeps its date" {
+  play(() => {
+    chief = sample_list().chief
+    wait(14h + 55m)
+    tab = chief.open_tab("/")
+    begin_test_day(tab)
+    pick(tab, "Dee Okafor")
+    wait(10m)
+    expect tab.value("Passed on") == "2027-03-01"
   })
 }
