@@ -1,11 +1,12 @@
 // The forms that record passes save just what they show.
 import test_tabs { BrowserTab, css }
 import server/scenarios { wait }
+import ../share/period { date }
 import ./academy { current_roster }
 import ./candidates { add_candidate, entry_of }
 import ./checks { set_up_academy }
 import ./main { play }
-import ./sample { sample_list }
+import ./sample { Sample, sample_list }
 
 with scenarios, test_tabs
 
@@ -123,5 +124,40 @@ test "a test day that's being entered at midnight keeps its date" {
     pick(tab, "Dee Okafor")
     wait(10m)
     expect tab.value("Passed on") == "2027-03-01"
+  })
+}
+
+type PassEntry = from_the_list | from_a_candidate | from_a_call_back
+
+fn open_form(tab: BrowserTab, entry: PassEntry, dee: Str) {
+  match entry {
+    :from_the_list => {
+      begin_test_day(tab)
+      pick(tab, "Dee Okafor")
+    }
+    :from_a_candidate => {
+      tab.visit("/candidates/{dee}")
+      tab.click("Record a pass for Interview")
+    }
+    :from_a_call_back => {
+      tab.visit("/call-backs")
+      tab.click("Record pass of Interview for Dee Okafor")
+    }
+  }
+}
+
+test "every form for a pass saves the day that it opened on, however long it's open" {
+  play(() => {
+    Sample { chief, dee, .. } = sample_list()
+    wait(14h + 55m)
+    tab = chief.open_tab("/")
+
+    // Midnight comes either while the form is open, or before it is.
+    (before_opening, while_open, day) = each((0m, 10m, "2027-03-01"), (10m, 0m, "2027-03-02"))
+    wait(before_opening)
+    open_form(tab, PassEntry.all[each(0..3)], dee)
+    wait(while_open)
+    tab.press_in("Passed on", "enter")
+    expect entry_of(chief, dee).passes.last()?.passed_on == date(day)
   })
 }
