@@ -21,7 +21,7 @@ pub view PassForm(entry: Entry, check: Check, today: Date, on.close) {
         on.close()
       }
     >
-      <Field label="Passed on" name="passed_on" type="date" value={today} required autofocus/>
+      <PassedOn today={today} autofocus/>
       <Buttons submit="Record" on.cancel={on.close()}/>
     </form>
   </FormDialog>
@@ -53,7 +53,7 @@ pub view TestDayForm(roster: Roster, on.close) {
             for check in roster.checks { <option value={check.id}>{check.name}</option> }
           </select>
         </label>
-        <Field label="Passed on" name="passed_on" type="date" value={roster.today} required/>
+        <PassedOn today={roster.today}/>
       </div>
       <div class="labeled">
         <label for="who-passed">"Who passed"</label>
@@ -71,6 +71,13 @@ pub view TestDayForm(roster: Roster, on.close) {
       <Buttons submit="Record" on.cancel={on.close()}/>
     </form>
   </FormDialog>
+}
+
+view PassedOn(today: Date, ...input) {
+  // A default that followed `today` would change under the recruiter's hands at midnight.
+  var opened_on = today
+
+  <Field label="Passed on" name="passed_on" type="date" value={@opened_on} required .../>
 }
 
 fn matching(roster: Roster, search: Str) -> List<Option> {
