@@ -7,7 +7,7 @@ import ./appointments { give_seat }
 import ./call_backs { calling }
 import ./checks { set_terms, set_up_academy }
 import ./main { play }
-import ./people { observer, recruiter }
+import ./people { observer, recruiter, the_chief }
 import ./sample { Sample, sample_list }
 
 with scenarios, test_tabs
@@ -83,5 +83,16 @@ test "the list can be narrowed to those whom nobody has tried yet" {
     tab.click(css("button:not(th *)", text: "Progress"))
     tab.click(css("label", text: "To call 1"))
     expect tab.texts(css("tbody .name")) == ["Dee Okafor"]
+  })
+}
+
+test "a call from last year isn't shown as one from this week" {
+  play(() => {
+    Sample { chief, cy, .. } = sample_list()
+    chief.send(calling(chief, cy, :no_answer))
+    set_start(chief, "2028-05-01")
+    wait(24h * 368)
+    expect the_chief().open_tab("/call-backs").texts(css(".latest-call small"))
+      == ["Chief, Mar 1, 2027"]
   })
 }

@@ -90,3 +90,12 @@ test "someone who is still testing is listed too, if a delay would cost them a p
     expect tab.texts(css("#behind .name")) == ["Cy Dunn", "Dee Okafor", "Eli Marsh"]
   })
 }
+
+test "a delay of a year isn't shown as the same day" {
+  play(() => {
+    tab = sample_list().chief.open_tab("/try?date=2028-05-03")
+    expect tab.texts(css(".stats dt"))[..2]
+      == ["Ready on May 3, as planned", "Ready on May 3, 2028"]
+    expect tab.is_visible("Move the start to May 3, 2028")
+  })
+}
