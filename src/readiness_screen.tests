@@ -3,12 +3,13 @@ import server/scenarios { wait }
 import ../share/period { date }
 import ../share/roster { Academy }
 import ../share/readiness { Terms }
-import ./academy { class_27 }
+import ./academy { class_27, set_start }
+import ./call_backs { calling }
 import ./candidates { add_candidate }
 import ./checks { set_terms, set_up_academy }
 import ./main { play }
 import ./people { observer, recruiter, the_chief }
-import ./sample { add_tested, sample_list }
+import ./sample { add_tested, Sample, sample_list }
 
 with scenarios, test_tabs
 
@@ -117,5 +118,25 @@ test "a test day doesn't offer someone who has withdrawn" {
     tab.click("Record passes")
     tab.type("Who passed", "f")
     expect tab.texts(css("[role=option]")) == ["Dee Okafor"]
+  })
+}
+
+test "no screen leaves the year off a date that's in another one" {
+  play(() => {
+    // Each date in November or December is then in another year, or begins a span that ends in one.
+    Sample { chief, cy, .. } = sample_list()
+    set_start(chief, "2028-11-06")
+    chief.send(calling(chief, cy, :booked(date("2028-11-01"))))
+    tab = chief.open_tab(each("/", "/call-backs", "/try", "/academy", "/candidates/{cy}"))
+
+    // The chart's axis has no room for years.
+    var shown = tab.texts(css("main")).join(" ")
+    for chart in tab.texts(css(".plot")) { shown = shown.replace(chart, "") }
+    words = shown.words().list()
+    for i, word in words {
+      if word is "Nov" | "November" | "Dec" | "December" {
+        expect words[i + 1].ends_with(",") and words[i + 2].starts_with("202")
+      }
+    }
   })
 }
