@@ -1,6 +1,7 @@
 // The cells of one retake's row.
 import calls
 import locale
+import time
 import ../../share/readiness { Check }
 import ../../share/retakes { booking_problem }
 import ../../share/roster { Roster }
@@ -48,7 +49,8 @@ pub view LatestCall(roster: Roster, call_back: CallBack) {
           }
         }
       }
-      <small class="muted">"{call.who}, {locale.moment_date(call.at, :month_and_day)}"</small>
+      called_on = locale.local_date(call.at) else time.date(call.at)
+      <small class="muted">"{call.who}, {wording.short_date(called_on, roster.today)}"</small>
     } else {
       <span class="muted">"Not called yet"</span>
     }

@@ -1,6 +1,5 @@
 // The first screen shows who will be fully qualified on the start date.
 import icons { Icon }
-import locale
 import widgets/tabs
 import ../../share/roster { Roster, Verdict }
 import ../../src/academy
@@ -63,7 +62,7 @@ view Totals(roster: Roster) {
 
   <dl class="stats">
     <div class="ready">
-      <dt>"Ready on {locale.date(roster.academy.starts, :month_and_day)}"</dt>
+      <dt>"Ready on {wording.short_date(roster.academy.starts, roster.today)}"</dt>
       <dd>{roster.count(:ready)}</dd>
       <dd>"of {@on_list} on the list"</dd>
     </div>

@@ -1,8 +1,8 @@
 // Draws passes as bars, against a line for today and a line for the start date.
-import locale
 import time { Date }
 import ../../share/readiness { Check, Pass }
 import ../../share/roster { Roster }
+import ./wording
 
 // How many days are drawn on each side of those lines.
 const margin = 120
@@ -23,7 +23,7 @@ pub view Scale(roster: Roster) {
   <div class="scale" aria-hidden="true">
     <span class.before={@is_ahead} style.left="{position_of(roster, roster.today)}%">"Today"</span>
     <strong class.before={not @is_ahead} style.left="{position_of(roster, roster.academy.starts)}%">
-      "Starts {locale.date(roster.academy.starts, :month_and_day)}"
+      "Starts {wording.short_date(roster.academy.starts, roster.today)}"
     </strong>
   </div>
 }

@@ -2,6 +2,7 @@
 import locale
 import time { Date }
 import ../../share/roster { Roster }
+import ./wording
 
 // The chart and the slider go this far on each side of the start date.
 pub const weeks_before = 4
@@ -22,7 +23,7 @@ pub view ReadyByWeek(roster: Roster, tried: Date, on.pick: Date) {
           class="plain week"
           class.planned={day == roster.academy.starts}
           aria-pressed={day == tried}
-          aria-label="{locale.date(day, :month_and_day)}: {count} ready"
+          aria-label="{wording.short_date(day, roster.today)}: {count} ready"
           on.click={on.pick(day)}
         >
           <span class="column" style.height="{count * 100 / @top}%"><b>{count}</b></span>

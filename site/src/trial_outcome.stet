@@ -13,11 +13,12 @@ pub view Outcome(roster: Roster, day: Date) {
 
   <dl class="stats" aria-live="polite">
     <div>
-      <dt>"Ready on {locale.date(roster.academy.starts, :month_and_day)}, as planned"</dt>
+      <dt>"Ready on {wording.short_date(roster.academy.starts, roster.today)}, as planned"</dt>
       <dd>{roster.count(:ready)}</dd>
     </div>
     <div class="ready">
-      <dt>"Ready on {locale.date(day, :month_and_day)}"</dt><dd>{roster.count_ready_on(day)}</dd>
+      <dt>"Ready on {wording.short_date(day, roster.today)}"</dt>
+      <dd>{roster.count_ready_on(day)}</dd>
     </div>
     <div class="needs_retake"><dt>"Sent back"</dt><dd>{@sent_back.size}</dd></div>
     <div>

@@ -89,7 +89,7 @@ view MoveButton(roster: Roster, day: Date, on.move: Date) {
       }
     }
   >
-    "Move the start to {locale.date(day, :month_and_day)}"
+    "Move the start to {wording.short_date(day, roster.today)}"
   </button>
 }
 

@@ -27,8 +27,17 @@ pub fn outlook(roster: Roster, entry: Entry) -> Text {
 pub fn retake_window(roster: Roster, check: Check) -> Text {
   (first, last) = (first_useful_day(roster, check), roster.academy.starts)
   if first > last { return "Too late for this class" }
-  opens: Text = if first == roster.today { "Now" } else { short_date(first, roster.today) }
-  "{opens} to {short_date(last, roster.today)}"
+  closes = short_date(last, roster.today)
+  if first == roster.today { return "Now to {closes}" }
+
+  // With no year of its own, the first day would be read as in the last one's.
+  opens = if last.year == roster.today.year {
+    short_date(first, roster.today)
+  } else {
+    locale.date(first)
+  }
+
+  "{opens} to {closes}"
 }
 
 // Leaves out the year if it's this one.
