@@ -10,6 +10,18 @@ The brief leaves these open. Each says what the app does today.
 - **Is "the current date" today, or the start date as it now stands?** An appointment is checked against both.
 - **Do candidates sign in?** No. Only the department's own people do, by the chief's invitation.
 
+Each of these could do harm as it stands, so the owner should decide it.
+
+- **May a recruiter rename someone who has a seat, or has been enrolled?** Yes, and the history says so. So a recruiter can put another person's name on a seat, or on a past class's roll. The alternative is that only the chief renames them.
+- **May two accounts have one name?** Yes. A recruiter who renames themselves "Chief" shows as that on all of their lines, and only the line about the renaming gives it away. The alternative is to refuse a name that's taken, or to show each line's role or address.
+- **Should a recruiter's withdrawal free a seat by itself?** It does, so withdrawing a recruit and putting them back takes their seat away without the chief. The alternative is to hold the seat until the chief releases it.
+- **Once the start has gone by, should a pass since then show?** It's listed, and counts in days to spare and in trying a date. But until the class is moved or enrolled, "Good to" leaves it out, so the check can read "No pass" or "Ended", and the call-back stays as "Not called yet". The alternative is a mark that says "Passed after the start".
+- **What should end a booking?** Any later call replaces it, even a reminder that gets no answer. So does a pass from after it was made, even one that's too early to last. It's then only in the history. The alternative is to keep it until it's canceled or its day has come.
+- **Should every edit that sends people back be stopped if that list has changed?** Only "Move the start" is. Editing the academy or a check names them first, but still saves if a pass has been recorded that the screen hasn't had yet.
+- **Are "O'Brien" and "O’Brien", or "De La Cruz" and "DeLaCruz", one name?** No, so one person can get two records that way. Ignoring punctuation and spaces would also refuse "Lina" beside "Li Na".
+- **Can an enrolled recruit drop out, and apply again?** Not on the same record, and a new one needs another name.
+- **Should invitations and changes of role be in the history?** They aren't, so it doesn't show who made someone a chief.
+
 ## Rules that always hold
 
 ### Who may do what
@@ -62,5 +74,7 @@ Someone who isn't signed in sees nothing and changes nothing.
 - No candidate is given another's name, whatever its capitals, its invisible characters, or the kind and number of spaces between its words. That includes the names of those who have withdrawn or been enrolled.
 - A recruit who withdraws loses their seat. Putting them back on the list restores their passes, but not the seat.
 - Someone who has never passed a check is "still testing", and isn't called back for it unless they have a seat.
-- A retake can be booked for a day that wouldn't count, with a warning. A newer pass clears the last call about that check, for as long as it's on record, but a pass from before the day that a booking was made never clears that. Striking out a pass clears no call.
+- A retake can be booked for a day that wouldn't count, with a warning.
+- A newer pass clears the last call about that check, for as long as it's on record. To clear a booking, it also has to be from the day of that call or later. Striking out a pass clears no call.
+- A form for a pass suggests the day on which it was opened.
 - The history shows people's current names, and says when someone has changed their own.

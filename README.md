@@ -27,19 +27,21 @@ Open http://127.0.0.1:8080 and sign in as that chief. Plan the academy, add the 
 - Nobody is appointed unless they're on the list, the start hasn't gone by, and every required pass, as saved, is valid on the saved start date.
 - A class never comes to have more recruits than seats.
 - Only a recruit who is ready for a start date that has come is enrolled, and their passes and status never change after that.
-- A class is saved as it's enrolled, with its recruits, its date and its periods. It's never changed or removed.
+- A class is saved as it's enrolled, with its recruits, its date and its periods. It's never changed or removed, though it shows its recruits' current names, which a recruiter can edit.
 - No pass is recorded for a day that hasn't come. Neither the start nor a booking is moved into the past.
 - No pass or call is recorded for someone who has withdrawn, and they come back with the passes that they had.
 - A pass is only recorded for a check that exists, and a check that has passes is never removed.
 - No check comes to be listed twice. That a new check's id is unused is checked on every call.
-- Each change to a candidate's name, passes or status adds a line to their history, and each change to the academy or its checks adds one to the department's. It's under the account that made it, and no line and no candidate is ever removed. What a line says is only tested.
+- Each change to a candidate's name, passes or status adds a line to their history, and each change to the academy or its checks adds one to the department's. It's saved under the account that made it, and no line and no candidate is ever removed. What a line says is only tested, and two accounts can show the same name.
 
-These are about changes, so they say nothing of rows from a backup or an earlier release. That only the chief sets someone else's name is checked on each write, and isn't proved.
+These are about changes, so they say nothing of rows from a backup or an earlier release. That only the chief sets someone else's name, and that no candidate is given another's, are checked on each write, and aren't proved.
 
 **Proved of appointing and enrolling** (the mutations `appoint` and `enroll`):
 
 - An appointment is accepted exactly when the chief makes it from an up-to-date screen, for someone who is waiting and ready, while there's a seat and the start hasn't gone by. That candidate gets the seat, and no other is changed.
 - An enrollment is accepted exactly when the chief makes it from an up-to-date screen, the start has come, every recruit was ready on it, and the next class has a real time zone and a date that hasn't gone by. Every recruit is enrolled, and no other candidate is changed.
+
+A screen is up to date for an appointment if it has the saved start date and that candidate's latest record, and for an enrollment if it has the class's name, date and recruits. It may show old checks or periods, since the saved ones decide.
 
 **Proved of what people read,** for all inputs (share/, `access.roster` and src/call_backs.stet):
 
@@ -50,13 +52,13 @@ These are about changes, so they say nothing of rows from a backup or an earlier
 - Trying a date sends back exactly those who are ready for the start date and wouldn't be for that one, and spares exactly those for whom it's the other way round. Those who fall further behind are exactly the rest who would lose a required pass. The number who would be ready is the number now, less those sent back, plus those spared.
 - The call-backs are exactly the required checks that have run out by the start date for someone who is waiting, and those that a recruit with a seat lacks for any reason. One person's retakes never have a check twice. That the whole list repeats no row is only tested.
 - The days suggested for a retake are exactly those from today on whose pass would be valid on the start date, and a booking gets a warning exactly when it's for any other.
-- A booked retake stays on its call-back for as long as every pass of that check is from before the day of the call. Otherwise the last call is kept unless there's a newer pass than there was when it was made.
+- If the last call booked a retake, its call-back shows that for as long as every pass of that check is from before the day of the call. Otherwise the last call is kept unless there's a newer pass than there was when it was made.
 
 **Proved of contact details** (src/privacy.stet): only `access.contact` can read a saved phone number or email address. Changing a saved one makes no difference to any reply or refusal that an observer gets from the seven queries that show them saved data, or from trying to edit a candidate. A new query needs a proof of its own. That adding or editing a candidate copies them nowhere else, such as the history, is only tested, and nothing checks how long a reply takes.
 
 **Where the proofs stop.** They're about calls that end without a panic, and take Stet's store, sign-in and time zones on trust. They end at a function's answer, before it's sent or drawn.
 
-**Only tested:** what the pages show, that the call-backs' query is answered, which terms a candidate's own screen is given, what day it is in the academy's time zone, the wording of refusals and warnings, signing in, and refusing strangers. So is that the other mutations accept a valid request, save what was asked, and stop a press from a screen that's out of date. src/model.tests compares the server with a plain model, over generated passes, withdrawals, appointments, delays, periods, enrollments and crashes. The scenes also cover people acting at once, lost replies, and a crash or a failing disk during an appointment.
+**Only tested:** what the pages show, that the call-backs' query is answered, which terms a candidate's own screen is given, what day it is in the academy's time zone, the wording of refusals and warnings, signing in, and refusing strangers. So is that the other mutations accept a valid request, save what was asked, and stop an edit or a decision from a screen that's out of date. Recording or striking out a pass, and changing someone's account, aren't stopped for that. src/model.tests compares the server with a plain model, over generated passes, withdrawals, appointments, delays, periods, enrollments and crashes. The scenes also cover people acting at once, lost replies, and a crash or a failing disk during an appointment.
 
 ## Finding your way
 
@@ -64,7 +66,7 @@ Start with share/period.stet and share/readiness.stet, which both the server and
 
 The page uses Stet's look, data table, dialogs, toasts, tabs, menus and combobox. The chart and the timeline are drawn by hand, since Stet has no part for them.
 
-The page loads the whole list, so that trying a date needs no request. With 2,000 candidates and five checks, that's 1 MB before compression, and it's fetched again after a change.
+The page loads the whole list, so that trying a date needs no request. With 2,000 candidates and five checks, that's 1 MB before compression, and it's fetched again after a change. Call-backs loads its rows too, which come to 5 MB for 5,000 retakes.
 
 ## Putting it online
 
