@@ -1,27 +1,5 @@
 # Notes
 
-## Open questions
-
-The brief leaves these open. Each says what the app does today.
-
-- **Which is a pass's last day?** The day of the pass counts as its first. A 30-day pass from March 1 is good through March 30, and a 12-month pass from March 10 through March 9. If the last month has no such day, the pass lasts to that month's end. This is the stricter of the two usual readings.
-- **Does a delay undo an appointment?** No. A recruit who stops being ready keeps their seat, is flagged, and goes to the top of the call-backs. They can't be enrolled until they're ready again.
-- **Is a "withdrawal" a candidate's or a pass's?** Recruiters can record both: a candidate withdraws, and a pass is struck out.
-- **Is "the current date" today, or the start date as it now stands?** An appointment is checked against both.
-- **Do candidates sign in?** No. Only the department's own people do, by the chief's invitation.
-
-Each of these could do harm as it stands, so the owner should decide it.
-
-- **May a recruiter rename someone who has a seat, or has been enrolled?** Yes, and the history says so. So a recruiter can put another person's name on a seat, or on a past class's roll. The alternative is that only the chief renames them.
-- **May two accounts have one name?** Yes. A recruiter who renames themselves "Chief" shows as that on all of their lines, and only the line about the renaming gives it away. The alternative is to refuse a name that's taken, or to show each line's role or address.
-- **Should a recruiter's withdrawal free a seat by itself?** It does, so withdrawing a recruit and putting them back takes their seat away without the chief. The alternative is to hold the seat until the chief releases it.
-- **Once the start has gone by, should a pass since then show?** It's listed, and counts in days to spare and in trying a date. But until the class is moved or enrolled, "Good to" leaves it out, so the check can read "No pass" or "Ended", and the call-back stays as "Not called yet". The alternative is a mark that says "Passed after the start".
-- **What should end a booking?** Any later call replaces it, even a reminder that gets no answer. So does a pass from after it was made, even one that's too early to last. It's then only in the history. The alternative is to keep it until it's canceled or its day has come.
-- **Should every edit that sends people back be stopped if that list has changed?** Only "Move the start" is. Editing the academy or a check names them first, but still saves if a pass has been recorded that the screen hasn't had yet.
-- **Are "O'Brien" and "O’Brien", or "De La Cruz" and "DeLaCruz", one name?** No, so one person can get two records that way. Ignoring punctuation and spaces would also refuse "Lina" beside "Li Na".
-- **Can an enrolled recruit drop out, and apply again?** Not on the same record, and a new one needs another name.
-- **Should invitations and changes of role be in the history?** They aren't, so it doesn't show who made someone a chief.
-
 ## Rules that always hold
 
 ### Who may do what
@@ -35,11 +13,12 @@ Each of these could do harm as it stands, so the owner should decide it.
 | Appoint a recruit, take that back, and enroll a class | | | yes |
 | Invite people, give roles and disable accounts | | | yes |
 
-Someone who isn't signed in sees nothing and changes nothing.
+Someone who isn't signed in sees nothing and changes nothing. Candidates don't sign in. Only the department's own people do, by the chief's invitation.
 
 ### Readiness
 
 - A candidate is ready only if every required check has a pass that's valid on the start date itself.
+- The day of a pass counts as its first. A 30-day pass from March 1 is good through March 30, and a 12-month pass from March 10 through March 9. If the last month has no such day, the pass lasts to that month's end.
 - Nobody is ready while no check is required, and someone who has withdrawn is never ready.
 - Trying another date names exactly those who are ready for the start date and wouldn't be for that one. It saves nothing.
 - A delay of someone's days to spare keeps them ready, and one day more sends them back. Once the start has gone by, that counts a retake since then, though "Good to" doesn't.
@@ -50,9 +29,11 @@ Someone who isn't signed in sees nothing and changes nothing.
 
 - Only the chief can appoint someone.
 - Nobody is appointed unless they're ready, by the start date, the checks and the passes as they're saved at that moment, whatever the chief's screen showed.
-- Nobody is appointed once the start date has gone by.
+- Nobody is appointed once the start date has gone by, so an appointment is checked against both today and the start date as it now stands.
+- A delay doesn't undo an appointment. A recruit who stops being ready keeps their seat, is flagged, and goes to the top of the call-backs. They can't be enrolled until they're ready again.
 - A class never has more recruits than seats.
 - Nobody is enrolled unless they were appointed, the start date has come, and they were ready on it. Their results never change after that.
+- Enrollment is final. An enrolled recruit can't drop out or apply again on that record, and a new one needs another name.
 - A past class is never changed or removed, so an enrolled recruit's record keeps the periods that they were enrolled under.
 
 ### Records
@@ -68,11 +49,13 @@ Someone who isn't signed in sees nothing and changes nothing.
 - Today is the date in the academy's time zone, which the chief sets.
 - One class is recruited for at a time. Enrolling it and planning the next are one step, and everyone who wasn't enrolled stays on the list.
 - A new period applies to the passes that are already recorded.
+- Only "Move the start" is stopped if the list of those whom it sends back has changed. Editing the academy or a check names them first, but still saves.
 - An optional check is shown, and holds nobody back. There can be at most 20 checks.
 - A failed attempt isn't recorded, so it doesn't cancel an earlier pass. To cancel one, strike it out.
 - The same pass entered twice is kept once. A test day is recorded for all of its candidates, or for none, and not while a name is typed but not picked.
-- No candidate is given another's name, whatever its capitals, its invisible characters, or the kind and number of spaces between its words. That includes the names of those who have withdrawn or been enrolled.
-- A recruit who withdraws loses their seat. Putting them back on the list restores their passes, but not the seat.
+- No candidate is given another's name, whatever its capitals, its invisible characters, or the kind and number of spaces between its words. That includes the names of those who have withdrawn or been enrolled. Whether there's a space does count, so "De La Cruz" and "DeLaCruz" differ.
+- Recruiters record both kinds of withdrawal: a candidate withdraws, and a pass is struck out.
+- A withdrawal frees a recruit's seat, even if a recruiter records it. Putting them back on the list restores their passes, but not the seat.
 - Someone who has never passed a check is "still testing", and isn't called back for it unless they have a seat.
 - A retake can be booked for a day that wouldn't count, with a warning.
 - A newer pass clears the last call about that check, for as long as it's on record. To clear a booking, it also has to be from the day of that call or later. Striking out a pass clears no call.

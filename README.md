@@ -8,7 +8,7 @@ A fire department's recruiting list. It shows whose results will expire before t
 - **Academy** is where the chief appoints recruits, and on the day enrolls them and plans the next class.
 - **Checks**, **History** and **People** have the periods, who did what, and the accounts.
 
-NOTES.md has the rules, and the questions that the brief left open.
+NOTES.md has the rules.
 
 ## Starting it
 
