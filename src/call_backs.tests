@@ -17,6 +17,14 @@ pub fn calling(user: TestClient, id: Str, outcome: Outcome) -> calls.ExportCall<
   Server.call_backs.log_call(id, check_named(user, "Fitness test").id, Seen.of(none), outcome)
 }
 
+// Logs a call about someone's fitness test, from a screen that's up to date.
+pub fn call_about(user: TestClient, id: Str, outcome: Outcome) {
+  check = check_named(user, "Fitness test")
+  row = user.send(Server.call_backs.list())
+    .first_where(it => it.entry.id == id and it.check == check)
+  user.send(Server.call_backs.log_call(id, check.id, Seen.of(row?.last_call), outcome))
+}
+
 fn to_call(user: TestClient) -> List<Text> {
   user.send(Server.call_backs.list()).map(it => "{it.entry.name}: {it.check.name}").sorted()
 }

@@ -1,10 +1,11 @@
-import test_tabs { css }
-import server/scenarios { wait }
+import test_tabs { BrowserTab, css }
+import server/scenarios { TestClient, wait }
 import ../share/period { date }
 import ../share/readiness { Terms }
 import ./academy { set_start }
 import ./appointments { give_seat }
-import ./call_backs { calling }
+import ./account { signed_in }
+import ./call_backs { call_about, calling }
 import ./checks { set_terms, set_up_academy }
 import ./main { play }
 import ./people { observer, recruiter, the_chief }
@@ -94,5 +95,48 @@ test "a call from last year isn't shown as one from this week" {
     wait(24h * 368)
     expect the_chief().open_tab("/call-backs").texts(css(".latest-call small"))
       == ["Chief, Mar 1, 2027"]
+  })
+}
+
+// What the first row says of its calls.
+fn first_calls(tab: BrowserTab) -> List<Text> {
+  tab.texts(css("tbody tr:first-child .latest-call > *"))
+}
+
+// The names that the Progress filter lists under this label.
+fn listed_under(user: TestClient, label: Str) -> List<Text> {
+  tab = user.open_tab("/call-backs")
+  tab.click(css("button:not(th *)", text: "Progress"))
+  option =
+    tab.texts(css("label")).first_where(it => it.starts_with(label)) else panic("no such filter")
+  tab.click(css("label", text: option))
+  names = tab.texts(css("tbody .name"))
+  tab.close()
+  names
+}
+
+test "a booking stays through a reminder that gets no answer, until its day has gone by" {
+  play(() => {
+    (cy, rita, _) = (sample_list().cy, recruiter("Rita"), recruiter("Sam"))
+    call_about(rita, cy, :booked(date("2027-03-20")))
+    wait(24h * 18)
+    tab = signed_in("Sam").open_tab("/call-backs")
+    tab.click("Log call to Cy Dunn about Fitness test")
+    tab.click("Log the call")
+    expect first_calls(tab) == ["Booked for Mar 20", "Rita, Mar 1", "No answer", "Sam, Mar 19"]
+    expect tab.is_visible("2 retakes due by May 3, 2027, for 2 candidates. 1 booked so far.")
+    expect listed_under(signed_in("Sam"), "Booked") == ["Cy Dunn"]
+    tab.close()
+
+    wait(48h)
+    sam = signed_in("Sam")
+    later = sam.open_tab("/call-backs")
+    expect first_calls(later)[0] == "Booked for Mar 20, but no pass was recorded"
+    expect listed_under(sam, "Book again") == ["Cy Dunn"]
+    later.click("Log call to Cy Dunn about Fitness test")
+    later.type("How it went", "Left a message")
+    later.click("Log the call")
+    expect first_calls(later) == ["Left a message", "Sam, Mar 21"]
+    expect listed_under(sam, "Tried") == ["Cy Dunn"]
   })
 }

@@ -15,14 +15,16 @@ pub fn observer(name: Str) -> TestClient { invited(name, :observer).0 }
 // Returns someone whom the chief has invited, and their account's id.
 pub fn invited(name: Str, role: Role) -> (TestClient, Text) {
   (chief, since) = (the_chief(), checkpoint())
-  chief.send(Server.people.invite(name, "{name}@example.com", role))
+  chief.send(Server.people.invite(name, address_of(name), role))
   anonymous().send(Server.reset.set_password(mailed_code(name, since), "a-password"))
   (signed_in(name), id_of(chief, name))
 }
 
+fn address_of(name: Str) -> Text { "{name.lower_ascii()}@example.com" }
+
 fn id_of(chief: TestClient, name: Str) -> Text {
   everyone = chief.send(Server.people.list())
-  copy (everyone.first_where(it => it.email == "{name}@example.com") else panic("not listed")).id
+  copy (everyone.first_where(it => it.email == address_of(name)) else panic("not listed")).id
 }
 
 test "the chief invites another chief, demotes them, and disables them" with scenarios, test_tabs {
