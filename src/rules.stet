@@ -140,6 +140,16 @@ pub fn no_booking_is_backdated(before: State, after: State, today: Date) -> Bool
   )
 }
 
+// Nor may the booking be changed, or its row removed.
+pub fn bookings_outlast_missed_calls(before: State, after: State, today: Date) -> Bool {
+  after.phone_calls.all_changes(before.phone_calls, (_, was, now) => {
+    booking = was?.booking() else return true
+    if booking.day < today { return true }
+    call = now else return false
+    call.outcome is not :no_answer | :left_message or call.booking() == booking
+  })
+}
+
 pub fn changes_are_recorded(before: State, after: State) -> Bool {
   after.candidates.all_changes(before.candidates, (id, _, now) => {
     candidate = now else return false

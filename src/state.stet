@@ -48,6 +48,15 @@ pub type Outcome = no_answer | left_message | booked(Date)
 // `about_pass` is the date of their newest pass of that check, when the call was made.
 pub data PhoneCall { outcome: Outcome, at: Moment, user_id: Text, about_pass: Date? }
 
+// A retake on `day`. The rest is from the call that booked it.
+pub data Booking { day: Date, at: Moment, user_id: Text, about_pass: Date? }
+
+// The booking as this call left it.
+pub fn PhoneCall.booking(self) -> Booking? {
+  :booked(day) = @outcome else return none
+  Booking { day, at: @at, user_id: @user_id, about_pass: @about_pass }
+}
+
 // This keeps the checks as they were, which the chief may have changed since.
 pub data PastClass { academy: Academy, checks: List<Check>, recruit_ids: List<Text> }
 
@@ -223,6 +232,12 @@ pub State is saved_state.Stored {
       rules.no_booking_is_backdated(before, after, today),
     )
     proved require kept_bookings
+
+    kept_through_calls = tx.keeps_rule(
+      "a call that reaches nobody never ends a booking whose day hasn't gone by",
+      rules.bookings_outlast_missed_calls(before, after, today),
+    )
+    proved require kept_through_calls
 
     kept_record = tx.keeps_rule(
       "every change to a candidate is in the history, and none is deleted",

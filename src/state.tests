@@ -213,6 +213,18 @@ test "no retake is booked for a day that has gone by" {
     == "no retake is booked for a day that has gone by"
 }
 
+test "a call that reaches nobody never ends a booking whose day hasn't gone by" {
+  rule = "a call that reaches nobody never ends a booking whose day hasn't gone by"
+  (day, next_day, missed) = ("2027-03-20", "2027-03-21", each(Outcome.no_answer, :left_message))
+  var booked = sample_state()
+  log_call(edit booked, "ana", :booked(date(day)))
+  expect broken_from(booked, :chief, day, db => log_call(edit db, "ana", missed)) == rule
+  expect broken_from(booked, :chief, day, db => db.phone_calls.remove(("ana", "fitness"))) == rule
+  expect broken_from(booked, :chief, next_day, db => log_call(edit db, "ana", missed)) is none
+  expect broken_from(booked, :chief, day, db => log_call(edit db, "ana", :booked(date(next_day))))
+    is none
+}
+
 test "no pass is left without its check" {
   rule = "no pass is left without its check"
   unknown = [pass("swimming", "2027-02-03")]
