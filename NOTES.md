@@ -42,6 +42,7 @@ Someone who isn't signed in sees nothing and changes nothing. Candidates don't s
 - No pass or call is recorded for someone who has withdrawn.
 - A check with passes on record is never removed.
 - The start date is never moved into the past, and no retake is booked for a day that has gone by.
+- A call that reaches nobody never ends a booking whose day hasn't gone by.
 - Every change to the academy, to its checks, or to a candidate's name, passes or status is in the history, under the name of whoever made it. The history is never edited, and no candidate is ever deleted.
 
 ## Other rules
@@ -58,6 +59,7 @@ Someone who isn't signed in sees nothing and changes nothing. Candidates don't s
 - A withdrawal frees a recruit's seat, even if a recruiter records it. Putting them back on the list restores their passes, but not the seat.
 - Someone who has never passed a check is "still testing", and isn't called back for it unless they have a seat.
 - A retake can be booked for a day that wouldn't count, with a warning.
-- A newer pass clears the last call about that check, for as long as it's on record. To clear a booking, it also has to be from the day of that call or later. Striking out a pass clears no call.
+- Until its day has gone by, a booking stays through "No answer" and "Left a message". The row shows the booking and the latest call, each with who and when, and counts as it did before that call. A new booking replaces it, and so does any call once its day has gone by.
+- A newer pass clears the last call about that check, for as long as it's on record. To clear a booking and its reminder, it also has to be from the day on which the booking was made, or later. Striking out a pass clears no call.
 - A form for a pass suggests the day on which it was opened.
 - The history shows people's current names, and says when someone has changed their own.

@@ -9,24 +9,32 @@ import ./access
 import ./account
 import ./candidates { Details, details_of, refuse_if_off_list }
 import ./history { date_text }
-import ./state { PhoneCall, State }
+import ./state { Booking, PhoneCall, State }
 
 pub type Outcome = state.Outcome
 
-pub data LastCall { outcome: Outcome, at: Moment, who: Text }
+// `booking` is the one that stands, whether this call made it or an earlier one did.
+pub data LastCall { outcome: Outcome, at: Moment, who: Text, booking: ShownBooking? }
+pub data ShownBooking { day: Date, at: Moment, who: Text }
 
 // One retake. An observer gets no `details`.
 pub data CallBack { entry: Entry, check: Check, details: Details?, last_call: LastCall? }
 
-// The booking that's saved about this check, if every pass of it is from before the day of the
-// call. None of those can be the retake that was booked.
-spec fn untaken_booking(db: State, entry: Entry, check_id: Str) -> Outcome? {
-  saved = try db.phone_calls.row((entry.id, check_id))
+// The booking that's saved about this check, if every pass of it is from before the day on which
+// it was made. None of those can be the retake that was booked.
+spec fn untaken_booking(db: State, entry: Entry, check_id: Str) -> Booking? {
+  saved = try db.phone_calls.row((entry.id, check_id))?.booking()
   is_untaken = every pass in entry.passes {
     if pass.check_id == check_id { pass.passed_on < db.today(saved.at) }
   }
 
-  if saved.outcome is :booked(_) and is_untaken { saved.outcome } else { none }
+  if is_untaken { saved } else { none }
+}
+
+spec fn has_no_pass_since(entry: Entry, check_id: Str, about_pass: Date?) -> Bool {
+  every pass in entry.passes {
+    if pass.check_id == check_id { about_pass is some(known) and pass.passed_on <= known }
+  }
 }
 
 export query list(user: User, db: State, now: Now) -> List<CallBack> {
@@ -54,7 +62,7 @@ export query list(user: User, db: State, now: Now) -> List<CallBack> {
   claim if succeeds {
     every shown in result {
       if untaken_booking(db, shown.entry, shown.check.id) is some(booking) {
-        shown.last_call?.outcome == booking
+        shown.last_call?.booking?.day == booking.day
       }
     }
   }
@@ -68,7 +76,7 @@ export query list(user: User, db: State, now: Now) -> List<CallBack> {
   })
 }
 
-// `seen` keeps an old screen's "no answer" from replacing a booking that someone has just made.
+// `seen` keeps a call from an old screen from replacing a booking that someone has just made.
 export mutation log_call(
   user: User,
   edit db: State,
@@ -85,16 +93,20 @@ export mutation log_call(
     last_call(db, user, candidate.entry(id), check_id),
     message: "Someone has just logged another call about this. Read that first.",
   )
-  if outcome is :booked(day) and day < db.today(tx.now) {
+  today = db.today(tx.now)
+  if outcome is :booked(day) and day < today {
     fail calls.invalid("That day has gone by. If they passed on it, record the pass instead.")
   }
 
-  about_pass = newest_pass(candidate.passes, check_id)
+  earlier = access.phone_call(db, user, id, check_id)?.booking()
+  is_kept =
+    outcome is :no_answer | :left_message and earlier is some(booking) and booking.day >= today
   db.phone_calls.put((id, check_id), PhoneCall {
     outcome,
     at: tx.now,
     user_id: user.id,
-    about_pass,
+    about_pass: newest_pass(candidate.passes, check_id),
+    kept_booking: if is_kept { earlier } else { none },
   })
 
   history.record(
@@ -105,34 +117,44 @@ export mutation log_call(
   )
 }
 
-// A newer pass settles a call, so that it isn't taken for one about the next retake. But a pass
-// from before a booking was made is a correction or a late entry, and the booking stands.
+// A newer pass settles a call, so that it isn't taken for one about the next retake. But while a
+// booking stands, the last call is still about this one.
 fn last_call(db: State, user: User, entry: Entry, check_id: Str) -> LastCall? {
+  spec row = db.phone_calls.row((entry.id, check_id))
+  spec is_booked = untaken_booking(db, entry, check_id) is not none
+    or (row?.booking() is some(made) and has_no_pass_since(entry, check_id, made.about_pass))
   claim if succeeds {
     (result is not none)
-      == (untaken_booking(db, entry, check_id) is not none
-        or (db.phone_calls.row((entry.id, check_id)) is some(saved) and every pass in entry.passes {
-          if pass.check_id == check_id {
-            saved.about_pass is some(known) and pass.passed_on <= known
-          }
-        }))
+      == (is_booked
+        or (row is some(saved) and has_no_pass_since(entry, check_id, saved.about_pass)))
   }
 
   claim if succeeds and result is some(shown) {
-    shown.outcome == db.phone_calls.row((entry.id, check_id))?.outcome
+    shown.outcome == row?.outcome
+      and shown.booking?.day == if is_booked { row?.booking()?.day } else { none }
   }
 
   call = try access.phone_call(db, user, entry.id, check_id)
-  if newest_pass(entry.passes, check_id) is some(newest) and settles(db, call, newest) {
+  newest = newest_pass(entry.passes, check_id)
+  booking = standing_booking(db, call, newest)
+  if booking is none and is_newer(newest, call.about_pass) { return none }
+  LastCall { outcome: call.outcome, at: call.at, who: account.name_of(db, call.user_id), booking }
+}
+
+// A pass from before a booking was made is a correction or a late entry, and doesn't end it.
+fn standing_booking(db: State, call: PhoneCall, newest: Date?) -> ShownBooking? {
+  Booking { day, at, user_id, about_pass } = try call.booking()
+  if is_newer(newest, about_pass) and newest is some(passed_on) and passed_on >= db.today(at) {
     return none
   }
 
-  LastCall { outcome: call.outcome, at: call.at, who: account.name_of(db, call.user_id) }
+  ShownBooking { day, at, who: account.name_of(db, user_id) }
 }
 
-fn settles(db: State, call: PhoneCall, passed_on: Date) -> Bool {
-  if call.about_pass is some(known) and passed_on <= known { return false }
-  call.outcome is not :booked(_) or passed_on >= db.today(call.at)
+fn is_newer(newest: Date?, about_pass: Date?) -> Bool {
+  passed_on = newest else return false
+  known = about_pass else return true
+  passed_on > known
 }
 
 fn newest_pass(passes: [Pass], check_id: Str) -> Date? {

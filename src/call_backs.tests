@@ -1,5 +1,5 @@
 import tasks
-import server/scenarios { TestClient }
+import server/scenarios { TestClient, wait }
 import ../share/period { date }
 import ../share/roster { Academy }
 import ./academy { class_27, set_start }
@@ -123,5 +123,21 @@ test "a pass settles a booking from the day of the call, by the academy's clock"
     record_pass(chief, cy, "Fitness test", passed_on)
     expect to_call(chief).has("Cy Dunn: Fitness test")
     expect chief.send(Server.call_backs.list()).any(it => it.last_call is not none) == is_kept
+  })
+}
+
+test "after a reminder, a pass ends a booking by the day on which the booking was made" {
+  play(() => {
+    Sample { chief, cy, .. } = sample_list()
+    set_start(chief, "2027-09-15")
+    call_about(chief, cy, :booked(date("2027-04-05")))
+    wait(48h)
+    call_about(chief, cy, :left_message)
+    (passed_on, is_kept) = each(("2027-02-28", true), ("2027-03-01", false))
+    record_pass(chief, cy, "Fitness test", passed_on)
+    his = chief.send(Server.call_backs.list()).first_where(it => it.entry.id == cy)
+      else panic("not listed")
+    expect (his.last_call?.booking?.day == date("2027-04-05")) == is_kept
+    expect (his.last_call?.outcome == :left_message) == is_kept
   })
 }

@@ -135,8 +135,8 @@ pub fn leavers_are_left_alone(before: State, after: State) -> Bool {
 pub fn no_booking_is_backdated(before: State, after: State, today: Date) -> Bool {
   after.phone_calls.all_new_values(
     before.phone_calls,
-    call => call.outcome,
-    outcome => { not (outcome is :booked(day) and day < today) },
+    call => call.booking()?.day,
+    booked => { not (booked is some(day) and day < today) },
   )
 }
 

@@ -45,15 +45,20 @@ pub const recruiting_office = "recruiting"
 
 pub type Outcome = no_answer | left_message | booked(Date)
 
-// `about_pass` is the date of their newest pass of that check, when the call was made.
-pub data PhoneCall { outcome: Outcome, at: Moment, user_id: Text, about_pass: Date? }
+pub data PhoneCall {
+  outcome: Outcome,
+  at: Moment,
+  user_id: Text,
+  about_pass: Date?,  // The date of their newest pass of that check, when the call was made.
+  kept_booking: Booking? = none,  // An earlier call's, if this one reached nobody.
+}
 
 // A retake on `day`. The rest is from the call that booked it.
 pub data Booking { day: Date, at: Moment, user_id: Text, about_pass: Date? }
 
 // The booking as this call left it.
 pub fn PhoneCall.booking(self) -> Booking? {
-  :booked(day) = @outcome else return none
+  :booked(day) = @outcome else return @kept_booking
   Booking { day, at: @at, user_id: @user_id, about_pass: @about_pass }
 }
 

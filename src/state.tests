@@ -191,8 +191,8 @@ test "a class is saved as it's enrolled, with its recruits and their terms" {
   expect broken_by(:chief, day, db => enroll_ben(edit db, untrue)) == rule
 }
 
-fn log_call(edit db: State, id: Str, outcome: Outcome) {
-  call = PhoneCall { outcome, at: Moment.epoch(), user_id: "me", about_pass: none }
+fn log_call(edit db: State, id: Str, outcome: Outcome, kept_booking: Booking? = none) {
+  call = PhoneCall { outcome, at: Moment.epoch(), user_id: "me", about_pass: none, kept_booking }
   db.phone_calls.put((id, "fitness"), call)
 }
 
@@ -218,8 +218,15 @@ test "a call that reaches nobody never ends a booking whose day hasn't gone by" 
   (day, next_day, missed) = ("2027-03-20", "2027-03-21", each(Outcome.no_answer, :left_message))
   var booked = sample_state()
   log_call(edit booked, "ana", :booked(date(day)))
+  booking = Booking { day: date(day), at: Moment.epoch(), user_id: "me", about_pass: none }
   expect broken_from(booked, :chief, day, db => log_call(edit db, "ana", missed)) == rule
   expect broken_from(booked, :chief, day, db => db.phone_calls.remove(("ana", "fitness"))) == rule
+  expect broken_from(booked, :chief, day, db => log_call(edit db, "ana", missed, booking)) is none
+  expect broken_from(booked, :chief, day, db => log_call(edit db, "ana", missed, Booking {
+    ..booking,
+    user_id: "you",
+  })) == rule
+
   expect broken_from(booked, :chief, next_day, db => log_call(edit db, "ana", missed)) is none
   expect broken_from(booked, :chief, day, db => log_call(edit db, "ana", :booked(date(next_day))))
     is none

@@ -1,11 +1,11 @@
 // The cells of one retake's row.
 import calls
 import locale
-import time
+import time { Date }
 import ../../share/readiness { Check }
 import ../../share/retakes { booking_problem }
 import ../../share/roster { Roster }
-import ../../src/call_backs { CallBack }
+import ../../src/call_backs { CallBack, Outcome }
 import ./call_form { CallForm }
 import ./marks { ContactLinks, SeatBadge, StandingMark }
 import ./pass_forms { PassForm }
@@ -37,24 +37,36 @@ pub view When(roster: Roster, check: Check) {
 pub view LatestCall(roster: Roster, call_back: CallBack) {
   <div class="two-lines latest-call">
     if call_back.last_call is some(call) {
-      match call.outcome {
-        :no_answer => <span>"No answer"</span>
-        :left_message => <span>"Left a message"</span>
-        :booked(day) => {
-          booking = "Booked for {wording.short_date(day, roster.today)}"
-          if booking_problem(roster, call_back.check, day) is some(problem) {
-            <span class="danger">"{booking}, but {problem}"</span>
-          } else {
-            <span class="success">{booking}</span>
-          }
+      if call.booking is some(booking) {
+        booked = "Booked for {wording.short_date(booking.day, roster.today)}"
+        if booking_problem(roster, call_back.check, booking.day) is some(problem) {
+          <span class="danger">"{booked}, but {problem}"</span>
+        } else {
+          <span class="success">{booked}</span>
         }
+        <Caller who={booking.who} at={booking.at} today={roster.today}/>
       }
-      called_on = locale.local_date(call.at) else time.date(call.at)
-      <small class="muted">"{call.who}, {wording.short_date(called_on, roster.today)}"</small>
+      if unbooked_label(call.outcome) is some(label) {
+        <span>{label}</span>
+        <Caller who={call.who} at={call.at} today={roster.today}/>
+      }
     } else {
       <span class="muted">"Not called yet"</span>
     }
   </div>
+}
+
+// A call that made a booking is shown as that booking.
+table unbooked_label(outcome: Outcome) -> Str? {
+  :no_answer => "No answer"
+  :left_message => "Left a message"
+  :booked(_) => none
+}
+
+view Caller(who: Str, at: Moment, today: Date) {
+  live called_on = locale.local_date(at) else time.date(at)
+
+  <small class="muted">"{who}, {wording.short_date(@called_on, today)}"</small>
 }
 
 pub view Actions(roster: Roster, call_back: CallBack) {

@@ -94,8 +94,8 @@ fn most_urgent_first(roster: Roster, listed: [CallBack]) -> List<Row> {
 
 fn progress(roster: Roster, call_back: CallBack) -> Progress {
   call = call_back.last_call else return :to_call
-  :booked(day) = call.outcome else return :tried
-  if booking_problem(roster, call_back.check, day) is none { :booked } else { :rebook }
+  booking = call.booking else return :tried
+  if booking_problem(roster, call_back.check, booking.day) is none { :booked } else { :rebook }
 }
 
 fn summary(roster: Roster, rows: [Row]) -> Text {
