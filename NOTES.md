@@ -60,6 +60,7 @@ Someone who isn't signed in sees nothing and changes nothing. Candidates don't s
 - Someone who has never passed a check is "still testing", and isn't called back for it unless they have a seat.
 - A retake can be booked for a day that wouldn't count, with a warning.
 - Until its day has gone by, a booking stays through "No answer" and "Left a message". The row shows the booking and the latest call, each with who and when, and counts as it did before that call. A new booking replaces it, and so does any call once its day has gone by.
+- "Canceled the retake" ends a booking, even one whose day has gone by, and puts the row under "To call". It's refused if the row shows no booking.
 - A newer pass clears the last call about that check, for as long as it's on record. To clear a booking and its reminder, it also has to be from the day on which the booking was made, or later. Striking out a pass clears no call.
 - A form for a pass suggests the day on which it was opened.
 - The history shows people's current names, and says when someone has changed their own.

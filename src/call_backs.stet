@@ -89,10 +89,15 @@ export mutation log_call(
   check = access.find_check(db, user, check_id, :recruit)
   candidate = access.candidate(db, user, id, :recruit)
   refuse_if_off_list(candidate)
+  latest = last_call(db, user, candidate.entry(id), check_id)
   seen.check_unchanged(
-    last_call(db, user, candidate.entry(id), check_id),
+    latest,
     message: "Someone has just logged another call about this. Read that first.",
   )
+  if outcome is :canceled and latest?.booking is none {
+    fail calls.invalid("There's no booking to cancel.")
+  }
+
   today = db.today(tx.now)
   if outcome is :booked(day) and day < today {
     fail calls.invalid("That day has gone by. If they passed on it, record the pass instead.")
@@ -166,5 +171,6 @@ fn describe(outcome: Outcome) -> Text {
     :no_answer => "no answer"
     :left_message => "left a message"
     :booked(day) => "booked for {date_text(day)}"
+    :canceled => "canceled the retake"
   }
 }

@@ -54,6 +54,18 @@ test "of two recruiters who log a call at once, the second is asked to read the 
   })
 }
 
+test "a cancellation from an old screen doesn't end a booking that has been made since" {
+  play(() => {
+    Sample { chief, cy, .. } = sample_list()
+    call_about(chief, cy, :booked(date("2027-03-20")))
+    seen =
+      Seen.of(chief.send(Server.call_backs.list()).first_where(it => it.entry.id == cy)?.last_call)
+    call_about(recruiter("rae"), cy, :booked(date("2027-03-27")))
+    late = Server.call_backs.log_call(cy, check_named(chief, "Fitness test").id, seen, :canceled)
+    expect chief.send(late) fails e and e.code == "changed_elsewhere"
+  })
+}
+
 test "no call is logged by an observer, for someone who has withdrawn, or for a day gone by" {
   play(() => {
     Sample { chief, cy, fay, .. } = sample_list()

@@ -121,8 +121,7 @@ test "a booking stays through a reminder that gets no answer, until its day has 
     call_about(rita, cy, :booked(date("2027-03-20")))
     wait(24h * 18)
     tab = signed_in("Sam").open_tab("/call-backs")
-    tab.click("Log call to Cy Dunn about Fitness test")
-    tab.click("Log the call")
+    log_by_form(tab, "No answer")
     expect first_calls(tab) == ["Booked for Mar 20", "Rita, Mar 1", "No answer", "Sam, Mar 19"]
     expect tab.is_visible("2 retakes due by May 3, 2027, for 2 candidates. 1 booked so far.")
     expect listed_under(signed_in("Sam"), "Booked") == ["Cy Dunn"]
@@ -133,10 +132,48 @@ test "a booking stays through a reminder that gets no answer, until its day has 
     later = sam.open_tab("/call-backs")
     expect first_calls(later)[0] == "Booked for Mar 20, but no pass was recorded"
     expect listed_under(sam, "Book again") == ["Cy Dunn"]
-    later.click("Log call to Cy Dunn about Fitness test")
-    later.type("How it went", "Left a message")
-    later.click("Log the call")
+    log_by_form(later, "Left a message")
     expect first_calls(later) == ["Left a message", "Sam, Mar 21"]
     expect listed_under(sam, "Tried") == ["Cy Dunn"]
+  })
+}
+
+fn log_by_form(tab: BrowserTab, outcome: Str, booked_for: Str = "") {
+  tab.click("Log call to Cy Dunn about Fitness test")
+  tab.type("How it went", outcome)
+  if booked_for != "" { tab.type("Booked for", booked_for) }
+  tab.click("Log the call")
+}
+
+test "a new booking replaces the last, and canceling it puts the row back to be called" {
+  play(() => {
+    (cy, rita) = (sample_list().cy, recruiter("Rita"))
+    tab = rita.open_tab("/call-backs")
+    log_by_form(tab, "Booked a retake", "2027-03-20")
+    log_by_form(tab, "Booked a retake", "2027-03-27")
+    expect first_calls(tab) == ["Booked for Mar 27", "Rita, Mar 1"]
+    log_by_form(tab, "Canceled the retake")
+    expect first_calls(tab) == ["Canceled the retake", "Rita, Mar 1"]
+    expect tab.is_visible("2 retakes due by May 3, 2027, for 2 candidates. 0 booked so far.")
+    log_by_form(tab, "Canceled the retake")
+    expect tab.is_visible("There's no booking to cancel.")
+
+    expect listed_under(rita, "To call") == ["Cy Dunn", "Dee Okafor"]
+    expect rita.open_tab("/candidates/{cy}").texts(css(".events li > div"))[..4] == [
+      "Called about Fitness test: canceled the retake",
+      "Called about Fitness test: booked for Mar 27, 2027",
+      "Called about Fitness test: booked for Mar 20, 2027",
+      "Passed Interview on Oct 1, 2026",
+    ]
+  })
+}
+
+test "a booking that's too early to last is still to be booked again after a reminder" {
+  play(() => {
+    Sample { chief, cy, .. } = sample_list()
+    set_start(chief, "2027-10-01")
+    call_about(chief, cy, :booked(date("2027-03-20")))
+    call_about(chief, cy, :no_answer)
+    expect listed_under(chief, "Book again") == ["Cy Dunn"]
   })
 }

@@ -43,7 +43,7 @@ pub data Contact { phone: Text, email: Text }
 // Every contact has this owner, since all the recruiters share them.
 pub const recruiting_office = "recruiting"
 
-pub type Outcome = no_answer | left_message | booked(Date)
+pub type Outcome = no_answer | left_message | booked(Date) | canceled
 
 pub data PhoneCall {
   outcome: Outcome,

@@ -60,6 +60,7 @@ pub view LatestCall(roster: Roster, call_back: CallBack) {
 table unbooked_label(outcome: Outcome) -> Str? {
   :no_answer => "No answer"
   :left_message => "Left a message"
+  :canceled => "Canceled the retake"
   :booked(_) => none
 }
 

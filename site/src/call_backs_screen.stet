@@ -94,6 +94,7 @@ fn most_urgent_first(roster: Roster, listed: [CallBack]) -> List<Row> {
 
 fn progress(roster: Roster, call_back: CallBack) -> Progress {
   call = call_back.last_call else return :to_call
+  if call.outcome is :canceled { return :to_call }
   booking = call.booking else return :tried
   if booking_problem(roster, call_back.check, booking.day) is none { :booked } else { :rebook }
 }

@@ -20,6 +20,7 @@ pub view CallForm(roster: Roster, call_back: CallBack, on.log: Outcome, on.close
           <option value="no_answer">"No answer"</option>
           <option value="left_message">"Left a message"</option>
           <option value="booked">"Booked a retake"</option>
+          <option value="canceled">"Canceled the retake"</option>
         </select>
       </label>
       if @draft.booked.is_on() {
