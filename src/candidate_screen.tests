@@ -1,9 +1,11 @@
 import test_tabs { BrowserTab, css }
 import server/scenarios
+import ./appointments { give_seat }
+import ./candidates { Details }
 import ./checks { set_up_academy }
 import ./main { play }
 import ./people { observer, recruiter }
-import ./sample { sample_list }
+import ./sample { Sample, sample_list }
 
 with scenarios, test_tabs
 
@@ -35,6 +37,25 @@ test "a recruiter adds a candidate, corrects them, withdraws them and puts them 
       "Added to the list",
     ]
     expect tab.texts(css(".events small")).all(line => line.starts_with("rae, Mar 1, 2027"))
+  })
+}
+
+test "a recruiter can't rename someone who was appointed while the form was open" {
+  play(() => {
+    Sample { chief, ana, .. } = sample_list()
+    tab = recruiter("Rita").open_tab("/candidates/{ana}")
+    tab.click("Edit")
+    give_seat(chief, ana)
+    tab.type("Name", "Zed Young")
+    tab.type("Phone", "555-0199")
+    tab.click("Save")
+    expect chief.send(Server.candidates.profile(ana)).details
+      == Details { name: "Ana Ruiz", phone: "555-0100" }
+    expect tab.is_visible("Ana Ruiz has a seat. Ask the chief to change their name.")
+
+    tab.type("Name", "Ana Ruiz")
+    tab.click("Save")
+    expect tab.texts(css("h1")) == ["Ana Ruiz"] and tab.texts(css(".contact a")) == ["555-0199"]
   })
 }
 
