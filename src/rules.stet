@@ -18,6 +18,12 @@ pub fn appointments_are_left_alone(before: State, after: State) -> Bool {
   })
 }
 
+pub fn recruits_keep_their_names(before: State, after: State) -> Bool {
+  after.candidates.all_changes(before.candidates, (_, was, now) => {
+    (was?.status != :appointed and was?.status != :enrolled) or now?.name == was?.name
+  })
+}
+
 pub fn only_the_ready_are_appointed(before: State, after: State, today: Date) -> Bool {
   after.candidates.all_changes(before.candidates, (_, was, now) => {
     candidate = now else return true

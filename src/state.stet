@@ -174,6 +174,12 @@ pub State is saved_state.Stored {
     )
     proved require kept_chief
 
+    kept_roll = tx.keeps_rule(
+      "only the chief changes whose name is on a seat, or on a past class's roll",
+      is_chief or rules.recruits_keep_their_names(before, after),
+    )
+    proved require kept_roll
+
     kept_ready = tx.keeps_rule(
       "nobody is appointed unless they're ready for a start that's still to come",
       rules.only_the_ready_are_appointed(before, after, today),

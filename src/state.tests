@@ -42,7 +42,8 @@ test "only the chief can set someone else's name" {
 
 // Saves a candidate, with a line in the history but with none of the mutations' tests.
 fn force(edit db: State, id: Str, status: Status, passes: [Pass] = []) {
-  db.candidates.put(id, Candidate { name: id, status, passes, revision: "2" })
+  name = db.candidates.get(id)?.name else id
+  db.candidates.put(id, Candidate { name, status, passes, revision: "2" })
   db.history.put((id, "2"), event_by("me"))
 }
 
@@ -134,6 +135,20 @@ test "only the chief appoints someone, or takes that back" {
   expect broken_by(:recruiter, db => force(edit db, "ana", :appointed, just_in_time())) == rule
   expect broken_by(:recruiter, db => force(edit db, "ben", :waiting)) == rule
   expect broken_by(:recruiter, db => force(edit db, "ben", :withdrawn)) is none
+}
+
+fn force_name(edit db: State, id: Str, name: Name) {
+  saved = db.candidates.get(id) else panic("no such candidate")
+  db.candidates.put(id, Candidate { ..saved, name, revision: "2" })
+  db.history.put((id, "2"), event_by("me"))
+}
+
+test "only the chief changes whose name is on a seat, or on a past class's roll" {
+  (recruit, other) = each(("ben", "ana"), ("gus", "fay"))
+  expect broken_by(:chief, db => force_name(edit db, recruit, "Zed")) is none
+  expect broken_by(:recruiter, db => force_name(edit db, other, "Zed")) is none
+  expect broken_by(:recruiter, db => force_name(edit db, recruit, "Zed"))
+    == "only the chief changes whose name is on a seat, or on a past class's roll"
 }
 
 test "nobody is appointed unless they're ready for a start that's still to come" {
