@@ -11,6 +11,7 @@
 | Add candidates, and record passes, withdrawals and calls | | yes | yes |
 | Set the checks, their periods, the start date and the seats | | | yes |
 | Appoint a recruit, take that back, and enroll a class | | | yes |
+| Change the name of someone who has a seat, or has been enrolled | | | yes |
 | Invite people, give roles and disable accounts | | | yes |
 
 Someone who isn't signed in sees nothing and changes nothing. Candidates don't sign in. Only the department's own people do, by the chief's invitation.
@@ -28,6 +29,7 @@ Someone who isn't signed in sees nothing and changes nothing. Candidates don't s
 ### Appointments
 
 - Only the chief can appoint someone.
+- Only the chief changes whose name is on a seat, or on a past class's roll. A recruiter's attempt saves nothing, and says to ask the chief. They can still edit that person's phone and email.
 - Nobody is appointed unless they're ready, by the start date, the checks and the passes as they're saved at that moment, whatever the chief's screen showed.
 - Nobody is appointed once the start date has gone by, so an appointment is checked against both today and the start date as it now stands.
 - A delay doesn't undo an appointment. A recruit who stops being ready keeps their seat, is flagged, and goes to the top of the call-backs. They can't be enrolled until they're ready again.

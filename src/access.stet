@@ -26,6 +26,13 @@ pub fn candidate(db: State, user: User, id: Str, right: Right) -> Candidate {
   db.candidates.get(id) else fail calls.not_found("There's no such candidate.")
 }
 
+// Another name on a seat, or on a past class's roll, could be another person's.
+pub fn permit_renaming(user: User, saved: Candidate) {
+  if may(user, :command) or saved.status is :waiting | :withdrawn { return }
+  place = if saved.status is :appointed { "has a seat" } else { "has been enrolled" }
+  fail calls.forbidden("{saved.name} {place}. Ask the chief to change their name.")
+}
+
 // Returns none to an observer.
 pub fn contact(db: State, user: User, candidate_id: Str) -> Contact? {
   claim if result is not none { user.role >= Role.recruiter.rank() }

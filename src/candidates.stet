@@ -56,6 +56,7 @@ export mutation update(
   edited = change.over(saved)
   if edited == saved { return edited }
 
+  if edited.name != saved.name { access.permit_renaming(user, candidate) }
   refuse_taken_name(db, id, edited.name)
   renaming = if edited.name == saved.name {
     ""

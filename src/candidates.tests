@@ -1,9 +1,12 @@
 import tasks
 import server/scenarios { TestClient, kill, start }
-import ./academy { current_roster }
+import ./academy { current_roster, set_start }
+import ./appointments { appointing, give_seat }
 import ./checks { set_up_academy }
+import ./classes { enrolling }
 import ./main { play }
 import ./people { observer, recruiter }
+import ./sample { Sample, sample_list }
 
 with scenarios
 
@@ -62,6 +65,56 @@ test "an edit can't come from an observer, undo another, or take someone else's 
     })))
 
     expect chief.send(renaming) fails e and e.code == "changed_elsewhere"
+  })
+}
+
+fn editing(
+  user: TestClient,
+  id: Str,
+  name: Name,
+  phone: Phone = "555-0100",
+) -> calls.ExportCall<Details> {
+  saved = user.send(Server.candidates.profile(id)).details else panic("it's an observer")
+  Server.candidates.update(id, Edit.of(saved, Details { name, phone }))
+}
+
+test "only the chief renames a recruit, even once they're enrolled, and a recruiter does the rest" {
+  play(() => {
+    (Sample { chief, ana, ben, fay, .. }, rita) = (sample_list(), recruiter("Rita"))
+    give_seat(chief, ana)
+    expect rita.send(editing(rita, ana, "Zed Young")) fails e and e.kind is :forbidden
+    _ = chief.send(editing(chief, ana, "Ana Ruiz-Vega"))
+
+    set_start(chief, "2027-03-01")
+    chief.send(enrolling(chief))
+    expect rita.send(editing(rita, ana, each("Zed Young", "ana ruiz-vega"))) fails e
+      and e.message == "Ana Ruiz-Vega has been enrolled. Ask the chief to change their name."
+    expect rita.send(editing(rita, ana, "Ana Ruiz-Vega", "555-0199")).phone == "555-0199"
+    _ = chief.send(editing(chief, ana, "Ana Vega"))
+    expect chief.send(Server.classes.past())[0].recruits[0].name == "Ana Vega"
+
+    _ = rita.send(editing(rita, ben, "Benjamin Cho"))
+    _ = rita.send(editing(rita, fay, "Faye Novak"))
+    expect [entry_of(rita, ben).name, entry_of(rita, fay).name] == ["Benjamin Cho", "Faye Novak"]
+  })
+}
+
+test "a renaming that races an appointment doesn't get the seat" {
+  play(() => {
+    (Sample { chief, ana, .. }, rita) = (sample_list(), recruiter("Rita"))
+    (renaming, appointment) = (editing(rita, ana, "Zed Young"), appointing(chief, ana))
+    first = each(0, 1)
+    statuses = tasks.map_index(2, i => {
+      if i == first {
+        rita.post_call(renaming).status()
+      } else {
+        chief.post_call(appointment).status()
+      }
+    })
+
+    entry = entry_of(chief, ana)
+    expect statuses.count(status => status == 200) == 1
+    expect (entry.status is :appointed) == (entry.name == "Ana Ruiz")
   })
 }
 
