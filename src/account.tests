@@ -46,3 +46,18 @@ test "a user changes their name, and the history says so" with scenarios, test_t
     expect not tab.is_visible("People")
   })
 }
+
+test "a recruiter can't take the chief's name, but can change the capitals of their own"
+    with scenarios, test_tabs {
+  play(() => {
+    rita = recruiter("Rita")
+    tab = rita.open_tab("/account")
+    tab.type("Your name", "chief ")
+    tab.click("Save name")
+    expect rita.send(Server.account.me()).name == "Rita"
+    expect tab.is_visible("Another account has that name. Add a last name or an initial.")
+    tab.type("Your name", "RITA")
+    tab.click("Save name")
+    expect rita.send(Server.account.me()).name == "RITA"
+  })
+}

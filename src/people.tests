@@ -1,5 +1,6 @@
+import calls { Edit }
 import test_tabs { open_tab }
-import server/scenarios { TestClient, anonymous, checkpoint }
+import server/scenarios { TestClient, anonymous, checkpoint, start, wait }
 import ./account { mailed_code, signed_in }
 import ./main { play }
 import ./people
@@ -67,5 +68,40 @@ test "a chief can disable another, even the first, but not themselves" with scen
     ann.send(Server.people.set_disabled(id_of(ann, "chief"), true))
     expect first.send(Server.people.list()) fails e and e.kind is :signed_out
     expect ann.send(Server.people.set_disabled(ann_id, true)) fails e and e.kind is :forbidden
+  })
+}
+
+test "an invitation with another account's name is refused, and sends no mail" with scenarios {
+  play(() => {
+    (chief, (_, rita)) = (the_chief(), invited("Rita", :recruiter))
+    if each(false, true) { chief.send(Server.people.set_disabled(rita, true)) }
+    since = checkpoint()
+    expect chief.send(Server.people.invite("Rita", "new@example.com", :observer)) fails e
+      and e.field == "name"
+    wait(1m)
+    expect since.outgoing_calls("MAIL").is_empty() and chief.send(Server.people.list()).size == 2
+  })
+}
+
+test "inviting the same person again sends a second link" with scenarios {
+  play(() => {
+    codes = [1, 2].map(_ => {
+      since = checkpoint()
+      the_chief().send(Server.people.invite("Sam", "sam@example.com", :observer))
+      mailed_code("sam", since)
+    })
+
+    expect codes[0] != codes[1]
+    anonymous().send(Server.reset.set_password(codes[1], "a-password"))
+    expect signed_in("sam").send(Server.account.me()).name == "Sam"
+  })
+}
+
+test "a chief whom the settings add gets a name that's free" with scenarios {
+  play(() => {
+    _ = recruiter("rae").send(Server.account.rename(Edit.of("rae", "chief 2")))
+    start(["ADMIN_EMAIL=next@example.com"])
+    me = signed_in("next").send(Server.account.me())
+    expect me.name == "Chief 3" and me.role is :chief
   })
 }
