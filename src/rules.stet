@@ -11,6 +11,13 @@ pub fn new_names_are_unused(before: State, after: State) -> Bool {
   )
 }
 
+pub fn new_account_names_are_unused(before: State, after: State) -> Bool {
+  after.names.all_changes(before.names, (_, _, now) => {
+    name = now else return true
+    after.names.count_by(it => it.name, name_key(name)) == 1
+  })
+}
+
 // A recruit may still withdraw, which is their own decision.
 pub fn appointments_are_left_alone(before: State, after: State) -> Bool {
   after.candidates.all_changes(before.candidates, (_, was, now) => {

@@ -35,6 +35,12 @@ pub CandidateIndexes is store.Indexes<Text, Candidate> {
   }
 }
 
+pub data NameIndexes { name: store.Index<Text> }
+
+pub NameIndexes is store.Indexes<Text, Name> {
+  fn add_keys(edit self, _id: Text, name: Name) { @name.add(name_key(name)) }
+}
+
 // Two names that read the same, but for their capitals, have the same key.
 pub fn name_key(name: Str) -> Text { unicode.name_key(tidy(name)) }
 
@@ -73,7 +79,8 @@ pub EventIndexes is store.Indexes<(Text, Text), Event> {
 }
 
 pub type State {
-  pub names: store.Table<Text, Name> = store.Table(),  // The users' names, by user id.
+  // The users' names, by user id.
+  pub names: store.Table<Text, Name, store.InMemory, NameIndexes> = store.Table(),
   pub academy: Academy? = none,
   pub checks: List<Check> = [],
   pub past_classes: store.Table<Text, PastClass> = store.Table(),
@@ -152,6 +159,12 @@ pub State is saved_state.Stored {
 
     only_own_name = names.all_changes(before.names, (id, _, _) => id == tx.user_id)
     tx.guard_rule("only the chief can set someone else's name", only_own_name or is_chief)
+
+    kept_names = tx.keeps_rule(
+      "no account is given another's name",
+      rules.new_account_names_are_unused(before, after),
+    )
+    proved require kept_names
 
     tx.guard_rule("no candidate is given another's name", rules.new_names_are_unused(before, after))
 

@@ -40,6 +40,20 @@ test "only the chief can set someone else's name" {
     == "only the chief can set someone else's name"
 }
 
+test "no account is given another's name" {
+  var before = sample_state()
+  for (id, name) in [("me", "Rita"), ("you", "Chief"), ("twin", "chief")] {
+    before.names.put(id, name)
+  }
+
+  expect broken_from(before, :chief, "2027-03-01", db => db.names.put(each("me", "new"), " CHIEF"))
+    == "no account is given another's name"
+
+  // Two that were already saved alike stop nothing else, and either can be given a free name.
+  expect broken_from(before, :chief, "2027-03-01", db => db.names.put(each("me", "twin"), "Zed"))
+    is none
+}
+
 // Saves a candidate, with a line in the history but with none of the mutations' tests.
 fn force(edit db: State, id: Str, status: Status, passes: [Pass] = []) {
   name = db.candidates.get(id)?.name else id
