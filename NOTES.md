@@ -47,6 +47,10 @@ Someone who isn't signed in sees nothing and changes nothing. Candidates don't s
 - A call that reaches nobody never ends a booking whose day hasn't gone by.
 - Every change to the academy, to its checks, or to a candidate's name, passes or status is in the history, under the name of whoever made it. The history is never edited, and no candidate is ever deleted.
 
+### Accounts
+
+- No account is given another's name, compared as candidates' names are. Invited and disabled accounts count. Two that already share a name may keep it, but any change has to be to a free one.
+
 ## Other rules
 
 - Today is the date in the academy's time zone, which the chief sets.
@@ -66,3 +70,4 @@ Someone who isn't signed in sees nothing and changes nothing. Candidates don't s
 - A newer pass clears the last call about that check, for as long as it's on record. To clear a booking and its reminder, it also has to be from the day on which the booking was made, or later. Striking out a pass clears no call.
 - A form for a pass suggests the day on which it was opened.
 - The history shows people's current names, and says when someone has changed their own.
+- A chief whom the server's settings add is named "Chief", or the first that's free of "Chief 2", "Chief 3" and so on.

@@ -55,7 +55,7 @@ test "a recruiter can't take the chief's name, but can change the capitals of th
     tab.type("Your name", "chief ")
     tab.click("Save name")
     expect rita.send(Server.account.me()).name == "Rita"
-    expect tab.is_visible("Another account has that name. Add a last name or an initial.")
+    expect tab.is_visible("Name: Another account has that name. Add a last name or an initial.")
     tab.type("Your name", "RITA")
     tab.click("Save name")
     expect rita.send(Server.account.me()).name == "RITA"

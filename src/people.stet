@@ -12,7 +12,7 @@ import ./account
 import ./account_mail
 import ./roles
 import ./roles { Role }
-import ./state { database, State }
+import ./state { database, name_key, State }
 
 // If the role went to whoever joined first, a stranger could take over a new server. If no chief
 // can sign in, a new ADMIN_EMAIL adds another, who can then disable the old ones.
@@ -22,8 +22,20 @@ pub fn add_first_chief() {
     "ADMIN_PASSWORD",
     database,
     Role.chief.rank(),
-    (draft, chief) => { draft.state.names.insert(chief.id, "Chief") },
+    (draft, chief) => {
+      draft.state.names.insert(chief.id, free_chief_name(draft.state))
+    },
   )
+}
+
+fn free_chief_name(db: State) -> Name {
+  var name: Name = "Chief", number = 1
+  while db.names.count_by(it => it.name, name_key(name)) > 0 {
+    number += 1
+    name = "Chief {number}"
+  }
+
+  name
 }
 
 pub data Person {
@@ -64,7 +76,7 @@ Invitation is backend.Change {
   fn save(self, staff: Staff, edit db: State, edit tx: Tx) {
     member = password_reset.invite(edit tx, @email, members.as_staff(staff), database)
     members.set_role(edit tx, member.id, @role.rank(), members.as_staff(staff), database)
-    db.names.put(member.id, @name)
+    account.set_name(edit db, member.id, @name)
   }
 }
 

@@ -1,4 +1,5 @@
 import calls { Edit }
+import tasks
 import test_tabs { open_tab }
 import server/scenarios { TestClient, anonymous, checkpoint, start, wait }
 import ./account { mailed_code, signed_in }
@@ -80,6 +81,33 @@ test "an invitation with another account's name is refused, and sends no mail" w
       and e.field == "name"
     wait(1m)
     expect since.outgoing_calls("MAIL").is_empty() and chief.send(Server.people.list()).size == 2
+  })
+}
+
+test "someone who is only invited has their name, until that's withdrawn" with scenarios {
+  play(() => {
+    (chief, rae) = (the_chief(), recruiter("rae"))
+    chief.send(Server.people.invite("Sam", address_of("sam"), :observer))
+    renaming = Server.account.rename(Edit.of("rae", "SAM"))
+    expect rae.send(renaming) fails e and e.field == "name"
+    chief.send(Server.people.withdraw(id_of(chief, "sam")))
+    expect rae.send(renaming) == "SAM"
+  })
+}
+
+test "of a renaming and an invitation that ask for one name at once, one gets it" with scenarios {
+  play(() => {
+    (chief, rae, first) = (the_chief(), recruiter("rae"), each(0, 1))
+    replies = tasks.map_index(2, i => {
+      if i == first {
+        rae.post_call(Server.account.rename(Edit.of("rae", "Sam")))
+      } else {
+        chief.post_call(Server.people.invite("Sam", address_of("sam"), :observer))
+      }
+    })
+
+    expect replies.count(reply => reply.contains("Another account has that name")) == 1
+    expect chief.send(Server.people.list()).count(person => person.name == "Sam") == 1
   })
 }
 
