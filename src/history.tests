@@ -2,7 +2,7 @@ import test_tabs { css }
 import server/scenarios { wait }
 import ./academy { class_27, set_start }
 import ./main { play }
-import ./people { observer, the_chief }
+import ./people { id_of, observer, the_chief }
 
 test "the history lists who did what, newest first, and can be searched" with scenarios, test_tabs {
   play(() => {
@@ -17,5 +17,29 @@ test "the history lists who did what, newest first, and can be searched" with sc
     tab.type("Search", "chief planned")
     wait(1s)
     expect tab.texts(css("tbody .what")) == ["Planned Class 27 for May 3, 2027, with 3 seats"]
+  })
+}
+
+test "an observer sees what the chief did to an account, but not its address"
+    with scenarios, test_tabs {
+  play(() => {
+    (chief, olu) = (the_chief(), observer("olu"))
+    chief.send(Server.people.invite("Sam", "sam@example.com", :observer))
+    sam = id_of(chief, "sam")
+    chief.send(Server.people.set_role(sam, :recruiter))
+    chief.send(Server.people.set_disabled(sam, true))
+    chief.send(Server.people.set_disabled(sam, false))
+    chief.send(Server.people.set_role(sam, :recruiter))
+
+    tab = olu.open_tab("/history")
+    expect tab.texts(css("tbody .what")) == [
+      "Enabled Sam's account",
+      "Disabled Sam's account",
+      "Changed Sam's role from observer to recruiter",
+      "Invited Sam as observer",
+      "Invited olu as observer",
+    ]
+    expect tab.texts(css("tbody tr > :nth-child(3)")) == List.filled(5, "Chief")
+    expect not tab.received_text().contains("sam@")
   })
 }

@@ -24,7 +24,7 @@ pub fn invited(name: Str, role: Role) -> (TestClient, Text) {
 
 fn address_of(name: Str) -> Text { "{name.lower_ascii()}@example.com" }
 
-fn id_of(chief: TestClient, name: Str) -> Text {
+pub fn id_of(chief: TestClient, name: Str) -> Text {
   everyone = chief.send(Server.people.list())
   copy (everyone.first_where(it => it.email == address_of(name)) else panic("not listed")).id
 }
