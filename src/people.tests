@@ -22,7 +22,7 @@ pub fn invited(name: Str, role: Role) -> (TestClient, Text) {
   (signed_in(name), id_of(chief, name))
 }
 
-fn address_of(name: Str) -> Text { "{name.lower_ascii()}@example.com" }
+pub fn address_of(name: Str) -> Text { "{name.lower_ascii()}@example.com" }
 
 pub fn id_of(chief: TestClient, name: Str) -> Text {
   everyone = chief.send(Server.people.list())

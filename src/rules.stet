@@ -170,7 +170,13 @@ pub fn changes_are_recorded(before: State, after: State) -> Bool {
   })
 }
 
-// `subject` is a candidate's id, or "" for the academy and its checks.
+// A chief whom the server's settings add names themselves, and that needs no line.
+pub fn account_names_are_recorded(before: State, after: State, user_id: Str) -> Bool {
+  after.names.all_changes(before.names, (id, was, _) => was is none and id == user_id)
+    or adds_a_line_about(before, after, "")
+}
+
+// `subject` is a candidate's id, or "" for the academy, its checks and the accounts.
 pub fn adds_a_line_about(before: State, after: State, subject: Str) -> Bool {
   after.history.count_under(subject) > before.history.count_under(subject)
 }

@@ -275,6 +275,12 @@ pub State is saved_state.Stored {
     )
     proved require kept_terms_record
 
+    kept_names_record = tx.keeps_rule(
+      "every invitation, withdrawal and renaming of an account is in the history",
+      rules.account_names_are_recorded(before, after, tx.user_id),
+    )
+    proved require kept_names_record
+
     kept_history = tx.keeps_rule(
       "the history is only added to, in one's own name",
       rules.history_only_grows(before, after, tx.user_id),

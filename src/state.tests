@@ -33,10 +33,15 @@ fn broken_from(before: State, role: Role, today: Str, make_edit: fn(edit State))
   tx.broken_rule.map(rule => Text("{rule.text()}"))
 }
 
+fn name_account(edit db: State, user_id: Str, name: Name) {
+  db.names.put(user_id, name)
+  db.history.put(("", "2"), event_by("me"))
+}
+
 test "only the chief can set someone else's name" {
-  expect broken_by(:observer, db => db.names.put("me", "Olu")) is none
-  expect broken_by(:chief, db => db.names.put("you", "Olu")) is none
-  expect broken_by(:recruiter, db => db.names.put("you", "Olu"))
+  expect broken_by(:observer, db => name_account(edit db, "me", "Olu")) is none
+  expect broken_by(:chief, db => name_account(edit db, "you", "Olu")) is none
+  expect broken_by(:recruiter, db => name_account(edit db, "you", "Olu"))
     == "only the chief can set someone else's name"
 }
 
@@ -46,12 +51,35 @@ test "no account is given another's name" {
     before.names.put(id, name)
   }
 
-  expect broken_from(before, :chief, "2027-03-01", db => db.names.put(each("me", "new"), " CHIEF"))
-    == "no account is given another's name"
+  expect broken_from(
+    before,
+    :chief,
+    "2027-03-01",
+    db => name_account(edit db, each("me", "new"), " CHIEF"),
+  ) == "no account is given another's name"
 
   // Two that were already saved alike stop nothing else, and either can be given a free name.
-  expect broken_from(before, :chief, "2027-03-01", db => db.names.put(each("me", "twin"), "Zed"))
-    is none
+  expect broken_from(
+    before,
+    :chief,
+    "2027-03-01",
+    db => name_account(edit db, each("me", "twin"), "Zed"),
+  ) is none
+}
+
+test "every invitation, withdrawal and renaming of an account is in the history" {
+  rule = "every invitation, withdrawal and renaming of an account is in the history"
+  expect broken_by(:chief, db => db.names.put("me", "Chief")) is none
+
+  var before = sample_state()
+  for id in ["me", "you"] { before.names.put(id, id) }
+  expect broken_from(
+    before,
+    :chief,
+    "2027-03-01",
+    db => db.names.put(each("me", "you", "new"), "Zed"),
+  ) == rule
+  expect broken_from(before, :chief, "2027-03-01", db => db.names.remove("you")) == rule
 }
 
 // Saves a candidate, with a line in the history but with none of the mutations' tests.
