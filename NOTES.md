@@ -50,6 +50,7 @@ Someone who isn't signed in sees nothing and changes nothing. Candidates don't s
 ### Accounts
 
 - No account is given another's name, compared as candidates' names are. Invited and disabled accounts count. Two that already share a name may keep it, but any change has to be to a free one.
+- Every change that a chief makes to an account is in the history, under that chief: an invitation, its withdrawal, a change of role (from what, to what), and disabling or enabling it. The line names the person, and never gives their email address. A request that changes nothing adds no line.
 
 ## Other rules
 
@@ -69,5 +70,6 @@ Someone who isn't signed in sees nothing and changes nothing. Candidates don't s
 - "Canceled the retake" ends a booking, even one whose day has gone by, and puts the row under "To call". It's refused if the row shows no booking.
 - A newer pass clears the last call about that check, for as long as it's on record. To clear a booking and its reminder, it also has to be from the day on which the booking was made, or later. Striking out a pass clears no call.
 - A form for a pass suggests the day on which it was opened.
-- The history shows people's current names, and says when someone has changed their own.
+- The history shows each line under its author's current name, and says when someone has changed their own. A line about an account keeps the name that the account had then.
+- Inviting someone again replaces their link, so it adds a line. If it changes their name or their role, each of those adds one too.
 - A chief whom the server's settings add is named "Chief", or the first that's free of "Chief 2", "Chief 3" and so on.

@@ -9,7 +9,7 @@ import ./access
 import ./account
 import ./state { Candidate, Event, State }
 
-// `candidate` is "" for a change to the academy or its checks.
+// `candidate` is "" for a change to the academy, its checks or an account.
 pub data Line {
   key id: Text,
   at: Moment,

@@ -11,6 +11,7 @@ test "the history lists who did what, newest first, and can be searched" with sc
     set_start(chief, "2027-06-01")
     tab = observer("olu").open_tab("/history")
     expect tab.texts(css("tbody .what")) == [
+      "Invited olu as observer",
       "Changed Class 27: start moved from May 3, 2027 to Jun 1, 2027",
       "Planned Class 27 for May 3, 2027, with 3 seats",
     ]

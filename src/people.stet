@@ -1,5 +1,6 @@
 // What a chief does to other people's accounts. Chiefs can demote or disable each other, but
-// nobody can change their own account, so a chief is always left.
+// nobody can change their own account, so a chief is always left. Each change goes in the history,
+// by the person's name. Their address stays out of it, since an observer can read it.
 //
 // Nothing here sets a password or an address, since whoever can do that can sign in as anyone, and
 // read what's private to them. People choose their own passwords, by a link that's mailed to them.
@@ -10,6 +11,7 @@ import server/password_reset
 import ../share/roster { Name }
 import ./account
 import ./account_mail
+import ./history
 import ./roles
 import ./roles { Role }
 import ./state { database, name_key, State }
@@ -75,32 +77,60 @@ data Invitation { name: Name, email: Text, role: Role }
 Invitation is backend.Change {
   fn save(self, staff: Staff, edit db: State, edit tx: Tx) {
     member = password_reset.invite(edit tx, @email, members.as_staff(staff), database)
-    members.set_role(edit tx, member.id, @role.rank(), members.as_staff(staff), database)
+    earlier_name = db.names.get(member.id)
     account.set_name(edit db, member.id, @name)
+
+    // A second invitation can change the name and the role that the first gave.
+    if earlier_name is some(earlier) {
+      if earlier != @name {
+        history.record(edit db, edit tx, "Changed {earlier}'s name to {@name}")
+      }
+
+      change_role(staff, edit db, edit tx, member.id, @role)
+      history.record(edit db, edit tx, "Invited {@name} again")
+    } else {
+      members.set_role(edit tx, member.id, @role.rank(), members.as_staff(staff), database)
+      history.record(edit db, edit tx, "Invited {@name} as {@role.name}")
+    }
   }
 }
 
 // Removes someone who hasn't accepted, which ends their link and frees their address.
 export mutation withdraw(staff: Staff, edit db: State, edit tx: Tx, id: Text) {
   members.withdraw_invitation(edit tx, id, members.as_staff(staff), database)
+  history.record(edit db, edit tx, "Withdrew {account.name_of(db, id)}'s invitation")
   db.names.remove(id)
 }
 
-export mutation set_role(staff: Staff, edit _db: State, edit tx: Tx, id: Text, role: Role) {
+export mutation set_role(staff: Staff, edit db: State, edit tx: Tx, id: Text, role: Role) {
+  change_role(staff, edit db, edit tx, id, role)
+}
+
+fn change_role(staff: Staff, edit db: State, edit tx: Tx, id: Str, role: Role) {
+  earlier_role = tx.members.get(id).map(member => roles.with_rank(member.role))
   members.set_role(edit tx, id, role.rank(), members.as_staff(staff), database)
+  if earlier_role is some(earlier) and earlier != role {
+    news = "Changed {account.name_of(db, id)}'s role from {earlier.name} to {role.name}"
+    history.record(edit db, edit tx, news)
+  }
 }
 
 // For someone who has left. They're signed out and can't sign in, and their rows stay.
 export mutation set_disabled(
   staff: Staff,
-  edit _db: State,
+  edit db: State,
   edit tx: Tx,
   id: Text,
   is_disabled: Bool,
 ) {
+  was_disabled = tx.members.get(id)?.disabled
   if is_disabled {
     members.disable(edit tx, id, members.as_staff(staff), database)
   } else {
     members.enable(edit tx, id, members.as_staff(staff), database)
   }
+
+  if was_disabled == is_disabled { return }
+  action = if is_disabled { "Disabled" } else { "Enabled" }
+  history.record(edit db, edit tx, "{action} {account.name_of(db, id)}'s account")
 }
