@@ -104,7 +104,7 @@ fn first_calls(tab: BrowserTab) -> List<Text> {
 }
 
 // The names that the Progress filter lists under this label.
-fn listed_under(user: TestClient, label: Str) -> List<Text> {
+pub fn listed_under(user: TestClient, label: Str) -> List<Text> {
   tab = user.open_tab("/call-backs")
   tab.click(css("button:not(th *)", text: "Progress"))
   option =
