@@ -65,6 +65,7 @@ Someone who isn't signed in sees nothing and changes nothing. Candidates don't s
 - Recruiters record both kinds of withdrawal: a candidate withdraws, and a pass is struck out.
 - A withdrawal frees a recruit's seat, even if a recruiter records it. Putting them back on the list restores their passes, but not the seat.
 - Someone who has never passed a check is "still testing", and isn't called back for it unless they have a seat.
+- Where a check has no pass that's valid on the start date, but has one dated after it, Readiness, Call-backs and the candidate's page say "Passed after the start", with the newest such date. That pass doesn't count for that start. Its call-back stays, and says the same in place of "Not called yet". It's never under "To call", even after a cancellation, but under "Passed after the start".
 - A retake can be booked for a day that wouldn't count, with a warning.
 - Until its day has gone by, a booking stays through "No answer" and "Left a message". The row shows the booking and the latest call, each with who and when, and counts as it did before that call. A new booking replaces it, and so does any call once its day has gone by.
 - "Canceled the retake" ends a booking, even one whose day has gone by, and puts the row under "To call". It's refused if the row shows no booking.

@@ -83,6 +83,21 @@ pub fn Check.standing(self, passes: [Pass], day: Date) -> Standing {
   if day <= last_day { :valid(last_day) } else { :expired(last_day) }
 }
 
+// The date of their newest pass, if that's after `start` and they have none that's valid on it.
+pub fn Check.late_pass(self, passes: [Pass], start: Date) -> Date? {
+  claim (result is not none)
+    == (not has_valid_pass(self, passes, start)
+      and any pass in passes { pass.check_id == @id and pass.passed_on > start })
+  claim if result is some(newest) {
+    passes.has(Pass { check_id: @id, passed_on: newest })
+      and every pass in passes { pass.check_id != @id or pass.passed_on <= newest }
+  }
+
+  late = passes.filter(pass => pass.check_id == @id and pass.passed_on > start)
+  newest = try late.map(pass => pass.passed_on).max()
+  if @standing(passes, start) is :valid(_) { none } else { newest }
+}
+
 // The last day before they'd lack a valid pass, if they have one on `start`. Unlike a standing,
 // this counts a retake from after that day, as long as it leaves no gap.
 pub fn Check.held_until(self, passes: [Pass], start: Date) -> Date {

@@ -46,6 +46,7 @@ main > .alert, .seats-taken { max-width: none }
 .mark.valid svg { color: var(--valid) }
 .mark.ending { color: var(--ending); font-weight: 600 }
 .mark.ended { color: var(--ended); font-weight: 600 }
+.mark.late { color: var(--ending); font-weight: 600; white-space: normal }
 .mark.missing { color: var(--muted-foreground) }
 .two-lines { display: grid; gap: 0.1rem; padding-block: 0.25rem }
 .badges { display: inline-flex; gap: 0.35rem }

@@ -22,11 +22,9 @@ pub view Who(call_back: CallBack) {
 }
 
 pub view What(roster: Roster, call_back: CallBack) {
-  live standing = call_back.check.standing(call_back.entry.passes, roster.academy.starts)
-
   <div class="two-lines">
     <span class="check-name">{call_back.check.name}</span>
-    <small><StandingMark standing={@standing} today={roster.today}/></small>
+    <small><StandingMark check={call_back.check} passes={call_back.entry.passes} starts={roster.academy.starts} today={roster.today}/></small>
   </div>
 }
 
@@ -50,10 +48,16 @@ pub view LatestCall(roster: Roster, call_back: CallBack) {
         <span>{label}</span>
         <Caller who={call.who} at={call.at} today={roster.today}/>
       }
+    } else if late_pass(roster, call_back) is some(passed_on) {
+      <span>"Passed after the start, {wording.short_date(passed_on, roster.today)}"</span>
     } else {
       <span class="muted">"Not called yet"</span>
     }
   </div>
+}
+
+pub fn late_pass(roster: Roster, call_back: CallBack) -> Date? {
+  call_back.check.late_pass(call_back.entry.passes, roster.academy.starts)
 }
 
 // A call that made a booking is shown as that booking.

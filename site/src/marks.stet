@@ -3,7 +3,7 @@ import avatar { Avatar }
 import icons { Icon }
 import locale
 import time { Date }
-import ../../share/readiness { Standing }
+import ../../share/readiness { Check, Pass }
 import ../../share/roster { Entry, Status, Verdict }
 import ../../src/candidates { Details }
 import ./wording
@@ -19,10 +19,16 @@ pub view SeatBadge(status: Status) {
 }
 
 // A pass that's too old for the start date may still be valid `today`. `is_brief` suits a column.
-pub view StandingMark(standing: Standing, today: Date, is_brief: Bool = false) {
-  if standing.last_day() is some(last_day) {
-    day = if is_brief { wording.short_date(last_day, today) } else { locale.date(last_day) }
-    if standing is :valid(_) {
+pub view StandingMark(check: Check, passes: List<Pass>, starts: Date, today: Date, is_brief: Bool = false) {
+  live standing = check.standing(passes, starts)
+
+  if check.late_pass(passes, starts) is some(passed_on) {
+    <span class="mark late">
+      <Icon name={icons.clock_alert}/>"Passed after the start, {date_in_mark(passed_on, today, is_brief)}"
+    </span>
+  } else if @standing.last_day() is some(last_day) {
+    day = date_in_mark(last_day, today, is_brief)
+    if @standing is :valid(_) {
       <span class="mark valid">
         <Icon name={icons.circle_check}/>
         if is_brief { "To {day}" } else { "Good to {day}" }
@@ -35,6 +41,10 @@ pub view StandingMark(standing: Standing, today: Date, is_brief: Bool = false) {
   } else {
     <span class="mark missing"><Icon name={icons.circle_dashed}/>"No pass"</span>
   }
+}
+
+fn date_in_mark(day: Date, today: Date, is_brief: Bool) -> Text {
+  if is_brief { wording.short_date(day, today) } else { locale.date(day) }
 }
 
 // With `is_brief`, the email address only shows if there's no phone number.

@@ -43,7 +43,7 @@ view CheckRow(roster: Roster, entry: Entry, check: Check, may_edit: Bool) {
     </div>
     <div class="row outcome">
       <StandingMark
-        standing={check.standing(entry.passes, roster.academy.starts)}
+        check={check} passes={entry.passes} starts={roster.academy.starts}
         today={roster.today}
       />
       if may_edit {
