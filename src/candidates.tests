@@ -68,7 +68,7 @@ test "an edit can't come from an observer, undo another, or take someone else's 
   })
 }
 
-fn editing(
+pub fn editing(
   user: TestClient,
   id: Str,
   name: Name,
@@ -147,5 +147,19 @@ test "a name that's pasted with a no-break space doesn't make a second record" {
     _ = add_candidate(chief, "Ana Ruiz")
     expect add_candidate(chief, "Ana\u{a0}Ruiz") fails e
       and e.message.starts_with("Ana Ruiz already has a record.")
+  })
+}
+
+test "a phone's apostrophe or a dash doesn't make a second record, but leaving it out does" {
+  play(() => {
+    chief = set_up_academy()
+    for name in ["Pat O'Brien", "Jo Lee-Ray"] { _ = add_candidate(chief, name) }
+    expect add_candidate(chief, "pat o’brien") fails e
+      and e.message.starts_with("Pat O'Brien already has a record.")
+    expect add_candidate(chief, "Jo Lee–Ray") fails e
+      and e.message.starts_with("Jo Lee-Ray already has a record.")
+    for name in ["Pat OBrien", "Jo Lee Ray", "Al D’Arcy—Ng"] {
+      expect entry_of(chief, add_candidate(chief, name)).name == name
+    }
   })
 }

@@ -84,6 +84,16 @@ test "a name is found with the space that a phone's keyboard puts after it" {
   })
 }
 
+test "a name is found with the apostrophe that a phone's keyboard types" {
+  play(() => {
+    chief = set_up_academy()
+    (_, tab) = (add_candidate(chief, "Pat O'Brien"), chief.open_tab("/"))
+    begin_test_day(tab)
+    tab.type("Who passed", "O’Brien")
+    expect tab.texts(css("[role=option]")) == ["Pat O'Brien"]
+  })
+}
+
 // These all read the same on a screen.
 fn spacings(first: Str, last: Str) -> List<Text> {
   [
