@@ -68,7 +68,7 @@ test "an edit can't come from an observer, undo another, or take someone else's 
   })
 }
 
-pub fn editing(
+fn editing(
   user: TestClient,
   id: Str,
   name: Name,

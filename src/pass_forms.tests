@@ -125,6 +125,26 @@ test "each field that offers choices finds one, however it's spaced or was saved
   })
 }
 
+test "a test day finds a name by any apostrophe and any dash, and shows it as it was saved" {
+  play(() => {
+    spellings: List<Text> = [
+      "O'Lee-Ray",
+      "O‘Lee\u{2010}Ray",
+      "O’Lee\u{2011}Ray",
+      "OʼLee–Ray",
+      "O'Lee—Ray",
+    ]
+    (chief, saved) = (set_up_academy(), spellings[each(0..5)])
+    for name in [copy saved, "OLee-Ray", "O'Lee Ray"] { _ = add_candidate(chief, name) }
+    tab = chief.open_tab("/")
+    begin_test_day(tab)
+    for typed in spellings {
+      tab.type("Who passed", typed)
+      expect tab.texts(css("[role=option]")) == [saved]
+    }
+  })
+}
+
 test "a test day that's being entered at midnight keeps its date" {
   play(() => {
     chief = sample_list().chief

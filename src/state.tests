@@ -339,3 +339,18 @@ test "no kind of space, and nothing invisible, tells two names apart" {
     expect name_key(other) != plain
   }
 }
+
+test "in a name, all apostrophes are one character, and all hyphens and dashes another" {
+  (apostrophes, dashes) = ("'‘’ʼ", "-\u{2010}\u{2011}–—")
+  groups: List<Text> = [apostrophes, dashes, " ", ".", "a"]
+  for i, group in groups {
+    for j, other_group in groups {
+      for mark in group.chars {
+        expect name_key("Jo{mark}Ray") != name_key("JoRay")
+        for other in other_group.chars {
+          expect (name_key("Jo{mark}Ray{mark}s") == name_key("JO{other}RAY{other}S")) == (i == j)
+        }
+      }
+    }
+  }
+}
