@@ -10,3 +10,17 @@ pub fn tidy(text: Str) -> Text {
 
   unicode.words(visible).join(" ")
 }
+
+// A phone or a word processor swaps an apostrophe or a hyphen for one of these as it's typed.
+pub fn plain_punctuation(text: Str) -> Text {
+  var plain = ""
+  for char in text.chars {
+    match char {
+      '‘' | '’' | 'ʼ' => plain.add("'")
+      '\u{2010}' | '\u{2011}' | '–' | '—' => plain.add("-")
+      else => plain.push_char(char)
+    }
+  }
+
+  plain
+}

@@ -9,7 +9,7 @@ import server/saved_state
 import server/store
 import ../share/readiness { Check, Pass }
 import ../share/roster { Academy, Entry, Name, Status }
-import ../share/typed_text { tidy }
+import ../share/typed_text { plain_punctuation, tidy }
 import ./roles { Role }
 import ./rules
 
@@ -42,7 +42,7 @@ pub NameIndexes is store.Indexes<Text, Name> {
 }
 
 // Two names that read the same, but for their capitals, have the same key.
-pub fn name_key(name: Str) -> Text { unicode.name_key(tidy(name)) }
+pub fn name_key(name: Str) -> Text { plain_punctuation(unicode.name_key(tidy(name))) }
 
 pub data Contact { phone: Text, email: Text }
 
