@@ -61,3 +61,13 @@ test "a recruiter can't take the chief's name, but can change the capitals of th
     expect rita.send(Server.account.me()).name == "RITA"
   })
 }
+
+test "one of two accounts that were saved alike may keep its name, but not take the other's" {
+  var db = State {}
+  db.names.insert("first", "Chief")
+  db.names.insert("second", "chief")
+  set_name(edit db, "second", "chief")
+  expect set_name(edit db, "second", "Chief") fails e and e.field == "name"
+  set_name(edit db, "second", "Rita")
+  expect (name_of(db, "first"), name_of(db, "second")) == ("Chief", "Rita")
+}

@@ -163,3 +163,13 @@ test "a phone's apostrophe or a dash doesn't make a second record, but leaving i
     }
   })
 }
+
+test "one of two who were saved alike may keep their name, but not take the other's" {
+  var db = State {}
+  db.candidates.insert("first", Candidate { name: "Pat O'Brien" })
+  db.candidates.insert("second", Candidate { name: "Pat O’Brien" })
+  refuse_taken_name(db, "second", "Pat O’Brien")
+  refuse_taken_name(db, "second", "Pat J. O’Brien")
+  expect refuse_taken_name(db, "second", "Pat O'Brien") fails e and e.field == "name"
+  expect refuse_taken_name(db, "new", "Pat O’Brien") fails e and e.field == "name"
+}

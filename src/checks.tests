@@ -93,3 +93,12 @@ test "the twenty-first check is refused" {
       and e.message == "There can be at most 20 checks."
   })
 }
+
+test "one of two checks that were saved alike may keep its name, but not take the other's" {
+  (plain, curly) =
+    (Terms { name: "Chief's panel", length: 6 }, Terms { name: "Chief’s panel", length: 6 })
+  db = State { checks: [plain.to_check("first"), curly.to_check("second")] }
+  refuse_taken_name(db, Terms { ..curly, length: 3 }.to_check("second"))
+  expect refuse_taken_name(db, plain.to_check("second")) fails e and e.field == "name"
+  expect refuse_taken_name(db, curly.to_check("new")) fails e and e.field == "name"
+}
