@@ -63,6 +63,7 @@ Someone who isn't signed in sees nothing and changes nothing. Candidates don't s
 - The same pass entered twice is kept once. A test day is recorded for all of its candidates, or for none, and not while a name is typed but not picked.
 - No candidate is given another's name, whatever its capitals, its invisible characters, or the kind and number of spaces between its words. The marks ' ‘ ’ ʼ are one character, and hyphens, en dashes and em dashes another. That includes the names of those who have withdrawn or been enrolled. Whether there's a space does count, so "De La Cruz" and "DeLaCruz" differ.
 - The names of checks and of accounts are compared in the same way, and a test day finds a name however those are typed. Names are shown as typed.
+- Two candidates or checks that were already saved alike keep working, and can be edited. Any change to the name itself has to be to a free one.
 - Recruiters record both kinds of withdrawal: a candidate withdraws, and a pass is struck out.
 - A withdrawal frees a recruit's seat, even if a recruiter records it. Putting them back on the list restores their passes, but not the seat.
 - Someone who has never passed a check is "still testing", and isn't called back for it unless they have a seat.

@@ -112,7 +112,9 @@ pub fn refuse_if_off_list(candidate: Candidate) {
 }
 
 // People are picked by name on every screen, so two alike would soon get each other's passes.
+// Two that were saved alike may stay so.
 fn refuse_taken_name(db: State, id: Str, name: Name) {
+  if db.candidates.get(id)?.name == name { return }
   alike = db.candidates.all_with_key(it => it.name, name_key(name)).to_list()
   if alike.first_where(it => it.0 != id) is some((_, other)) {
     fail calls.invalid(

@@ -82,7 +82,9 @@ fn add_check(edit db: State, edit tx: Tx, terms: Terms) {
   history.record(edit db, edit tx, "Added the check {summary(added)}")
 }
 
+// Two that were saved alike may stay so.
 fn refuse_taken_name(db: State, check: Check) {
+  if db.checks.any(saved => saved.id == check.id and saved.name == check.name) { return }
   key = name_key(check.name)
   if db.checks.any(other => other.id != check.id and name_key(other.name) == key) {
     fail calls.invalid("Another check has that name.", field: "name")
