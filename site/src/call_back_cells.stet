@@ -24,7 +24,14 @@ pub view Who(call_back: CallBack) {
 pub view What(roster: Roster, call_back: CallBack) {
   <div class="two-lines">
     <span class="check-name">{call_back.check.name}</span>
-    <small><StandingMark check={call_back.check} passes={call_back.entry.passes} starts={roster.academy.starts} today={roster.today}/></small>
+    <small>
+      <StandingMark
+        check={call_back.check}
+        passes={call_back.entry.passes}
+        starts={roster.academy.starts}
+        today={roster.today}
+      />
+    </small>
   </div>
 }
 
@@ -62,10 +69,10 @@ pub fn late_pass(roster: Roster, call_back: CallBack) -> Date? {
 
 // A call that made a booking is shown as that booking.
 table unbooked_label(outcome: Outcome) -> Str? {
-  :no_answer => "No answer"
+  :no_answer    => "No answer"
   :left_message => "Left a message"
-  :canceled => "Canceled the retake"
-  :booked(_) => none
+  :canceled     => "Canceled the retake"
+  :booked(_)    => none
 }
 
 view Caller(who: Str, at: Moment, today: Date) {

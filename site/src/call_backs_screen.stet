@@ -16,7 +16,7 @@ table Progress | label: Str {
   rebook       | "Book again"
   tried        | "Tried"
   booked       | "Booked"
-  passed_late | "Passed after the start"
+  passed_late  | "Passed after the start"
 }
 
 // The first fields are what the table searches, sorts and filters by.
@@ -96,7 +96,11 @@ fn most_urgent_first(roster: Roster, listed: [CallBack]) -> List<Row> {
 fn progress(roster: Roster, call_back: CallBack) -> Progress {
   if call_back.last_call is some(call) and call.outcome is not :canceled {
     booking = call.booking else return :tried
-    return if booking_problem(roster, call_back.check, booking.day) is none { :booked } else { :rebook }
+    return if booking_problem(roster, call_back.check, booking.day) is none {
+      :booked
+    } else {
+      :rebook
+    }
   }
 
   if cells.late_pass(roster, call_back) is none { :to_call } else { :passed_late }

@@ -19,12 +19,19 @@ pub view SeatBadge(status: Status) {
 }
 
 // A pass that's too old for the start date may still be valid `today`. `is_brief` suits a column.
-pub view StandingMark(check: Check, passes: List<Pass>, starts: Date, today: Date, is_brief: Bool = false) {
+pub view StandingMark(
+  check: Check,
+  passes: List<Pass>,
+  starts: Date,
+  today: Date,
+  is_brief: Bool = false,
+) {
   live standing = check.standing(passes, starts)
 
   if check.late_pass(passes, starts) is some(passed_on) {
     <span class="mark late">
-      <Icon name={icons.clock_alert}/>"Passed after the start, {date_in_mark(passed_on, today, is_brief)}"
+      <Icon name={icons.clock_alert}/>
+      "Passed after the start, {date_in_mark(passed_on, today, is_brief)}"
     </span>
   } else if @standing.last_day() is some(last_day) {
     day = date_in_mark(last_day, today, is_brief)

@@ -43,7 +43,9 @@ view CheckRow(roster: Roster, entry: Entry, check: Check, may_edit: Bool) {
     </div>
     <div class="row outcome">
       <StandingMark
-        check={check} passes={entry.passes} starts={roster.academy.starts}
+        check={check}
+        passes={entry.passes}
+        starts={roster.academy.starts}
         today={roster.today}
       />
       if may_edit {

@@ -46,7 +46,9 @@ pub view ReadinessTable(roster: Roster, entries: List<Entry>) {
     view cell(row, field) {
       if roster.checks.first_where(check => check.id == field) is some(check) {
         <StandingMark
-          check={check} passes={row.passes} starts={roster.academy.starts}
+          check={check}
+          passes={row.passes}
+          starts={roster.academy.starts}
           today={roster.today}
           is_brief={true}
         />
