@@ -31,6 +31,18 @@ export mutation record(
       db.candidates.row(other)?.status == (old db).candidates.row(other)?.status
     }
 
+    // The history only grows, so whoever has been changed has a line that's new.
+    invariant every key: (Text, Text) {
+      if (old db).history.row(key) is not none { db.history.row(key) is not none }
+    }
+
+    invariant every other: Text {
+      identical(db.candidates.row(other), (old db).candidates.row(other))
+        or (db.candidates.row(other) is some(now)
+          and db.history.row((other, now.revision)) is not none
+          and (old db).history.row((other, now.revision)) is none)
+    }
+
     var candidate = access.candidate(db, user, id, :recruit)
     candidates.refuse_if_off_list(candidate)
     if candidate.passes.has(pass) { continue }

@@ -29,6 +29,11 @@ pub data CandidateIndexes { name: store.Index<Text>, status: store.Index<Int> }
 
 pub CandidateIndexes is store.Indexes<Text, Candidate> {
   fn add_keys(edit self, _id: Text, candidate: Candidate) {
+    // This spares the proofs about seats from following `name_key`.
+    claim every status: Int {
+      @status.has(status) == ((old @status).has(status) or status == Int(candidate.status))
+    }
+
     // A rule keeps names apart. A unique key would stop the server if two saved ones were alike.
     @name.add(name_key(candidate.name))
     @status.add(Int(candidate.status))
@@ -64,6 +69,13 @@ pub data Booking { day: Date, at: Moment, user_id: Text, about_pass: Date? }
 
 // The booking as this call left it.
 pub fn PhoneCall.booking(self) -> Booking? {
+  // The rules and claims about bookings all read them by this.
+  claim if @outcome is :booked(day) {
+    result?.day == day and result?.at == @at
+  } else {
+    result == @kept_booking
+  }
+
   :booked(day) = @outcome else return @kept_booking
   Booking { day, at: @at, user_id: @user_id, about_pass: @about_pass }
 }
