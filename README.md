@@ -3,7 +3,7 @@
 A fire department's recruiting list. It shows whose results will expire before the academy starts, and whom to call back to retake them.
 
 - **Readiness** has every candidate's passes, judged by the start date. Recruiters record them one at a time, or a whole test day at once.
-- **Call-backs** has each retake, the days on which it would count, and the last call about it.
+- **Call-backs** has each retake, the days on which it would count, any booking, and the last call about it.
 - **Try a date** names whom another start date would send back, and charts the weeks around it.
 - **Academy** is where the chief appoints recruits, and on the day enrolls them and plans the next class.
 - **Checks**, **History** and **People** have the periods, who did what, and the accounts.
@@ -24,15 +24,18 @@ Open http://127.0.0.1:8080 and sign in as that chief. Plan the academy, add the 
 **Proved for every mutation,** and checked again on each write (`State.rules` in src/state.stet):
 
 - Only the chief sets the academy and the checks, appoints someone or enrolls them. Anyone else can free a seat only by recording a withdrawal, and an observer changes no candidate.
+- Only the chief changes the name of someone who has a seat or has been enrolled.
 - Nobody is appointed unless they're on the list, the start hasn't gone by, and every required pass, as saved, is valid on the saved start date.
 - A class never comes to have more recruits than seats.
 - Only a recruit who is ready for a start date that has come is enrolled, and their passes and status never change after that.
-- A class is saved as it's enrolled, with its recruits, its date and its periods. It's never changed or removed, though it shows its recruits' current names, which a recruiter can edit.
+- A class is saved as it's enrolled, with its recruits, its date and its periods. It's never changed or removed, though it shows its recruits' current names.
 - No pass is recorded for a day that hasn't come. Neither the start nor a booking is moved into the past.
+- A call that reaches nobody never ends or alters a saved booking whose day hasn't gone by.
 - No pass or call is recorded for someone who has withdrawn, and they come back with the passes that they had.
 - A pass is only recorded for a check that exists, and a check that has passes is never removed.
 - No check comes to be listed twice. That a new check's id is unused is checked on every call.
-- Each change to a candidate's name, passes or status adds a line to their history, and each change to the academy or its checks adds one to the department's. It's saved under the account that made it, and no line and no candidate is ever removed. What a line says is only tested, and two accounts can show the same name.
+- No account is given a name that another has. Which spellings count as one name is only tested, and accounts that already shared a name still do.
+- Each change to a candidate's name, passes or status adds a line to their history, and each change to the academy or its checks adds one to the department's. So does giving, changing or removing an account's name, as an invitation and its withdrawal do, except for a chief whom the settings add. It's saved under the account that made it, and no line and no candidate is ever removed. What a line says is only tested. So is that a second invitation, a change of role, and disabling or enabling an account each add one.
 
 These are about changes, so they say nothing of rows from a backup or an earlier release. That only the chief sets someone else's name, and that no candidate is given another's, are checked on each write, and aren't proved.
 
@@ -48,17 +51,18 @@ A screen is up to date for an appointment if it has the saved start date and tha
 - The list has the saved start date and checks, and everyone who hasn't been enrolled, as they're saved.
 - Someone is "Ready" exactly when they're on the list, some check is required, and each required check has a pass whose period covers the day. Anyone else on the list "Needs a retake" if a required pass has run out by then, and is otherwise "Still testing".
 - The date after "Good to", "Ends" or "Ended" is the very last that's covered by a pass that they had by the start date.
+- A pass is found to be "after the start" exactly when that check has one that's dated after the start date, and none that's valid on it. The date is their newest.
 - A delay of up to someone's days to spare keeps them ready, and one day more doesn't.
 - Trying a date sends back exactly those who are ready for the start date and wouldn't be for that one, and spares exactly those for whom it's the other way round. Those who fall further behind are exactly the rest who would lose a required pass. The number who would be ready is the number now, less those sent back, plus those spared.
 - The call-backs are exactly the required checks that have run out by the start date for someone who is waiting, and those that a recruit with a seat lacks for any reason. One person's retakes never have a check twice. That the whole list repeats no row is only tested.
 - The days suggested for a retake are exactly those from today on whose pass would be valid on the start date, and a booking gets a warning exactly when it's for any other.
-- If the last call booked a retake, its call-back shows that for as long as every pass of that check is from before the day of the call. Otherwise the last call is kept unless there's a newer pass than there was when it was made.
+- A call-back has its saved booking's day for as long as every pass of that check is from before the day on which the booking was made, or none is newer than there was then. It has the last call while it has a booking, and otherwise unless there's a newer pass than there was when that call was made. Who made each, and when, is only tested.
 
 **Proved of contact details** (src/privacy.stet): only `access.contact` can read a saved phone number or email address. Changing a saved one makes no difference to any reply or refusal that an observer gets from the seven queries that show them saved data, or from trying to edit a candidate. A new query needs a proof of its own. That adding or editing a candidate copies them nowhere else, such as the history, is only tested, and nothing checks how long a reply takes.
 
 **Where the proofs stop.** They're about calls that end without a panic, and take Stet's store, sign-in and time zones on trust. They end at a function's answer, before it's sent or drawn.
 
-**Only tested:** what the pages show, that the call-backs' query is answered, which terms a candidate's own screen is given, what day it is in the academy's time zone, the wording of refusals and warnings, signing in, and refusing strangers. So is that the other mutations accept a valid request, save what was asked, and stop an edit or a decision from a screen that's out of date. Recording or striking out a pass, and changing someone's account, aren't stopped for that. src/model.tests compares the server with a plain model, over generated passes, withdrawals, appointments, delays, periods, enrollments and crashes. The scenes also cover people acting at once, lost replies, and a crash or a failing disk during an appointment.
+**Only tested:** what the pages show, that the call-backs' query is answered, which terms a candidate's own screen is given, what day it is in the academy's time zone, the wording of refusals and warnings, signing in, and refusing strangers. So is that the other mutations accept a valid request, save what was asked, and stop an edit or a decision from a screen that's out of date. Recording or striking out a pass, and changing someone's account, aren't stopped for that. src/model.tests compares the server with a plain model, over generated passes, withdrawals, appointments, delays, periods, enrollments and crashes. src/booking_model.tests does that for calls, cancellations and bookings that have gone by, and src/people_history.tests compares the history with what generated requests did to the accounts. The scenes also cover people acting at once, lost replies, and a crash or a failing disk during an appointment.
 
 ## Finding your way
 
