@@ -61,13 +61,13 @@ Someone who isn't signed in sees nothing and changes nothing. Candidates don't s
 - An optional check is shown, and holds nobody back. There can be at most 20 checks.
 - A failed attempt isn't recorded, so it doesn't cancel an earlier pass. To cancel one, strike it out.
 - The same pass entered twice is kept once. A test day is recorded for all of its candidates, or for none, and not while a name is typed but not picked.
-- No candidate is given another's name, whatever its capitals, its invisible characters, or the kind and number of spaces between its words. The marks ' ‘ ’ ʼ are one character, and hyphens, en dashes and em dashes another. That includes the names of those who have withdrawn or been enrolled. Whether there's a space does count, so "De La Cruz" and "DeLaCruz" differ.
-- The names of checks and of accounts are compared in the same way, and a test day finds a name however those are typed. Names are shown as typed.
+- No candidate is given another's name, even that of someone who has withdrawn or been enrolled. Capitals, invisible characters, and the kind and number of spaces between words make no difference. The marks ' ‘ ’ ʼ are one character, and hyphens, en dashes and em dashes another. Whether there's a space does count, so "De La Cruz" and "DeLaCruz" differ.
+- The names of checks and of accounts are compared in the same way, and a test day finds a name by any of those spellings. Names are shown as typed.
 - Two candidates or checks that were already saved alike keep working, and can be edited. Any change to the name itself has to be to a free one.
 - Recruiters record both kinds of withdrawal: a candidate withdraws, and a pass is struck out.
 - A withdrawal frees a recruit's seat, even if a recruiter records it. Putting them back on the list restores their passes, but not the seat.
 - Someone who has never passed a check is "still testing", and isn't called back for it unless they have a seat.
-- Where a check has no pass that's valid on the start date, but has one dated after it, Readiness, Call-backs and the candidate's page say "Passed after the start", with the newest such date. That pass doesn't count for that start. Its call-back stays, and says the same in place of "Not called yet". It's never under "To call", even after a cancellation, but under "Passed after the start".
+- Where a check has no pass that's valid on the start date, but has one dated after it, Readiness, Call-backs and the candidate's page say "Passed after the start", with the newest such date. That pass doesn't count for that start. Its call-back stays, and says the same in place of "Not called yet". Where it would be under "To call", even after a cancellation, it's under "Passed after the start".
 - A retake can be booked for a day that wouldn't count, with a warning.
 - Until its day has gone by, a booking stays through "No answer" and "Left a message". The row shows the booking and the latest call, each with who and when, and counts as it did before that call. A new booking replaces it, and so does any call once its day has gone by.
 - "Canceled the retake" ends a booking, even one whose day has gone by, and puts the row under "To call". It's refused if the row shows no booking.
