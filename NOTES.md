@@ -9,6 +9,7 @@
 | See the list, the passes, the call-backs and the history, and try other dates | yes | yes | yes |
 | See a candidate's phone number and email address | | yes | yes |
 | Add candidates, and record passes, withdrawals and calls | | yes | yes |
+| Preview and import a spreadsheet, once an academy is planned | | yes | yes |
 | Set the checks, their periods, the start date and the seats | | | yes |
 | Appoint a recruit, take that back, and enroll a class | | | yes |
 | Change the name of someone who has a seat, or has been enrolled | | | yes |
@@ -47,6 +48,15 @@ Someone who isn't signed in sees nothing and changes nothing. Candidates don't s
 - A call that reaches nobody never ends a booking whose day hasn't gone by.
 - Every change to the academy, to its checks, or to a candidate's name, passes or status is in the history, under the name of whoever made it. The history is never edited, and no candidate is ever deleted.
 
+### Imports
+
+- An import saves exactly what its preview showed, or nothing, and importing the same file again changes nothing. If what the file would save has changed since the preview, nothing is saved, and a fresh preview says so. No other change stops it.
+- An import only adds. It never removes a pass, or changes a saved name, status, phone number or email address.
+- A preview saves nothing, and nothing is imported while the file has a problem.
+- A row for someone who has withdrawn or been enrolled is skipped whole, whatever else it holds.
+- Nothing from an ignored column is saved.
+- The history has each new candidate, pass and filled-in detail under whoever imported it, marked as imported, and one more line with the counts. No line holds a phone number, an email address or the file's name. A file with nothing new adds no line.
+
 ### Accounts
 
 - No account is given another's name, compared as candidates' names are. Invited and disabled accounts count. Two that already share a name may keep it, but any change has to be to a free one.
@@ -76,3 +86,10 @@ Someone who isn't signed in sees nothing and changes nothing. Candidates don't s
 - The history shows each line under its author's current name, and says when someone has changed their own. A line about an account keeps the name that the account had then.
 - Inviting someone again replaces their link, so it adds a line. If it changes their name or their role, each of those adds one too.
 - A chief whom the server's settings add is named "Chief", or the first that's free of "Chief 2", "Chief 3" and so on.
+- A file to import has up to 2,000 people, counting those who are skipped, and up to 2 MB, which is 2,097,152 bytes. Its cells are separated by commas.
+- Its headings are in the first row that isn't blank. A row is blank if it has nothing in the columns that are used. A column with no heading is ignored, and is listed by its letter if it holds anything.
+- A file is refused if one of its headings could mean two things: two checks that were saved alike, or a check that's called Name, Phone or Email. The chief has to rename the check.
+- A line break in a cell is read as a space. An email address has to be one that a browser's email field takes.
+- Rows that share a name are each a problem, unless that person has withdrawn or been enrolled. A name that matches two saved records is a problem whatever their status.
+- A row with a problem is left out of the preview's other lists and counts. "Ready" there means ready for the start date.
+- A new candidate's phone and email come with them, and aren't counted as details that are filled in. A phone is pointed out as different if it's written differently, spaces aside.
