@@ -1,5 +1,6 @@
 import test_tabs { BrowserTab, css }
-import server/scenarios
+import server/scenarios { wait }
+import ./academy { set_start }
 import ./appointments { give_seat }
 import ./candidates { Details }
 import ./checks { set_up_academy }
@@ -116,4 +117,22 @@ fn span_of(tab: BrowserTab, row: Str, part: Str) -> (Int, Int) {
     x => ((x - track.x) * 100.0 / track.width).round().to_int_clamped(-999, 999)
   ) else never
   (left, right)
+}
+
+test "“Today” and “Starts” can both be read when they're days apart, or on one day" {
+  play(() => {
+    Sample { chief, cy, .. } = sample_list()
+    set_start(chief, "2027-03-02")
+    wait(24h * each(0, 1, 3))
+    tab = chief.open_tab("/candidates/{cy}")
+    expect tab.texts(css(".scale > *")) == ["Today", "Starts Mar 2"]
+    for width in [1280, 1160, 800, 390, 320] {
+      tab.resize(width, 800)
+      [left, right] = tab.bounding_boxes(css(".scale > *")).sorted_by(box => box.x) else never
+
+      // They need a gap, or they'd read as one word.
+      expect right.x - (left.x + left.width) >= 6.0
+      expect left.x >= 0.0 and right.x + right.width <= F64(width)
+    }
+  })
 }

@@ -16,7 +16,7 @@ fn position(roster: Roster, day_number: Int) -> F64 {
 
 fn position_of(roster: Roster, day: Date) -> F64 { position(roster, day.day_number()) }
 
-// The labels point away from each other, so that they can't overlap.
+// Each label is wholly on the outer side of its line, so that they can't overlap.
 pub view Scale(roster: Roster) {
   live is_ahead = roster.today <= roster.academy.starts
 
