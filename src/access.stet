@@ -6,7 +6,7 @@ import server/private_rows
 import ../share/readiness { Check }
 import ../share/roster { Academy, Entry, Roster }
 import ./roles { Role }
-import ./state { Candidate, Contact, Event, PastClass, PhoneCall, State }
+import ./state { Candidate, Contact, Event, name_key, PastClass, PhoneCall, State }
 
 // Every account may look at the list, since only the chief's invitation makes one.
 pub table Right | least_role: Role | refusal: Str {
@@ -24,6 +24,12 @@ pub fn permit(user: User, right: Right) {
 pub fn candidate(db: State, user: User, id: Str, right: Right) -> Candidate {
   permit(user, right)
   db.candidates.get(id) else fail calls.not_found("There's no such candidate.")
+}
+
+// There's more than one only if they were saved before their spellings counted as one name.
+pub fn candidates_named(db: State, user: User, name: Str) -> List<(Text, Candidate)> {
+  permit(user, :look)
+  db.candidates.all_with_key(it => it.name, name_key(name)).to_list()
 }
 
 // Another name on a seat, or on a past class's roll, could be another person's.

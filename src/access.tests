@@ -11,6 +11,7 @@ import ./classes { enrolling }
 import ./main { play }
 import ./people { invited, observer, recruiter, the_chief }
 import ./sample { add_tested }
+import ./imports
 
 // This finds each export by itself, and fails if a stranger, someone who has left or a lower role
 // can use it. The whole department works on one list, so that much is shared.
@@ -72,6 +73,9 @@ test "nor can an observer tell what details a candidate was first added with" wi
   })
 }
 
+// A preview would say whether these are the saved ones.
+const guesses = "Name,Phone,Email\nAna,555-0111,one@example.org\nBen,555-0111,one@example.org"
+
 // two_worlds can't make up the arguments for these.
 fn try_writes(outsiders: [TestClient], id: Str) {
   chief = the_chief()
@@ -85,6 +89,7 @@ fn try_writes(outsiders: [TestClient], id: Str) {
     _ = outsider.post_call(calling(chief, id, :no_answer))
     _ = outsider.post_call(enrolling(chief))
     _ = outsider.post_call(appointing(chief, id))
+    _ = outsider.post_call(Server.imports.preview(guesses.bytes))
   }
 }
 
@@ -100,7 +105,7 @@ const not_for_observers: Text = """
   """
 
 const not_for_recruiters: Text =
-  "{not_for_observers} /_calls/candidates/* /_calls/passes/* /_calls/call_backs/*"
+  "{not_for_observers} /_calls/candidates/* /_calls/passes/* /_calls/call_backs/* /_calls/imports/*"
 
 // This is called for each of two users, on one server.
 fn set_up_users(name: Str) -> Customer {

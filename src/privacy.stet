@@ -11,6 +11,7 @@ import ./candidates { Details }
 import ./checks
 import ./classes
 import ./history
+import ./imports
 import ./roles { Role }
 import ./state { Contact, State }
 
@@ -88,6 +89,18 @@ pub fn hidden_from_account(edit db: State, user: User, swap: Swap) -> ProofOnly<
   claim result
 
   is_hidden(edit db, user, swap, saved => account.me(user, saved))
+}
+
+pub fn hidden_from_import_preview(
+  edit db: State,
+  user: User,
+  swap: Swap,
+  now: Now,
+  file: List<u8>,
+) -> ProofOnly<Bool> fails nothing {
+  claim result
+
+  is_hidden(edit db, user, swap, saved => imports.preview(user, saved, now, file))
 }
 
 // This is the one mutation that reads a contact. A right guess isn't refused differently.

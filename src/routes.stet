@@ -10,6 +10,7 @@ import ./candidates
 import ./checks
 import ./classes
 import ./history
+import ./imports
 import ./passes
 import ./people
 import ./reset
@@ -21,6 +22,9 @@ pub fn config() -> http.Config {
   }
 }
 
+// An import sends a file of 2 MB as JSON, with all that its preview showed.
+const import_options = http.Options { max_body: 10 << 20 }
+
 // A file's add_routes serves its queries and mutations.
 pub fn add(edit router: backend.Router) {
   academy.add_routes(edit router)
@@ -31,6 +35,7 @@ pub fn add(edit router: backend.Router) {
   checks.add_routes(edit router)
   classes.add_routes(edit router)
   history.add_routes(edit router)
+  router.with(import_options, group => imports.add_routes(edit group))
   passes.add_routes(edit router)
   people.add_routes(edit router)
   reset.add_routes(edit router)
