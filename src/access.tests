@@ -8,6 +8,7 @@ import ./call_backs { calling }
 import ./candidates { as_seen, Details }
 import ./checks { set_up_academy }
 import ./classes { enrolling }
+import ./imports { import_lines }
 import ./main { play }
 import ./people { invited, observer, recruiter, the_chief }
 import ./sample { add_tested }
@@ -17,7 +18,14 @@ import ./imports
 // can use it. The whole department works on one list, so that much is shared.
 test "each route is kept from those who may not use it" with scenarios {
   set_time_limit(5m)
-  access_test.run(play, set_up_users, [:shared("/*")])
+  access_test.run(with_academy, set_up_users, [:shared("/*")])
+}
+
+fn with_academy(scene: fn()) {
+  play(() => {
+    the_chief().send(Server.academy.plan_first(class_27()))
+    scene()
+  })
 }
 
 test "only the chief can tell what a user's email address is" with scenarios {
@@ -90,6 +98,7 @@ fn try_writes(outsiders: [TestClient], id: Str) {
     _ = outsider.post_call(enrolling(chief))
     _ = outsider.post_call(appointing(chief, id))
     _ = outsider.post_call(Server.imports.preview(guesses.bytes))
+    _ = outsider.post_call(Server.imports.confirm(guesses.bytes, calls.Seen.of([])))
   }
 }
 
@@ -113,6 +122,9 @@ fn set_up_users(name: Str) -> Customer {
   expect signed_out.post("/_calls/sign_out", "").status() == 204
   (leaver, leaver_id) = invited("left-{name}", :recruiter)
   chief.send(Server.people.set_disabled(leaver_id, true))
+
+  // The test can't make up a file.
+  import_lines(user, "Name\nApplicant of {name}")
   Customer {
     people: [user],
     staff: [copy chief],

@@ -40,7 +40,7 @@ export mutation add(user: User, edit db: State, edit tx: Tx, details: Details) -
   if db.candidates.has(id) { panic("a new id is in use") }
   refuse_taken_name(db, id, details.name)
   save_candidate(edit db, edit tx, id, Candidate { name: details.name }, "Added to the list")
-  save_contact(edit db, id, details)
+  save_contact(edit db, id, Contact { phone: details.phone, email: details.email })
   id
 }
 
@@ -66,12 +66,11 @@ export mutation update(
 
   candidate.name = edited.name
   save_candidate(edit db, edit tx, id, candidate, "Edited their details{renaming}")
-  save_contact(edit db, id, edited)
+  save_contact(edit db, id, Contact { phone: edited.phone, email: edited.email })
   edited
 }
 
-fn save_contact(edit db: State, id: Str, details: Details) {
-  contact = Contact { phone: details.phone, email: details.email }
+pub fn save_contact(edit db: State, id: Str, contact: Contact) {
   db.contacts.put(id, Private(state.recruiting_office, contact))
 }
 

@@ -2,7 +2,7 @@
 import calls
 import time { Date }
 import server/backend { Tx, User }
-import ../share/readiness { Pass }
+import ../share/readiness { Check, Pass }
 import ./access
 import ./candidates
 import ./history { date_text, save_candidate }
@@ -24,7 +24,7 @@ export mutation record(
   refuse_impossible_day(passed_on, db.today(tx.now))
 
   pass = Pass { check_id, passed_on }
-  news = "Passed {check.name} on {date_text(passed_on)}"
+  news = news_of(check, passed_on)
   for id in candidate_ids {
     // An id may come twice, but whoever is on the list now was on it at first.
     invariant every other: Text {
@@ -49,6 +49,10 @@ export mutation record(
     candidate.passes.push(pass)
     save_candidate(edit db, edit tx, id, candidate, news)
   }
+}
+
+pub fn news_of(check: Check, passed_on: Date) -> Text {
+  "Passed {check.name} on {date_text(passed_on)}"
 }
 
 export mutation strike_out(

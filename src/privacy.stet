@@ -1,6 +1,6 @@
 // Proves that no reply to an observer depends on a saved phone number or email address. Nothing
 // calls this code. Add a function here for each new query that reads the State.
-import calls { Edit }
+import calls { Edit, Seen }
 import extra/data_table { Query }
 import server/backend { Now, Tx, User }
 import server/private_rows { Private }
@@ -11,6 +11,7 @@ import ./candidates { Details }
 import ./checks
 import ./classes
 import ./history
+import ./import_preview { Change }
 import ./imports
 import ./roles { Role }
 import ./state { Contact, State }
@@ -103,7 +104,8 @@ pub fn hidden_from_import_preview(
   is_hidden(edit db, user, swap, saved => imports.preview(user, saved, now, file))
 }
 
-// This is the one mutation that reads a contact. A right guess isn't refused differently.
+// Editing and importing are the two mutations that read a contact. A right guess isn't refused
+// differently.
 pub fn hidden_from_edits(
   edit db: State,
   edit tx: Tx,
@@ -119,5 +121,23 @@ pub fn hidden_from_edits(
 
     // allow(lost-edit): Only the reply is compared.
     candidates.update(user, edit draft, edit tx, id, guess)
+  })
+}
+
+pub fn hidden_from_imports(
+  edit db: State,
+  edit tx: Tx,
+  user: User,
+  swap: Swap,
+  file: List<u8>,
+  guess: Seen<List<Change>>,
+) -> ProofOnly<Bool> fails nothing {
+  claim result
+
+  is_hidden(edit db, user, swap, saved => {
+    var draft = copy saved
+
+    // allow(lost-edit): Only the reply is compared.
+    imports.confirm(user, edit draft, edit tx, file, guess)
   })
 }
