@@ -140,6 +140,11 @@ fn clean(cell: Str) -> Text {
 
 // Excel calls its columns A to Z, then AA, AB and so on.
 fn letters(at: Int) -> Text {
-  last = Char(u8(65 + at % 26))
-  if at < 26 { "{last}" } else { "{letters(at / 26 - 1)}{last}" }
+  var name = "", rest = at
+  while rest >= 0 {
+    name = "{Char(u8(65 + rest % 26))}{name}"
+    rest = rest / 26 - 1
+  }
+
+  name
 }

@@ -8,6 +8,7 @@ import ./call_backs_screen
 import ./candidate_screen
 import ./checks_screen
 import ./history_screen
+import ./import_screen
 import ./people_screen
 import ./readiness_screen
 import ./reset_screens

@@ -37,6 +37,7 @@ view Heading(roster: Roster, may_recruit: Bool) {
     </hgroup>
     if may_recruit {
       <div class="row">
+        <a class="button" href="/import"><Icon name={icons.file_up}/>"Import"</a>
         <button on.click={@is_adding = true}>
           <Icon name={icons.user_plus}/>"Add a candidate"
         </button>
