@@ -7,7 +7,8 @@ import ../share/roster { Entry, Name, Roster, Status }
 import ../share/typed_text { tidy }
 import ./access
 import ./candidates { Email, Phone }
-import ./sheet { read_sheet, Row }
+import ./import_claims { is_new_to }
+import ./sheet { has_known_checks, read_sheet, Row }
 import ./sheet_cells { Person, Problem, quoted, read_person }
 import ./state { Candidate, Contact, name_key, State }
 
@@ -40,6 +41,10 @@ pub data Preview {
 }
 
 pub fn preview_of(db: State, user: User, now: Moment, file: [u8]) -> Preview {
+  claim if succeeds {
+    every addition in result.findings.additions { is_new_to(db, db.today(now), addition.change) }
+  }
+
   starts = access.academy(db, user, :recruit).starts
   roster = access.roster(db, user, now) else panic("there's an academy")
   sheet = read_sheet(file, roster.checks)
@@ -55,6 +60,10 @@ pub fn preview_of(db: State, user: User, now: Moment, file: [u8]) -> Preview {
 }
 
 fn compare(db: State, user: User, today: Date, rows: [Row]) -> Findings {
+  claim if succeeds and has_known_checks(rows, db.checks) {
+    every addition in result.additions { is_new_to(db, today, addition.change) }
+  }
+
   var rows_by_name = Map<Text, List<Int>>()
   for row in rows {
     rows_by_name.get_or_insert(name_key(row.name), []).push(row.number)
@@ -62,6 +71,10 @@ fn compare(db: State, user: User, today: Date, rows: [Row]) -> Findings {
 
   var found = Findings {}
   for row in rows {
+    invariant if has_known_checks(rows, db.checks) {
+      every addition in found.additions { is_new_to(db, today, addition.change) }
+    }
+
     records = if row.name == "" { [] } else { access.candidates_named(db, user, row.name) }
     if records is [(_, saved)] and saved.status is :withdrawn | :enrolled {
       found.skipped.push(SkippedRow { row: row.number, name: saved.name, status: saved.status })

@@ -4,6 +4,10 @@ import server/backend { Now, Tx, User }
 import ./access
 import ./candidates { save_contact }
 import ./history { save_candidate }
+import ./import_claims {
+  edits_are_allowed, history_is_added_to, is_applied, has_listed_details, has_listed_passes,
+  has_listed_people, is_new_to, only_adds, recruit_count,
+}
 import ./import_preview { Change, Preview, preview_of }
 import ./passes
 import ./state { Candidate, Contact, State }
@@ -21,6 +25,22 @@ export mutation confirm(
   file: List<u8>,
   seen: Seen<List<Change>>,
 ) -> Text? {
+  // A preview that's made now has no problem, and would save just what was seen.
+  claim if succeeds and preview_of(old db, user, tx.now, file) returns fresh {
+    fresh.findings.problems.is_empty()
+      and fresh.findings.additions.map(it => it.change) == seen.value
+  }
+
+  claim if succeeds { only_adds(old db, db) }
+  claim if succeeds {
+    has_listed_people(old db, db, seen.value)
+      and has_listed_passes(old db, db, seen.value)
+      and has_listed_details(old db, db, seen.value)
+  }
+
+  // With nothing new, there isn't even a line in the history.
+  claim if seen.value.is_empty() { identical(db, old db) }
+
   found = preview_of(db, user, tx.now, file).findings
   if not found.problems.is_empty() {
     fail calls.invalid("That file has problems, so nothing was imported.").with_code("has_problems")
@@ -30,13 +50,57 @@ export mutation confirm(
   seen.check_unchanged(changes, message: "What that file would save has changed.")
   if changes.is_empty() { return none }
 
-  for change in changes { save_change(edit db, edit tx, user, change) }
+  save_changes(edit db, edit tx, user, changes)
   line = summary(changes)
   history.record(edit db, edit tx, line)
   line
 }
 
-fn save_change(edit db: State, edit tx: Tx, user: User, change: Change) {
+fn save_changes(edit db: State, edit tx: Tx, user: User, changes: [Change]) {
+  proved require every change in changes { is_new_to(db, db.today(tx.now), change) }
+  claim if succeeds { only_adds(old db, db) }
+  claim if succeeds { has_listed_people(old db, db, changes) }
+  claim if succeeds { has_listed_passes(old db, db, changes) }
+  claim if succeeds { has_listed_details(old db, db, changes) }
+
+  // These are for the proofs of `State.rules`.
+  claim if succeeds { edits_are_allowed(old db, db, (old db).today(tx.now)) }
+  claim if succeeds { history_is_added_to(old db, db, tx.user_id) }
+  claim if succeeds { recruit_count(db) == recruit_count(old db) }
+
+  for done, change in changes {
+    invariant only_adds(old db, db)
+    invariant has_listed_people(old db, db, changes[..done])
+    invariant has_listed_passes(old db, db, changes[..done])
+    invariant has_listed_details(old db, db, changes[..done])
+    invariant edits_are_allowed(old db, db, (old db).today(tx.now))
+    invariant history_is_added_to(old db, db, tx.user_id)
+    invariant recruit_count(db) == recruit_count(old db)
+
+    _ = save_change(edit db, edit tx, user, change)
+  }
+}
+
+// Returns the candidate's id.
+fn save_change(edit db: State, edit tx: Tx, user: User, change: Change) -> Text {
+  claim tx.user_id == old tx.user_id and tx.now == old tx.now
+  claim if succeeds {
+    is_applied(old db, db, result, change)
+      and db.candidates.differs_only_at((old db).candidates, result)
+      and db.contacts.differs_only_at((old db).contacts, result)
+      and db.candidates.size()
+        == (old db).candidates.size() + if change.who is :new(_) { 1 } else { 0 }
+  }
+
+  claim if succeeds {
+    history_is_added_to(old db, db, tx.user_id)
+      and db.candidates.row(result) is some(now)
+      and db.history.row((result, now.revision)) is not none
+      and (old db).history.row((result, now.revision)) is none
+  }
+
+  claim if succeeds { recruit_count(db) == recruit_count(old db) }
+
   lines = news_of(db, user, change).map(news => "{news} (imported)")
   (id, candidate, contact) = match change.who {
     :new(name) => {
@@ -53,11 +117,23 @@ fn save_change(edit db: State, edit tx: Tx, user: User, change: Change) {
 
   with_passes = Candidate { ..candidate, passes: candidate.passes + change.passes }
   save_candidate(edit db, edit tx, id, with_passes, lines[0])
-  for line in lines[1..] { history.record(edit db, edit tx, line, candidate_id: id) }
+  record_lines(edit db, edit tx, id, lines[1..])
   save_contact(edit db, id, Contact {
     phone: if change.phone == "" { contact.phone } else { change.phone },
     email: if change.email == "" { contact.email } else { change.email },
   })
+
+  id
+}
+
+fn record_lines(edit db: State, edit tx: Tx, id: Str, lines: [Text]) {
+  claim history_is_added_to(old db, db, tx.user_id)
+
+  for line in lines {
+    invariant history_is_added_to(old db, db, tx.user_id)
+
+    history.record(edit db, edit tx, line, candidate_id: id)
+  }
 }
 
 // Observers read these, so they don't give the details.

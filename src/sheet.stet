@@ -21,7 +21,15 @@ pub data Sheet { rows: List<Row>, ignored_columns: List<Text> }
 const excel_columns = 16_384
 const how_to_save = "In Excel, choose Save As and then “CSV UTF-8”, and import that file."
 
+pub spec fn has_known_checks(rows: [Row], checks: [Check]) -> Bool {
+  every row in rows {
+    every it in row.results { checks.has(it.0) }
+  }
+}
+
 pub fn read_sheet(file: [u8], checks: [Check]) -> Sheet {
+  claim if succeeds { has_known_checks(result.rows, checks) }
+
   text = csv.repair(text_of(file), ',', csv.Leniency { trim_around_quotes: true })
   var reader = csv.reader(text, ',')
   reader.max_cells = excel_columns
@@ -30,6 +38,8 @@ pub fn read_sheet(file: [u8], checks: [Check]) -> Sheet {
 
   var rows = List<Row>(), is_filled = List.filled(excel_columns, false)
   while next_row(edit reader) {
+    invariant has_known_checks(rows, checks)
+
     for at, cell in reader.row {
       if not cell.is_blank() { is_filled[at] = true }
     }
@@ -84,6 +94,12 @@ fn next_row(edit reader: csv.Reader) -> Bool {
 
 // The columns that we use, by their positions.
 fn find_columns(headings: [Text], checks: [Check]) -> Map<Int, Column> {
+  claim if succeeds {
+    every _, column in result {
+      if column is :check(check) { checks.has(check) }
+    }
+  }
+
   known = sheet_format.columns(checks).map(column => (name_key(column.heading()), column))
   var used = Map<Int, Column>()
   for at, heading in headings {
@@ -117,6 +133,12 @@ fn find_columns(headings: [Text], checks: [Check]) -> Map<Int, Column> {
 
 // Returns none if the row has nothing that we use.
 fn to_row(number: Int, cells: [Text], used: Map<Int, Column>) -> Row? {
+  claim if result is some(row) {
+    every it in row.results {
+      any _, column in used { column == :check(it.0) }
+    }
+  }
+
   var row = Row { number }
   for at, column in used {
     cell = clean(cells.get(at) else continue)

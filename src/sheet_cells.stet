@@ -19,6 +19,10 @@ pub fn Problem.new(row: Row, column: Column, reason: Str) -> Problem {
 pub data Person { name: Name?, phone: Phone = "", email: Email = "", passes: List<Pass> = [] }
 
 pub fn read_person(row: Row, today: Date, edit problems: List<Problem>) -> Person {
+  claim every pass in result.passes {
+    pass.passed_on <= today and any it in row.results { it.0.id == pass.check_id }
+  }
+
   var person = Person { name: Name.of(row.name) }
   if row.name == "" {
     problems.push(Problem(row, :name, "The name is missing."))
