@@ -119,6 +119,20 @@ test "results are added to those on record, and what's saved of them stays" {
   })
 }
 
+test "the history says that a phone number was filled in, but gives none" {
+  play(() => {
+    (rita, olu) = (three_records().rita, observer("Olu"))
+    earlier = history_lines(olu)
+    import_lines(rita, "Name,Phone\nAna Ruiz,555-0102\nCy Dunn,555-0199\nHal Reyes,555-0103")
+    expect history_lines(olu)
+      == earlier + [
+        "Rita|Ana Ruiz|Filled in their phone number (imported)",
+        "Rita|Hal Reyes|Added to the list (imported)",
+        "Rita||Imported 1 new candidate, 0 new passes and 1 filled-in detail",
+      ]
+  })
+}
+
 test "an imported pass ends a booking, and dates an old screen, just as a typed one does" {
   play(() => {
     Department { chief, rita, ana, cy, .. } = three_records()
