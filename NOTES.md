@@ -89,7 +89,7 @@ Someone who isn't signed in sees nothing and changes nothing. Candidates don't s
 - A file to import has up to 2,000 people, counting those who are skipped, and up to 2 MB, which is 2,097,152 bytes. Its cells are separated by commas.
 - Its headings are in the first row that isn't blank. A row is blank if it has nothing in the columns that are used. A column with no heading is ignored, and is listed by its letter if it holds anything.
 - A file is refused if one of its headings could mean two things: two checks that were saved alike, or a check that's called Name, Phone or Email. The chief has to rename the check.
-- A line break in a cell is read as a space. An email address has to be one that a browser's email field takes.
+- A line break in a cell is read as a space. An email address has to fit HTML's rule for an email field, so it can't have accents.
 - Rows that share a name are each a problem, unless that person has withdrawn or been enrolled. A name that matches two saved records is a problem whatever their status.
 - A row with a problem is left out of the preview's other lists and counts. "Ready" there means ready for the start date.
 - A new candidate's phone and email come with them, and aren't counted as details that are filled in. A phone is pointed out as different if it's written differently, spaces aside.

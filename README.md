@@ -2,7 +2,7 @@
 
 A fire department's recruiting list. It shows whose results will expire before the academy starts, and whom to call back to retake them.
 
-- **Readiness** has every candidate's passes, judged by the start date. Recruiters record them one at a time, or a whole test day at once.
+- **Readiness** has every candidate's passes, judged by the start date. Recruiters record them one at a time, a whole test day at once, or from a spreadsheet.
 - **Call-backs** has each retake, the days on which it would count, any booking, and the last call about it.
 - **Try a date** names whom another start date would send back, and charts the weeks around it.
 - **Academy** is where the chief appoints recruits, and on the day enrolls them and plans the next class.
@@ -16,10 +16,20 @@ NOTES.md has the rules.
 
 Open http://127.0.0.1:8080 and sign in as that chief. Plan the academy, add the checks, and invite recruiters under People. `stet run` prints each invitation's link instead of mailing it.
 
+## Importing a spreadsheet
+
+Choose **Import** on Readiness, which also has a blank sheet to download. Save the file in Excel as "CSV UTF-8", with up to 2,000 people and 2 MB.
+
+- The first row has the headings, in any order: Name, and if you like Phone, Email and any of the checks. Other columns are ignored.
+- Each row is one person. A name that's on record is that person, and any other is a new candidate.
+- A check's cell is blank, or the day of a pass: `2027-02-10`, `2/10/2027` or `2/10/27`. The month comes first, and a two-digit year is 20-something.
+
+Choosing the file shows its problems and all that it would add. Nothing is saved until you confirm that.
+
 ## What's proved, and what's tested
 
     stet prove --thorough
-    stet test --thorough --scripts    # needs Node 22.15 or later, and Chromium
+    stet test --thorough --scripts    # needs Node 22.15 or later, Chromium and Python 3
 
 **Proved for every mutation,** and checked again on each write (`State.rules` in src/state.stet):
 
@@ -46,6 +56,16 @@ These are about changes, so they say nothing of rows from a backup or an earlier
 
 A screen is up to date for an appointment if it has the saved start date and that candidate's latest record, and for an enrollment if it has the class's name, date and recruits. It may show old checks or periods, since the saved ones decide.
 
+**Proved of importing** (the mutation `confirm`, in src/imports.stet):
+
+- An import is only saved if a preview that's made at that moment has no problem, and lists the same changes as the one that was confirmed.
+- It only adds. Every record keeps its name, its status and its passes, and any phone number or email address that wasn't blank.
+- It saves the listed changes and no others. Each new candidate gets one waiting record, with the listed name, passes and details. A saved record gains just the passes that are listed for it, and a listed phone or email if there is one.
+- If no change is listed, nothing is saved, not even a line in the history.
+- A preview lists no pass that's on record, no detail that's already filled in, and no change to someone who has withdrawn or been enrolled.
+
+These would hold even if the file were misread, or every import refused. So reading the file, matching its names, finding its problems, the preview's counts and accepting a good file are only tested. So is that no two changes are for one person, and that the same file then has nothing new.
+
 **Proved of what people read,** for all inputs (share/, `access.roster` and src/call_backs.stet):
 
 - The list has the saved start date and checks, and everyone who hasn't been enrolled, as they're saved.
@@ -58,17 +78,17 @@ A screen is up to date for an appointment if it has the saved start date and tha
 - The days suggested for a retake are exactly those from today on whose pass would be valid on the start date, and a booking gets a warning exactly when it's for any other.
 - A call-back has its saved booking's day for as long as every pass of that check is from before the day on which the booking was made, or none is newer than there was then. It has the last call while it has a booking, and otherwise unless there's a newer pass than there was when that call was made. Who made each, and when, is only tested.
 
-**Proved of contact details** (src/privacy.stet): only `access.contact` can read a saved phone number or email address. Changing a saved one makes no difference to any reply or refusal that an observer gets from the seven queries that show them saved data, or from trying to edit a candidate. A new query needs a proof of its own. That adding or editing a candidate copies them nowhere else, such as the history, is only tested, and nothing checks how long a reply takes.
+**Proved of contact details** (src/privacy.stet): only `access.contact` can read a saved phone number or email address. Changing a saved one makes no difference to any reply or refusal that an observer gets from the seven queries that show them saved data, or from trying to edit a candidate, preview a file or import one. A new query needs a proof of its own. That adding, editing or importing a candidate copies them nowhere else, such as the history, is only tested, and nothing checks how long a reply takes.
 
 **Where the proofs stop.** They're about calls that end without a panic, and take Stet's store, sign-in and time zones on trust. They end at a function's answer, before it's sent or drawn.
 
-**Only tested:** what the pages show, that the call-backs' query is answered, which terms a candidate's own screen is given, what day it is in the academy's time zone, the wording of refusals and warnings, signing in, and refusing strangers. So is that the other mutations accept a valid request, save what was asked, and stop an edit or a decision from a screen that's out of date. Recording or striking out a pass, and changing someone's account, aren't stopped for that. src/model.tests compares the server with a plain model, over generated passes, withdrawals, appointments, delays, periods, enrollments and crashes. src/booking_model.tests does that for calls, cancellations and bookings that have gone by, and src/people_history.tests compares the history with what generated requests did to the accounts. The scenes also cover people acting at once, lost replies, and a crash or a failing disk during an appointment.
+**Only tested:** what the pages show, that the call-backs' query is answered, which terms a candidate's own screen is given, what day it is in the academy's time zone, the wording of refusals and warnings, signing in, and refusing strangers. So is that the other mutations accept a valid request, save what was asked, and stop an edit or a decision from a screen that's out of date. Recording or striking out a pass, and changing someone's account, aren't stopped for that. src/model.tests compares the server with a plain model, over generated passes, withdrawals, appointments, delays, periods, enrollments and crashes. src/booking_model.tests does that for calls, cancellations and bookings that have gone by, and src/people_history.tests compares the history with what generated requests did to the accounts. src/import_model.tests compares imports with a plain model, over generated files and changes made after their previews. The scenes also cover people acting at once, lost replies, and a crash or a failing disk during an appointment or an import. test/largest_import.py gives the built server the largest files, and allows 10 seconds for each call.
 
 ## Finding your way
 
-Start with share/period.stet and share/readiness.stet, which both the server and the page use. src/ is the server: state.stet has the saved data, rules.stet the tests behind its rules, and access.stet who may do what. site/ is the page, and the scenes that drive it are in src/, beside the server's.
+Start with share/period.stet and share/readiness.stet, which both the server and the page use. src/ is the server: state.stet has the saved data, rules.stet the tests behind its rules, and access.stet who may do what. An import goes through sheet.stet, sheet_cells.stet, import_preview.stet and imports.stet, in that order. site/ is the page, and the scenes that drive it are in src/, beside the server's.
 
-The page uses Stet's look, data table, dialogs, toasts, tabs, menus and combobox. The chart and the timeline are drawn by hand, since Stet has no part for them.
+The page uses Stet's look, data table, dialogs, toasts, tabs, menus, combobox, file button and drop zone. The chart and the timeline are drawn by hand, since Stet has no part for them. Import leaves out the upload queue, which is for mutations, since a preview has to be a query to save nothing. It also leaves out Stet's `email`, which refuses addresses that the form takes.
 
 The page loads the whole list, so that trying a date needs no request. With 2,000 candidates and five checks, that's 1 MB before compression, and it's fetched again after a change. Call-backs loads its rows too, which come to 5 MB for 5,000 retakes.
 
@@ -76,7 +96,7 @@ The page loads the whole list, so that trying a date needs no request. With 2,00
 
 For a hosting service, run `stet release --verify --target x86_64-linux-gnu` and then `stet deploy docker`, which adds a Dockerfile and out/backup. Ship everything in out/, and give it these settings. `stet doc DEPLOY BACKUPS` has the rest.
 - HOST=0.0.0.0 serves other machines, and PORT is 8080 by default. HOSTS lists the names that people call it by, separated by commas, such as academy.example.com or a router's nas.lan or nas.fritz.box. The server refuses any other, apart from an address or a local name such as localhost.
-- STET_BEHIND_PROXY=https says that a proxy in front of it handles TLS. With no proxy, as on a local network, set it to `none`. Passwords and cookies then travel unencrypted.
+- STET_BEHIND_PROXY=https says that a proxy in front of it handles TLS. With no proxy, as on a local network, set it to `none`. Passwords and cookies then travel unencrypted. A proxy has to allow requests of up to 10 MB, for imports.
 - DATA is the folder that it saves in, which has to be on a disk that lasts. After the first start, set DATA_THERE=1, so that it won't start empty if that disk is missing. Back it up with `out/backup --from FOLDER --to NEW_FOLDER`, and never with cp.
 - ADMIN_EMAIL and ADMIN_PASSWORD add a chief. Use an address that's yours, since its mail can reset the password. If no chief can sign in, a new address adds another. Any chief can demote or disable the others.
 - SMTP is the mail relay's HOST:PORT, and SMTP_LOGIN is user:password@HOST if it needs a login. MAIL_FROM is the sender's address, and SITE_URL is where a mail's links lead.
