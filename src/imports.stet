@@ -41,6 +41,11 @@ export mutation confirm(
   // With nothing new, there isn't even a line in the history.
   claim if seen.value.is_empty() { identical(db, old db) }
 
+  // These spare the proofs of `State.rules` from following the import's last line.
+  claim if succeeds { history_is_added_to(old db, db, old tx.user_id) }
+  claim if succeeds { edits_are_allowed(old db, db, (old db).today(old tx.now)) }
+  claim if succeeds { recruit_count(db) == recruit_count(old db) }
+
   found = preview_of(db, user, tx.now, file).findings
   if not found.problems.is_empty() {
     fail calls.invalid("That file has problems, so nothing was imported.").with_code("has_problems")
