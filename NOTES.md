@@ -1,5 +1,9 @@
 # Notes
 
+## Open questions
+
+- Should correcting a test day reach those who have withdrawn or been enrolled? Its ticket says "everyone who has one", but an enrolled recruit's results never change, and no pass is recorded for someone who has withdrawn. Those two rules were kept, so a correction leaves such people alone, and its form names them. Someone who is put back on the list still has the wrong date, until the day is corrected again.
+
 ## Rules that always hold
 
 ### Who may do what
@@ -10,6 +14,7 @@
 | See a candidate's phone number and email address | | yes | yes |
 | Add candidates, and record passes, withdrawals and calls | | yes | yes |
 | Preview and import a spreadsheet, once an academy is planned | | yes | yes |
+| Preview and save the correction of a test day | | yes | yes |
 | Set the checks, their periods, the start date and the seats | | | yes |
 | Appoint a recruit, take that back, and enroll a class | | | yes |
 | Change the name of someone who has a seat, or has been enrolled | | | yes |
@@ -57,6 +62,13 @@ Someone who isn't signed in sees nothing and changes nothing. Candidates don't s
 - Nothing from an ignored column is saved.
 - The history has each new candidate, pass and filled-in detail under whoever imported it, marked as imported, and one more line with the counts. No line holds a phone number, an email address or the file's name. A file with nothing new adds no line.
 
+### Correcting a test day
+
+- A correction is saved for exactly the people whom its form named, or for nobody. If they're no longer the same, the form says so and names them afresh. No other change to the list stops it.
+- It changes no pass of another check or another date, and nobody's name or status.
+- Everyone on the list who has that check's pass of the date on record gets the right date instead, and has that pass once. It counts just as striking out the one and recording the other would.
+- Each of them gets one line in the history, under whoever corrected it.
+
 ### Accounts
 
 - No account is given another's name, compared as candidates' names are. Invited and disabled accounts count. Two that already share a name may keep it, but any change has to be to a free one.
@@ -82,6 +94,9 @@ Someone who isn't signed in sees nothing and changes nothing. Candidates don't s
 - Until its day has gone by, a booking stays through "No answer" and "Left a message". The row shows the booking and the latest call, each with who and when, and counts as it did before that call. A new booking replaces it, and so does any call once its day has gone by.
 - "Canceled the retake" ends a booking, even one whose day has gone by, and puts the row under "To call". It's refused if the row shows no booking.
 - A newer pass clears the last call about that check, for as long as it's on record. To clear a booking and its reminder, it also has to be from the day on which the booking was made, or later. Striking out a pass clears no call.
+- A correction is refused if its two dates are the same, if "Record passes" would refuse the right date, or if nobody on the list has the pass. Its form gives the reason as soon as it's filled in.
+- That form says who would become ready for the start date, and who would stop being ready, and lists them first. A change to that alone, or to someone's name, doesn't stop the correction.
+- A corrected pass is no longer on record under its old date, so a file that still has that date would add it again.
 - A form for a pass suggests the day on which it was opened.
 - The history shows each line under its author's current name, and says when someone has changed their own. A line about an account keeps the name that the account had then.
 - Inviting someone again replaces their link, so it adds a line. If it changes their name or their role, each of those adds one too.
