@@ -3,7 +3,7 @@
 import calls
 import server/backend { User }
 import server/private_rows
-import ../share/readiness { Check }
+import ../share/readiness { Check, Pass }
 import ../share/roster { Academy, Entry, Roster }
 import ./roles { Role }
 import ./state { Candidate, Contact, Event, name_key, PastClass, PhoneCall, State }
@@ -30,6 +30,12 @@ pub fn candidate(db: State, user: User, id: Str, right: Right) -> Candidate {
 pub fn candidates_named(db: State, user: User, name: Str) -> List<(Text, Candidate)> {
   permit(user, :look)
   db.candidates.all_with_key(it => it.name, name_key(name)).to_list()
+}
+
+// This includes those who have withdrawn or been enrolled.
+pub fn candidates_with(db: State, user: User, pass: Pass) -> List<(Text, Candidate)> {
+  permit(user, :look)
+  db.candidates.all().to_list().filter(it => it.1.passes.has(pass))
 }
 
 // Another name on a seat, or on a past class's roll, could be another person's.

@@ -8,6 +8,7 @@ import ./call_backs { calling }
 import ./candidates { as_seen, Details }
 import ./checks { set_up_academy }
 import ./classes { enrolling }
+import ./corrections { of_fitness }
 import ./imports { import_lines }
 import ./main { play }
 import ./people { invited, observer, recruiter, the_chief }
@@ -87,6 +88,7 @@ const guesses = "Name,Phone,Email\nAna,555-0111,one@example.org\nBen,555-0111,on
 // two_worlds can't make up the arguments for these.
 fn try_writes(outsiders: [TestClient], id: Str) {
   chief = the_chief()
+  correction = of_fitness(chief, "2026-01-01", "2026-01-02")
   for outsider in outsiders {
     _ = outsider.post_call(Server.academy.plan_first(class_27()))
     _ = outsider.post_call(Server.academy.update(Edit.of(class_27(), class_27())))
@@ -99,6 +101,7 @@ fn try_writes(outsiders: [TestClient], id: Str) {
     _ = outsider.post_call(appointing(chief, id))
     _ = outsider.post_call(Server.imports.preview(guesses.bytes))
     _ = outsider.post_call(Server.imports.confirm(guesses.bytes, calls.Seen.of([])))
+    _ = outsider.post_call(Server.corrections.preview(correction))
   }
 }
 
@@ -113,8 +116,10 @@ const not_for_observers: Text = """
   /_calls/candidates/profile /_calls/call_backs/list /_calls/classes/past
   """
 
-const not_for_recruiters: Text =
-  "{not_for_observers} /_calls/candidates/* /_calls/passes/* /_calls/call_backs/* /_calls/imports/*"
+const not_for_recruiters: Text = """
+  {not_for_observers} /_calls/candidates/* /_calls/passes/* /_calls/call_backs/* /_calls/imports/*
+  /_calls/corrections/*
+  """
 
 // This is called for each of two users, on one server.
 fn set_up_users(name: Str) -> Customer {

@@ -73,7 +73,7 @@ export mutation strike_out(
   save_candidate(edit db, edit tx, id, candidate, news)
 }
 
-fn refuse_impossible_day(passed_on: Date, today: Date) {
+pub fn refuse_impossible_day(passed_on: Date, today: Date) {
   if passed_on > today {
     fail calls.invalid("That day hasn't come yet. Today is {date_text(today)}.", field: "passed_on")
   }

@@ -10,6 +10,7 @@ import ./call_backs
 import ./candidates { Details }
 import ./checks
 import ./classes
+import ./corrections { Correction }
 import ./history
 import ./import_preview { Change }
 import ./imports
@@ -102,6 +103,18 @@ pub fn hidden_from_import_preview(
   claim result
 
   is_hidden(edit db, user, swap, saved => imports.preview(user, saved, now, file))
+}
+
+pub fn hidden_from_correction_preview(
+  edit db: State,
+  user: User,
+  swap: Swap,
+  now: Now,
+  correction: Correction,
+) -> ProofOnly<Bool> fails nothing {
+  claim result
+
+  is_hidden(edit db, user, swap, saved => corrections.preview(user, saved, now, correction))
 }
 
 // Editing and importing are the two mutations that read a contact. A right guess isn't refused

@@ -9,6 +9,7 @@ import ./call_backs
 import ./candidates
 import ./checks
 import ./classes
+import ./corrections
 import ./history
 import ./imports
 import ./passes
@@ -34,6 +35,7 @@ pub fn add(edit router: backend.Router) {
   candidates.add_routes(edit router)
   checks.add_routes(edit router)
   classes.add_routes(edit router)
+  corrections.add_routes(edit router)
   history.add_routes(edit router)
   router.with(import_options, group => imports.add_routes(edit group))
   passes.add_routes(edit router)

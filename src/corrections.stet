@@ -1,0 +1,76 @@
+// Correcting the date of a whole test day.
+import calls
+import time { Date }
+import server/backend { Now, User }
+import ../share/readiness { is_ready, Pass }
+import ../share/roster { Status }
+import ./access
+import ./history { date_text }
+import ./passes { refuse_impossible_day }
+import ./state { Candidate, State }
+
+// A check's passes that are on record for `recorded_on` were really on `passed_on`.
+pub data Correction { check_id: Text, recorded_on: Date, passed_on: Date }
+
+// Someone whose pass would change, and whether they're ready for the start date.
+pub data Person { id: Text, name: Text, is_ready: Bool, would_be_ready: Bool }
+
+// Someone who has the pass, but is off the list, so that their results can't be changed.
+pub data LeftAlone { id: Text, name: Text, status: Status }
+
+pub data Preview { people: List<Person>, left_alone: List<LeftAlone> }
+
+fn Correction.wrong_pass(self) -> Pass { Pass { check_id: @check_id, passed_on: @recorded_on } }
+fn Correction.right_pass(self) -> Pass { Pass { check_id: @check_id, passed_on: @passed_on } }
+
+// Strikes out the one pass, and records the other.
+fn Correction.applied_to(self, passes: [Pass]) -> List<Pass> {
+  var kept = passes.filter(pass => pass != @wrong_pass())
+  if not kept.has(@right_pass()) { kept.push(@right_pass()) }
+  kept
+}
+
+export query preview(user: User, db: State, now: Now, correction: Correction) -> Preview {
+  starts = access.academy(db, user, :recruit).starts
+  refuse_wrong_dates(correction, db.today(now))
+  holders = access.candidates_with(db, user, correction.wrong_pass())
+  refuse_if_nothing_to_correct(db, user, correction, holders)
+
+  checks = access.checks(db, user)
+  people = holders.filter(it => is_on_list(it.1)).map(((id, saved)) => Person {
+    id,
+    name: saved.name,
+    is_ready: is_ready(checks, saved.passes, starts),
+    would_be_ready: is_ready(checks, correction.applied_to(saved.passes), starts),
+  })
+
+  left_alone = holders
+    .filter(it => not is_on_list(it.1))
+    .map(((id, saved)) => LeftAlone { id, name: saved.name, status: saved.status })
+  Preview { people, left_alone }
+}
+
+fn is_on_list(candidate: Candidate) -> Bool { candidate.status is :waiting | :appointed }
+
+fn refuse_wrong_dates(correction: Correction, today: Date) {
+  if correction.passed_on == correction.recorded_on {
+    fail calls.invalid("The two dates are the same.")
+  }
+
+  refuse_impossible_day(correction.passed_on, today)
+}
+
+fn refuse_if_nothing_to_correct(
+  db: State,
+  user: User,
+  correction: Correction,
+  holders: [(Text, Candidate)],
+) {
+  if holders.any(it => is_on_list(it.1)) { return }
+  check = access.find_check(db, user, correction.check_id, :recruit)
+  pass = "{check.name} pass of {date_text(correction.recorded_on)}"
+  if holders.is_empty() { fail calls.invalid("There's no {pass} to correct.") }
+  fail calls.invalid(
+    "Everyone with the {pass} has withdrawn or been enrolled, so there's none to correct."
+  )
+}
