@@ -8,7 +8,7 @@ import ./call_backs { calling }
 import ./candidates { as_seen, Details }
 import ./checks { set_up_academy }
 import ./classes { enrolling }
-import ./corrections { of_fitness }
+import ./corrections { days_passed, of_fitness }
 import ./imports { import_lines }
 import ./main { play }
 import ./people { invited, observer, recruiter, the_chief }
@@ -88,7 +88,7 @@ const guesses = "Name,Phone,Email\nAna,555-0111,one@example.org\nBen,555-0111,on
 // two_worlds can't make up the arguments for these.
 fn try_writes(outsiders: [TestClient], id: Str) {
   chief = the_chief()
-  correction = of_fitness(chief, "2026-01-01", "2026-01-02")
+  correction = of_fitness(chief, days_passed(chief, id)[0], "2026-02-02")
   for outsider in outsiders {
     _ = outsider.post_call(Server.academy.plan_first(class_27()))
     _ = outsider.post_call(Server.academy.update(Edit.of(class_27(), class_27())))
@@ -102,6 +102,7 @@ fn try_writes(outsiders: [TestClient], id: Str) {
     _ = outsider.post_call(Server.imports.preview(guesses.bytes))
     _ = outsider.post_call(Server.imports.confirm(guesses.bytes, calls.Seen.of([])))
     _ = outsider.post_call(Server.corrections.preview(correction))
+    _ = outsider.post_call(Server.corrections.save(correction, calls.Seen.of([id])))
   }
 }
 

@@ -1,11 +1,11 @@
 // Correcting the date of a whole test day.
-import calls
+import calls { Seen }
 import time { Date }
-import server/backend { Now, User }
+import server/backend { Now, Tx, User }
 import ../share/readiness { is_ready, Pass }
 import ../share/roster { Status }
 import ./access
-import ./history { date_text }
+import ./history { date_text, save_candidate }
 import ./passes { refuse_impossible_day }
 import ./state { Candidate, State }
 
@@ -48,6 +48,29 @@ export query preview(user: User, db: State, now: Now, correction: Correction) ->
     .filter(it => not is_on_list(it.1))
     .map(((id, saved)) => LeftAlone { id, name: saved.name, status: saved.status })
   Preview { people, left_alone }
+}
+
+// `seen` has the ids of the people whom the preview named, in its order.
+export mutation save(
+  user: User,
+  edit db: State,
+  edit tx: Tx,
+  correction: Correction,
+  seen: Seen<List<Text>>,
+) {
+  check = access.find_check(db, user, correction.check_id, :recruit)
+  refuse_wrong_dates(correction, db.today(tx.now))
+  holders = access.candidates_with(db, user, correction.wrong_pass())
+  people = holders.filter(it => is_on_list(it.1))
+  seen.check_unchanged(people.map(it => it.0), message: "The people with that pass have changed.")
+  refuse_if_nothing_to_correct(db, user, correction, holders)
+
+  (from, to) = (date_text(correction.recorded_on), date_text(correction.passed_on))
+  news = "Corrected the {check.name} pass of {from} to {to}"
+  for (id, saved) in people {
+    corrected = Candidate { ..saved, passes: correction.applied_to(saved.passes) }
+    save_candidate(edit db, edit tx, id, corrected, news)
+  }
 }
 
 fn is_on_list(candidate: Candidate) -> Bool { candidate.status is :waiting | :appointed }

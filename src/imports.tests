@@ -40,7 +40,7 @@ fn details_of(user: TestClient, id: Str) -> Details {
   user.send(Server.candidates.profile(id)).details else panic("they're hidden")
 }
 
-fn set_details(user: TestClient, id: Str, details: Details) {
+pub fn set_details(user: TestClient, id: Str, details: Details) {
   _ = user.send(Server.candidates.update(id, calls.Edit.of(details_of(user, id), details)))
 }
 
