@@ -2,7 +2,7 @@
 import calls { Seen }
 import time { Date }
 import server/backend { Now, Tx, User }
-import ../share/readiness { is_ready, Pass }
+import ../share/readiness { Check, is_ready, Pass }
 import ../share/roster { Status }
 import ./access
 import ./history { date_text, save_candidate }
@@ -18,7 +18,9 @@ pub data Person { id: Text, name: Text, is_ready: Bool, would_be_ready: Bool }
 // Someone who has the pass, but is off the list, so that their results can't be changed.
 pub data LeftAlone { id: Text, name: Text, status: Status }
 
-pub data Preview { people: List<Person>, left_alone: List<LeftAlone> }
+// `refusal` says why there are no people. If the query failed instead, a form that was already open
+// would go on showing its last result.
+pub data Preview { people: List<Person>, left_alone: List<LeftAlone>, refusal: Text? }
 
 fn Correction.wrong_pass(self) -> Pass { Pass { check_id: @check_id, passed_on: @recorded_on } }
 fn Correction.right_pass(self) -> Pass { Pass { check_id: @check_id, passed_on: @passed_on } }
@@ -32,9 +34,9 @@ fn Correction.applied_to(self, passes: [Pass]) -> List<Pass> {
 
 export query preview(user: User, db: State, now: Now, correction: Correction) -> Preview {
   starts = access.academy(db, user, :recruit).starts
+  check = access.find_check(db, user, correction.check_id, :recruit)
   refuse_wrong_dates(correction, db.today(now))
   holders = access.candidates_with(db, user, correction.wrong_pass())
-  refuse_if_nothing_to_correct(db, user, correction, holders)
 
   checks = access.checks(db, user)
   people = holders.filter(it => is_on_list(it.1)).map(((id, saved)) => Person {
@@ -47,7 +49,13 @@ export query preview(user: User, db: State, now: Now, correction: Correction) ->
   left_alone = holders
     .filter(it => not is_on_list(it.1))
     .map(((id, saved)) => LeftAlone { id, name: saved.name, status: saved.status })
-  Preview { people, left_alone }
+  refusal = if people.is_empty() {
+    nothing_to_correct(check, correction, holders.size)
+  } else {
+    none
+  }
+
+  Preview { people, left_alone, refusal }
 }
 
 // `seen` has the ids of the people whom the preview named, in its order.
@@ -63,7 +71,9 @@ export mutation save(
   holders = access.candidates_with(db, user, correction.wrong_pass())
   people = holders.filter(it => is_on_list(it.1))
   seen.check_unchanged(people.map(it => it.0), message: "The people with that pass have changed.")
-  refuse_if_nothing_to_correct(db, user, correction, holders)
+  if people.is_empty() {
+    fail calls.invalid(nothing_to_correct(check, correction, holders.size))
+  }
 
   (from, to) = (date_text(correction.recorded_on), date_text(correction.passed_on))
   news = "Corrected the {check.name} pass of {from} to {to}"
@@ -83,17 +93,8 @@ fn refuse_wrong_dates(correction: Correction, today: Date) {
   refuse_impossible_day(correction.passed_on, today)
 }
 
-fn refuse_if_nothing_to_correct(
-  db: State,
-  user: User,
-  correction: Correction,
-  holders: [(Text, Candidate)],
-) {
-  if holders.any(it => is_on_list(it.1)) { return }
-  check = access.find_check(db, user, correction.check_id, :recruit)
+fn nothing_to_correct(check: Check, correction: Correction, off_list: Int) -> Text {
   pass = "{check.name} pass of {date_text(correction.recorded_on)}"
-  if holders.is_empty() { fail calls.invalid("There's no {pass} to correct.") }
-  fail calls.invalid(
-    "Everyone with the {pass} has withdrawn or been enrolled, so there's none to correct."
-  )
+  if off_list == 0 { return "There's no {pass} to correct." }
+  "Everyone with the {pass} has withdrawn or been enrolled, so there's none to correct."
 }

@@ -70,6 +70,11 @@ test "a preview names whoever has that pass, typed or imported, and what it woul
   })
 }
 
+fn refusal_of(user: TestClient, from: Str, to: Str) -> Text? {
+  shown = preview_of(user, from, to) catch e { return e.message }
+  shown.refusal
+}
+
 // The date on record, the right date, and why that's refused.
 pub const refusals: List<(Text, Text, Text)> = [
   ("2026-11-03", "2026-11-03", "The two dates are the same."),
@@ -81,9 +86,7 @@ pub const refusals: List<(Text, Text, Text)> = [
 test "a preview is refused with the reason, and to an observer" {
   play(() => {
     rita = four_records().rita
-    for (from, to, reason) in refusals {
-      expect preview_of(rita, from, to) fails e and e.message == reason
-    }
+    for (from, to, reason) in refusals { expect refusal_of(rita, from, to) == reason }
 
     expect preview_of(observer("Olu"), "2026-11-03", "2026-11-04") fails e and e.kind is :forbidden
   })
@@ -108,9 +111,8 @@ test "a preview names those who have withdrawn or been enrolled apart from the r
       == ["Ana Ruiz: enrolled", "Ben Cole: withdrawn"]
 
     record_withdrawal(rita, cy)
-    expect preview_of(rita, "2026-11-04", "2026-11-05") fails e
-      and e.message
-        == "Everyone with the Fitness test pass of Nov 4, 2026 has withdrawn or been enrolled, so there's none to correct."
+    expect refusal_of(rita, "2026-11-04", "2026-11-05")
+      == "Everyone with the Fitness test pass of Nov 4, 2026 has withdrawn or been enrolled, so there's none to correct."
   })
 }
 
@@ -120,7 +122,7 @@ fn correcting(user: TestClient, from: Str, to: Str) -> calls.ExportCall<()> {
   Server.corrections.save(of_fitness(user, from, to), Seen.of(ids))
 }
 
-fn correct(user: TestClient, from: Str, to: Str) { user.send(correcting(user, from, to)) }
+pub fn correct(user: TestClient, from: Str, to: Str) { user.send(correcting(user, from, to)) }
 
 pub fn days_passed(user: TestClient, id: Str, check_name: Str = "Fitness test") -> List<Text> {
   check = check_named(user, check_name)

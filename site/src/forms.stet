@@ -14,9 +14,9 @@ pub view FormDialog(title: Str, on.close, children: view()) {
   </dialog.Dialog>
 }
 
-pub view Buttons(submit: Str, on.cancel) {
+pub view Buttons(submit: Str, is_disabled: Bool = false, on.cancel) {
   <footer>
     <button type="button" on.click={on.cancel()}>"Cancel"</button>
-    <button class="primary">{submit}</button>
+    <button class="primary" disabled={is_disabled}>{submit}</button>
   </footer>
 }

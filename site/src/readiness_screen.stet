@@ -6,6 +6,7 @@ import ../../src/academy
 import ../../src/account
 import ./academy_form { NoAcademy }
 import ./candidate_form { NewCandidate }
+import ./correction_form { CorrectionForm }
 import ./layout { Shell }
 import ./pass_forms { TestDayForm }
 import ./readiness_table { ReadinessTable }
@@ -30,6 +31,7 @@ view ReadinessScreen(edit group: Verdict? = none) at "/" in Shell {
 view Heading(roster: Roster, may_recruit: Bool) {
   var is_adding = false
   var is_recording = false
+  var is_correcting = false
 
   <header>
     <hgroup>
@@ -42,6 +44,9 @@ view Heading(roster: Roster, may_recruit: Bool) {
           <Icon name={icons.user_plus}/>"Add a candidate"
         </button>
         if not roster.checks.is_empty() and not roster.entries.is_empty() {
+          <button on.click={@is_correcting = true}>
+            <Icon name={icons.calendar_sync}/>"Correct a test day"
+          </button>
           <button class="primary" on.click={@is_recording = true}>
             <Icon name={icons.check_check}/>"Record passes"
           </button>
@@ -51,6 +56,9 @@ view Heading(roster: Roster, may_recruit: Bool) {
   </header>
   if @is_recording {
     <TestDayForm roster={roster} on.close={@is_recording = false}/>
+  }
+  if @is_correcting {
+    <CorrectionForm checks={roster.checks} on.close={@is_correcting = false}/>
   }
   if @is_adding { <NewCandidate on.close={@is_adding = false}/> }
 }

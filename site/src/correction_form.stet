@@ -1,0 +1,172 @@
+// The form in which a recruiter corrects the date of a whole test day.
+import calls { Seen }
+import fields
+import locale
+import time { Date }
+import extra/data_table { column }
+import widgets/toasts
+import ../../share/readiness { Check }
+import ../../src/corrections { Correction, Preview }
+import ./forms { Buttons, FormDialog }
+
+pub view CorrectionForm(checks: List<Check>, on.close) {
+  var check_id = ""
+
+  // A field that's tied to a Date would hide a year that's typed as 26, which needs its refusal.
+  var recorded_on = ""
+  var passed_on = ""
+
+  <FormDialog title="Correct a test day" on.close={on.close()}>
+    <label>
+      "Check"
+      <select value={edit @check_id} autofocus>
+        <option value="">"Choose one"</option>
+        for check in checks { <option value={check.id}>{check.name}</option> }
+      </select>
+    </label>
+    <div class="field-pair">
+      <label>"Date on record" <input type="date" value={edit @recorded_on}/></label>
+      <label>"Right date" <input type="date" value={edit @passed_on}/></label>
+    </div>
+    if @check_id != ""
+        and Date.parse(@recorded_on) is some(recorded_on)
+        and Date.parse(@passed_on) is some(passed_on) {
+      correction = Correction { check_id: @check_id, recorded_on, passed_on }
+      <Outcome
+        key="{@check_id} {recorded_on} {passed_on}"
+        correction={correction}
+        on.close={on.close()}
+      />
+    } else {
+      <p class="muted">"Fill these in to see whose passes would change."</p>
+      <NothingToSave on.cancel={on.close()}/>
+    }
+  </FormDialog>
+}
+
+view Outcome(correction: Correction, on.close) {
+  live preview = Server.corrections.preview(correction)
+  var was_stopped = false
+
+  fn save(seen: Seen<List<Text>>) {
+    await Server.corrections.save(correction, seen) catch e {
+      if e.code != "changed_elsewhere" { fail e }
+      @was_stopped = true
+      return
+    }
+
+    toasts.show("Corrected {seen.value.size.with_noun("pass", "passes")}.", kind: :success)
+    await on.close()
+  }
+
+  if @was_stopped {
+    <p class="alert warning" role="alert">
+      "Nothing was saved, because the people with that pass have changed."
+      if @preview?.refusal is none { " Here they are now." }
+    </p>
+  }
+  if @preview.failure is some(refusal) {
+    <p class="alert danger" role="alert">{refusal.message}</p>
+    <NothingToSave on.cancel={on.close()}/>
+  } else if @preview is some(preview) {
+    <Decision preview={preview} on.save={await save(value)} on.cancel={on.close()}/>
+  } else {
+    <p class="muted" role="status">"Looking for that pass…"</p>
+    <NothingToSave on.cancel={on.close()}/>
+  }
+}
+
+// The names follow other people's changes, so the first press after they've changed is stopped.
+view Decision(preview: Preview, on.save: Seen<List<Text>>, on.cancel) {
+  live decision = calls.deciding_on(preview.people.map(it => it.id))
+
+  <form on.submit={await on.save(@decision.seen)}>
+    if preview.refusal is some(reason) {
+      <p class="alert danger" role="alert">{reason}</p>
+    } else {
+      <People preview={preview}/>
+    }
+    <Buttons submit="Save" is_disabled={preview.refusal is not none} on.cancel={on.cancel()}/>
+  </form>
+}
+
+view NothingToSave(on.cancel) {
+  <form><Buttons submit="Save" is_disabled on.cancel={on.cancel()}/></form>
+}
+
+// These are in the order that they're listed.
+table Effect        | label: Str {
+  stops_being_ready | "Would stop being ready"
+  becomes_ready     | "Would become ready"
+  stays_ready       | "Still ready"
+  stays_unready     | "Still not ready"
+  withdrawn         | "Not changed: withdrawn"
+  enrolled          | "Not changed: enrolled"
+}
+
+table effect_of(is_ready: Bool, would_be_ready: Bool) -> Effect {
+  true  | false => :stops_being_ready
+  false | true  => :becomes_ready
+  true  | true  => :stays_ready
+  false | false => :stays_unready
+}
+
+data Row { id: Text, name: Text, effect: Effect }
+
+Row is fields.Fields
+
+view People(preview: Preview) {
+  live rows = rows_of(preview)
+  live columns = [
+    column("name", "Name", sortable: false, cell_class: "wrap"),
+    column("effect", "For the start", sortable: false, cell_class: "wrap"),
+  ]
+  live table = data_table.table(@rows, row => row.id, @columns, is_paged: false)
+
+  fn count(effect: Effect) -> Text { @rows.count(row => row.effect == effect).with_commas() }
+
+  <p role="status">
+    "This corrects the pass of "
+    <strong>{preview.people.size.with_noun("person", "people")}</strong>
+    ". {count(:becomes_ready)} would become ready, and {count(:stops_being_ready)} would stop being ready."
+    if not preview.left_alone.is_empty() {
+      " It leaves out {preview.left_alone.size.with_noun("who has", "who have")} withdrawn or been enrolled."
+    }
+  </p>
+  <data_table.Table
+    table={@table}
+    label="People with that pass"
+    cards={false}
+    style.max-height="32dvh"
+  >
+    view cell(row, field) {
+      if field == "name" {
+        {row.name}
+      } else {
+        <span
+          class.success={row.effect is :becomes_ready}
+          class.danger={row.effect is :stops_being_ready}
+        >
+          {row.effect.label}
+        </span>
+      }
+    }
+  </data_table.Table>
+}
+
+fn rows_of(preview: Preview) -> List<Row> {
+  var rows = preview.people.map(it => Row {
+    id: it.id,
+    name: it.name,
+    effect: effect_of(it.is_ready, it.would_be_ready),
+  })
+
+  rows += preview.left_alone.map(it => Row {
+    id: it.id,
+    name: it.name,
+    effect: if it.status is :enrolled { :enrolled } else { :withdrawn },
+  })
+
+  locale.sort_by(edit rows, row => row.name)
+  rows.sorted_by(row => Int(row.effect))
+}
