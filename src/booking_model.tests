@@ -7,6 +7,7 @@ import ./academy { set_start }
 import ./call_backs { call_about, Outcome }
 import ./candidates { add_candidate }
 import ./checks { set_up_academy }
+import ./corrections { correct }
 import ./main { play }
 import ./passes { record_pass, strike_pass }
 
@@ -21,6 +22,7 @@ type Step =
   | cancel
   | record(DaysAgo)
   | strike_out(DaysAgo)
+  | correct(DaysAgo, DaysAgo)
   | next_day
   | crash
 
@@ -78,6 +80,17 @@ fn step_in_both(chief: TestClient, id: Str, edit model: Model, step: Step) {
       strike_pass(chief, id, "Fitness test", "{date_of(today - ago)}")
       model.passes.retain(pass => pass != today - ago)
     }
+    :correct(was_ago, ago) => {
+      (from, to) = (today - was_ago, today - ago)
+      if from == to or not model.passes.has(from) {
+        expect correct(chief, "{date_of(from)}", "{date_of(to)}") fails e and e.kind is :invalid
+        return
+      }
+
+      correct(chief, "{date_of(from)}", "{date_of(to)}")
+      model.passes.retain(pass => pass != from)
+      model.passes.push(to)
+    }
     :next_day => {
       wait(24h)
       model.today += 1
@@ -116,5 +129,13 @@ test "they agree on a booking that's hidden by a wrong pass, restored, missed an
   run_both([
     :cancel, :book(1), :record(0), :cancel, :no_answer, :strike_out(0), :next_day, :leave_message,
     :crash, :next_day, :no_answer, :cancel, :book(0), :next_day, :cancel, :no_answer,
+  ])
+}
+
+test "they agree on a pass that's corrected to either side of the day that a booking was made"
+    with scenarios {
+  run_both([
+    :record(2), :book(2), :correct(2, 1), :correct(1, 0), :correct(0, 2), :cancel, :correct(2, 1),
+    :correct(1, 2),
   ])
 }

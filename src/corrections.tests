@@ -116,13 +116,22 @@ test "a preview names those who have withdrawn or been enrolled apart from the r
   })
 }
 
-// The call that saves a correction of the fitness test, from a preview that's made now.
-fn correcting(user: TestClient, from: Str, to: Str) -> calls.ExportCall<()> {
-  ids = preview_of(user, from, to).people.map(it => it.id)
-  Server.corrections.save(of_fitness(user, from, to), Seen.of(ids))
+// The call that saves a correction, from a preview that's made now.
+fn correcting(
+  user: TestClient,
+  from: Str,
+  to: Str,
+  check_name: Str = "Fitness test",
+) -> calls.ExportCall<()> {
+  check_id = check_named(user, check_name).id
+  correction = Correction { check_id, recorded_on: date(from), passed_on: date(to) }
+  ids = user.send(Server.corrections.preview(correction)).people.map(it => it.id)
+  Server.corrections.save(correction, Seen.of(ids))
 }
 
-pub fn correct(user: TestClient, from: Str, to: Str) { user.send(correcting(user, from, to)) }
+pub fn correct(user: TestClient, from: Str, to: Str, check_name: Str = "Fitness test") {
+  user.send(correcting(user, from, to, check_name))
+}
 
 pub fn days_passed(user: TestClient, id: Str, check_name: Str = "Fitness test") -> List<Text> {
   check = check_named(user, check_name)

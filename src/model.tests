@@ -13,6 +13,7 @@ import ./appointments { give_seat }
 import ./candidates { add_candidate, as_seen, entry_of, record_withdrawal }
 import ./checks { set_terms }
 import ./classes { Roll }
+import ./corrections { correct }
 import ./main { play }
 import ./passes { record_pass, strike_pass }
 import ./people { the_chief }
@@ -26,6 +27,7 @@ type Days = Int where 1 <= it <= 3
 type Step =
   | record(Who, Exam, Day)
   | strike_out(Who, Exam, Day)
+  | correct(Exam, Day, Day)
   | withdraw(Who)
   | reinstate(Who)
   | appoint(Who)
@@ -68,11 +70,18 @@ fn Model.is_called_back(self, person: Person, exam: Exam) -> Bool {
     and (person.status is :appointed or (person.status is :waiting and has_passed))
 }
 
+fn Person.can_correct(self, exam: Exam, day: Int) -> Bool {
+  @status is :waiting | :appointed and @passes.has((exam, day))
+}
+
 fn Model.allows(self, step: Step) -> Bool {
   recruits = @people.filter(person => person.status is :appointed)
   match step {
     :record(who, _, day) => day <= @today and @people[Int(who)].status is :waiting | :appointed
     :strike_out(who, _, _) | :withdraw(who) => @people[Int(who)].status is :waiting | :appointed
+    :correct(exam, from, to) => {
+      from != to and to <= @today and @people.any(person => person.can_correct(exam, from))
+    }
     :reinstate(who) => @people[Int(who)].status is :withdrawn
     :appoint(who) => {
       person = @people[Int(who)]
@@ -95,6 +104,13 @@ fn Model.apply(edit self, step: Step) {
       if not passes.has((exam, day)) { passes.push((exam, day)) }
     }
     :strike_out(who, exam, day) => @people[Int(who)].passes.retain(it => it != (exam, day))
+    :correct(exam, from, to) => {
+      for who in Who.all {
+        if not @people[Int(who)].can_correct(exam, from) { continue }
+        @apply(:strike_out(who, exam, from))
+        @apply(:record(who, exam, to))
+      }
+    }
     :withdraw(who) => @people[Int(who)].status = :withdrawn
     :reinstate(who) | :take_back(who) => @people[Int(who)].status = :waiting
     :appoint(who) => @people[Int(who)].status = :appointed
@@ -120,6 +136,7 @@ fn send(chief: TestClient, ids: [Text], step: Step) {
   match step {
     :record(who, exam, day) => record_pass(chief, ids[Int(who)], exam.name, "{date_of(day)}")
     :strike_out(who, exam, day) => strike_pass(chief, ids[Int(who)], exam.name, "{date_of(day)}")
+    :correct(exam, from, to) => correct(chief, "{date_of(from)}", "{date_of(to)}", exam.name)
     :withdraw(who) => record_withdrawal(chief, ids[Int(who)])
     :reinstate(who) => {
       id = ids[Int(who)]
@@ -222,5 +239,16 @@ test "they agree on a class that fills up, is delayed, retests and is enrolled l
     :reinstate(:ben), :move_start(1), :enroll(3), :next_day, :enroll(3), :record(:ana, :fitness, 1),
     :next_day, :record(:cy, :written, 2), :enroll(3), :take_back(:cy), :appoint(:ben), :crash,
     :enroll(3), :withdraw(:ana),
+  ])
+}
+
+test "they agree on corrections that merge passes, unready a recruit and pass over who has left"
+    with scenarios {
+  run_both([
+    :correct(:written, 0, 0), :correct(:written, 0, 1), :correct(:fitness, 1, 0),
+    :record(:cy, :written, 0), :correct(:written, -1, 0), :withdraw(:ben),
+    :correct(:fitness, 0, -1), :correct(:written, 0, -1), :reinstate(:ben), :move_start(1),
+    :next_day, :enroll(3), :correct(:written, -1, 1), :correct(:fitness, -1, 1), :enroll(3),
+    :correct(:written, 1, 0), :correct(:fitness, 1, 0),
   ])
 }
