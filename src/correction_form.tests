@@ -2,8 +2,9 @@ import test_tabs { BrowserTab, css }
 import server/scenarios { TestClient, wait }
 import ./academy { current_roster, set_start }
 import ./candidates { Details }
+import ./checks { set_up_academy }
 import ./corrections { correct, days_passed, four_records, FourRecords, refusals, with_two_gone }
-import ./imports { history_lines, set_details }
+import ./imports { history_lines, import_lines, set_details }
 import ./main { play }
 import ./passes { record_pass, strike_pass }
 import ./people { observer, recruiter }
@@ -218,5 +219,31 @@ test "the chief can correct a test day, and an observer isn't offered that" {
   play(() => {
     expect four_records().chief.open_tab("/").is_visible("Correct a test day")
     expect not observer("Olu").open_tab("/").is_visible("Correct a test day")
+  })
+}
+
+test "a test day of 2,000 people is counted, and leaves the buttons in view" {
+  set_time_limit(5m)
+  play(() => {
+    chief = set_up_academy()
+    var lines = "Name,Fitness test"
+    for i in 0..2_000 { lines.add("\nPerson {i.zero_pad(4)},2/10/2027") }
+    import_lines(chief, lines)
+    tab = filled_in(chief, "2027-02-10", "2027-02-11")
+    expect summary(tab).starts_with("This corrects the pass of 2,000 people.")
+    for (width, height) in [(390, 750), (1280, 720)] {
+      tab.resize(width, height)
+      for button in ["Cancel", "Save"] {
+        box = tab.bounding_box(button)
+        expect box.y >= 0.0 and box.y + box.height <= F64(height)
+      }
+    }
+
+    tab.scroll_by(css("dialog table"), 0.0, 1_000_000.0)
+    expect rows(tab).last() == "Person 1999|Still not ready"
+    tab.click("Save")
+    expect tab.is_visible("Corrected 2,000 passes.")
+    expect current_roster(chief).entries
+      .all(it => { it.passes.map(pass => "{pass.passed_on}") == ["2027-02-11"] })
   })
 }

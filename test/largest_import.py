@@ -1,5 +1,6 @@
 #!/usr/bin/env python3
-# Previews and imports the largest files on the built server. Each call has 10 seconds.
+# Previews and imports the largest files on the built server, and corrects their test days.
+# Each call has 10 seconds.
 import base64
 import http.client
 import json
@@ -60,6 +61,15 @@ def import_once(file):
     return summary
 
 
+def correct(check_name, recorded_on, passed_on):
+    [check_id] = [check["id"] for check in call("checks/list") if check["name"] == check_name]
+    correction = {"check_id": check_id, "recorded_on": recorded_on, "passed_on": passed_on}
+    ids = [person["id"] for person in call("corrections/preview", correction=correction)["people"]]
+    call("corrections/save", correction=correction, seen=ids)
+    assert call("corrections/preview", correction=correction)["people"] == []
+    return len(ids)
+
+
 def run():
     call("account/sign_in", email="chief@example.com", password="a-password")
     call("academy/plan_first", academy={"name": "Class", "starts": "2999-05-03", "seats": 3, "time_zone": "UTC"})
@@ -68,6 +78,7 @@ def run():
     rows = [[f"Person {i}", "2020-06-15", "2/10/2020", "10/1/20"] for i in range(2000)]
     summary = import_once(from_excel([["Name"] + checks] + rows))
     assert summary == "Imported 2,000 new candidates, 6,000 new passes and 0 filled-in details", summary
+    assert correct("Fitness test", "2020-02-10", "2020-01-01") == 2000
 
     # Every limit at once: 20 checks, and the longest details, in characters that JSON has to escape.
     for i in range(17):
@@ -80,6 +91,7 @@ def run():
     assert import_once(full) == "Imported 2,000 new candidates, 40,000 new passes and 0 filled-in details"
     assert preview(full + b" ", status=400)["message"].startswith("That file is over 2 MB.")
     assert len(call("academy/roster")["entries"]) == 4000
+    assert correct("Fitness test", "2020-01-01", "2020-01-02") == 4000
     call("history/page", query={"search": "", "filter": "", "sort": "", "page": 1, "page_size": 25})
 
     wrong = [["Twin", "5" * 41, "nope"] + ["Fail"] * 20] * 2000
