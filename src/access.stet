@@ -3,7 +3,7 @@
 import calls
 import server/backend { User }
 import server/private_rows
-import ../share/readiness { Check, Pass }
+import ../share/readiness { Check }
 import ../share/roster { Academy, Entry, Roster }
 import ./roles { Role }
 import ./state { Candidate, Contact, Event, name_key, PastClass, PhoneCall, State }
@@ -33,9 +33,9 @@ pub fn candidates_named(db: State, user: User, name: Str) -> List<(Text, Candida
 }
 
 // This includes those who have withdrawn or been enrolled.
-pub fn candidates_with(db: State, user: User, pass: Pass) -> List<(Text, Candidate)> {
+pub fn all_candidates(db: State, user: User) -> List<(Text, Candidate)> {
   permit(user, :look)
-  db.candidates.all().to_list().filter(it => it.1.passes.has(pass))
+  db.candidates.all().to_list()
 }
 
 // Another name on a seat, or on a past class's roll, could be another person's.

@@ -124,7 +124,8 @@ pub spec fn is_saved_as(db: State, id: Str, change: Change) -> Bool {
     and contact.email == change.email
 }
 
-// What `State.rules` needs to know of each record that has changed.
+// What `State.rules` needs to know of each record that has changed. Corrections use this too, and
+// the two below.
 pub spec fn edits_are_allowed(before: State, after: State, today: Date) -> Bool {
   every id: Text {
     was = before.candidates.row(id)
