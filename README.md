@@ -2,7 +2,7 @@
 
 A fire department's recruiting list. It shows whose results will expire before the academy starts, and whom to call back to retake them.
 
-- **Readiness** has every candidate's passes, judged by the start date. Recruiters record them one at a time, a whole test day at once, or from a spreadsheet.
+- **Readiness** has every candidate's passes, judged by the start date. Recruiters record them one at a time, a whole test day at once, or from a spreadsheet, and can correct a whole test day's date.
 - **Call-backs** has each retake, the days on which it would count, any booking, and the last call about it.
 - **Try a date** names whom another start date would send back, and charts the weeks around it.
 - **Academy** is where the chief appoints recruits, and on the day enrolls them and plans the next class.
@@ -25,6 +25,12 @@ Choose **Import** on Readiness, which also has a blank sheet to download. Save t
 - A check's cell is blank, or the day of a pass: `2027-02-10`, `2/10/2027` or `2/10/27`. The month comes first, and a two-digit year is 20-something.
 
 Choosing the file shows its problems and all that it would add. Nothing is saved until you confirm that.
+
+## Correcting a test day
+
+Choose **Correct a test day** on Readiness, and then the check, the date that's on record and the right date. The form names whose passes would change, and who would become ready or stop being ready. Nothing changes until you save that. It leaves out anyone who has withdrawn or been enrolled, and says so.
+
+If the wrong date came from a spreadsheet, correct it there too, or importing that file again would add it back.
 
 ## What's proved, and what's tested
 
@@ -66,6 +72,15 @@ A screen is up to date for an appointment if it has the saved start date and tha
 
 These would hold even if the file were misread, or every import refused. So reading the file, matching its names, finding its problems, the preview's counts and accepting a good file are only tested. So is that no two changes are for one person, and that the same file then has nothing new.
 
+**Proved of correcting a test day** (src/corrections.stet):
+
+- A preview names exactly those on the list who have that pass. It's right about whether each is ready for the start date, and whether they would be.
+- A correction is accepted exactly when a recruiter or the chief makes it for a check that exists, the two dates differ, the right one has come and has a four-digit year, and it names someone. Those it names have to be just whom a preview would name at that moment, in that order.
+- Each of them loses the pass of the date on record, gains one of the right date unless they had it, and gets one line in their history. Nobody else's record or history is changed.
+- No pass of another check or date changes, and no name, status, call or booking does.
+
+That the form sends the people whom it shows is only tested. So are its counts, its list of those who are left out, and that a correction dates an old screen.
+
 **Proved of what people read,** for all inputs (share/, `access.roster` and src/call_backs.stet):
 
 - The list has the saved start date and checks, and everyone who hasn't been enrolled, as they're saved.
@@ -78,11 +93,11 @@ These would hold even if the file were misread, or every import refused. So read
 - The days suggested for a retake are exactly those from today on whose pass would be valid on the start date, and a booking gets a warning exactly when it's for any other.
 - A call-back has its saved booking's day for as long as every pass of that check is from before the day on which the booking was made, or none is newer than there was then. It has the last call while it has a booking, and otherwise unless there's a newer pass than there was when that call was made. Who made each, and when, is only tested.
 
-**Proved of contact details** (src/privacy.stet): only `access.contact` can read a saved phone number or email address. Changing a saved one makes no difference to any reply or refusal that an observer gets from the seven queries that show them saved data, or from trying to edit a candidate, preview a file or import one. A new query needs a proof of its own. That adding, editing or importing a candidate copies them nowhere else, such as the history, is only tested, and nothing checks how long a reply takes.
+**Proved of contact details** (src/privacy.stet): only `access.contact` can read a saved phone number or email address. Changing a saved one makes no difference to any reply or refusal that an observer gets from the seven queries that show them saved data, or from trying to edit a candidate, preview a file, import one or preview a correction. A new query needs a proof of its own. That adding, editing or importing a candidate copies them nowhere else, such as the history, is only tested, and nothing checks how long a reply takes.
 
 **Where the proofs stop.** They're about calls that end without a panic, and take Stet's store, sign-in and time zones on trust. They end at a function's answer, before it's sent or drawn.
 
-**Only tested:** what the pages show, that the call-backs' query is answered, which terms a candidate's own screen is given, what day it is in the academy's time zone, the wording of refusals and warnings, signing in, and refusing strangers. So is that the other mutations accept a valid request, save what was asked, and stop an edit or a decision from a screen that's out of date. Recording or striking out a pass, and changing someone's account, aren't stopped for that. src/model.tests compares the server with a plain model, over generated passes, withdrawals, appointments, delays, periods, enrollments and crashes. src/booking_model.tests does that for calls, cancellations and bookings that have gone by, and src/people_history.tests compares the history with what generated requests did to the accounts. src/import_model.tests compares imports with a plain model, over generated files and changes made after their previews. The scenes also cover people acting at once, lost replies, and a crash or a failing disk during an appointment or an import. test/largest_import.py gives the built server the largest files, and allows 10 seconds for each call.
+**Only tested:** what the pages show, that the call-backs' query is answered, which terms a candidate's own screen is given, what day it is in the academy's time zone, the wording of refusals and warnings, signing in, and refusing strangers. So is that the other mutations accept a valid request, save what was asked, and stop an edit or a decision from a screen that's out of date. Recording or striking out a pass, and changing someone's account, aren't stopped for that. src/model.tests compares the server with a plain model, over generated passes, corrections, withdrawals, appointments, delays, periods, enrollments and crashes. src/booking_model.tests does that for calls, cancellations, corrected passes and bookings that have gone by, and src/people_history.tests compares the history with what generated requests did to the accounts. src/import_model.tests compares imports with a plain model, over generated files and changes made after their previews. The scenes also cover people acting at once, lost replies, and a crash or a failing disk during an appointment, an import or a correction. test/largest_import.py gives the built server the largest files, corrects test days of 2,000 and 4,000 people, and allows 10 seconds for each call.
 
 ## Finding your way
 
