@@ -231,7 +231,7 @@ test "a test day of 2,000 people is counted, and leaves the buttons in view" {
     import_lines(chief, lines)
     tab = filled_in(chief, "2027-02-10", "2027-02-11")
     expect summary(tab).starts_with("This corrects the pass of 2,000 people.")
-    for (width, height) in [(390, 750), (1280, 720)] {
+    for (width, height) in [(320, 568), (390, 750), (1280, 500), (1280, 720)] {
       tab.resize(width, height)
       for button in ["Cancel", "Save"] {
         box = tab.bounding_box(button)

@@ -24,7 +24,7 @@ pub view CorrectionForm(checks: List<Check>, on.close) {
         for check in checks { <option value={check.id}>{check.name}</option> }
       </select>
     </label>
-    <div class="field-pair">
+    <div class="field-pair dates">
       <label>"Date on record" <input type="date" value={edit @recorded_on}/></label>
       <label>"Right date" <input type="date" value={edit @passed_on}/></label>
     </div>
@@ -80,7 +80,7 @@ view Outcome(correction: Correction, on.close) {
 view Decision(preview: Preview, on.save: Seen<List<Text>>, on.cancel) {
   live decision = calls.deciding_on(preview.people.map(it => it.id))
 
-  <form on.submit={await on.save(@decision.seen)}>
+  <form class="correction" on.submit={await on.save(@decision.seen)}>
     if preview.refusal is some(reason) {
       <p class="alert danger" role="alert">{reason}</p>
     } else {
