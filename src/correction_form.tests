@@ -183,6 +183,17 @@ test "other changes don't stop the form, even those that it shows" {
   })
 }
 
+test "nor does a change to the people that has been undone" {
+  play(() => {
+    FourRecords { chief, rita, cy, dee, .. } = four_records()
+    tab = filled_in(rita, "2026-11-03", "2026-11-04")
+    strike_pass(chief, dee, "Fitness test", "2026-11-03")
+    wait(15s)
+    save_after(tab, true, () => record_pass(chief, dee, "Fitness test", "2026-11-03"))
+    expect [cy, dee].all(id => days_passed(rita, id) == ["2026-11-04"])
+  })
+}
+
 test "the form gives the reason for a refusal, and has nothing to save until that's put right" {
   play(() => {
     FourRecords { rita, cy, .. } = four_records()

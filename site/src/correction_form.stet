@@ -38,60 +38,69 @@ pub view CorrectionForm(checks: List<Check>, on.close) {
         on.close={on.close()}
       />
     } else {
-      <p class="muted">"Fill these in to see whose passes would change."</p>
-      <NothingToSave on.cancel={on.close()}/>
+      <form>
+        <p class="muted">"Fill these in to see whose passes would change."</p>
+        <Buttons submit="Save" is_disabled on.cancel={on.close()}/>
+      </form>
     }
   </FormDialog>
 }
 
+// The names follow other people's changes, which may go unnoticed, so the next press is stopped if
+// they differ. `calls.deciding_on` would also stop it for a change that has been undone.
 view Outcome(correction: Correction, on.close) {
   live preview = Server.corrections.preview(correction)
+  live refusal = if @preview.failure is some(failure) { failure.message } else { @preview?.refusal }
+  live shown_ids = @preview?.people.map(it => it.id)
+  var named_ids: List<Text>? = none
   var was_stopped = false
 
-  fn save(seen: Seen<List<Text>>) {
-    await Server.corrections.save(correction, seen) catch e {
-      if e.code != "changed_elsewhere" { fail e }
-      @was_stopped = true
+  task keep_first_names {
+    restart on @shown_ids
+
+    if @named_ids is none { @named_ids = @shown_ids }
+  }
+
+  fn name_afresh() { (@named_ids, @was_stopped) = (@shown_ids, true) }
+
+  fn save() {
+    ids = @shown_ids else return
+    if @named_ids != ids {
+      name_afresh()
       return
     }
 
-    toasts.show("Corrected {seen.value.size.with_noun("pass", "passes")}.", kind: :success)
+    // allow(unchecked-edit): These have just been compared with those who were named.
+    await Server.corrections.save(correction, Seen.of(ids)) catch e {
+      if e.code != "changed_elsewhere" { fail e }
+      name_afresh()
+      return
+    }
+
+    toasts.show("Corrected {ids.size.with_noun("pass", "passes")}.", kind: :success)
     await on.close()
   }
 
-  if @was_stopped {
-    <p class="alert warning" role="alert">
-      "Nothing was saved, because the people with that pass have changed."
-      if @preview?.refusal is none { " Here they are now." }
-    </p>
-  }
-  if @preview.failure is some(refusal) {
-    <p class="alert danger" role="alert">{refusal.message}</p>
-    <NothingToSave on.cancel={on.close()}/>
-  } else if @preview is some(preview) {
-    <Decision preview={preview} on.save={await save(value)} on.cancel={on.close()}/>
-  } else {
-    <p class="muted" role="status">"Looking for that pass…"</p>
-    <NothingToSave on.cancel={on.close()}/>
-  }
-}
-
-// The names follow other people's changes, so the first press after they've changed is stopped.
-view Decision(preview: Preview, on.save: Seen<List<Text>>, on.cancel) {
-  live decision = calls.deciding_on(preview.people.map(it => it.id))
-
-  <form class="correction" on.submit={await on.save(@decision.seen)}>
-    if preview.refusal is some(reason) {
-      <p class="alert danger" role="alert">{reason}</p>
-    } else {
-      <People preview={preview}/>
+  <form class="correction" on.submit={await save()}>
+    if @was_stopped {
+      <p class="alert warning" role="alert">
+        "Nothing was saved, because the people with that pass have changed."
+        if @refusal is none { " Here they are now." }
+      </p>
     }
-    <Buttons submit="Save" is_disabled={preview.refusal is not none} on.cancel={on.cancel()}/>
+    if @refusal is some(reason) {
+      <p class="alert danger" role="alert">{reason}</p>
+    } else if @preview is some(preview) {
+      <People preview={preview}/>
+    } else {
+      <p class="muted" role="status">"Looking for that pass…"</p>
+    }
+    <Buttons
+      submit="Save"
+      is_disabled={@preview is none or @refusal is not none}
+      on.cancel={on.close()}
+    />
   </form>
-}
-
-view NothingToSave(on.cancel) {
-  <form><Buttons submit="Save" is_disabled on.cancel={on.cancel()}/></form>
 }
 
 // These are in the order that they're listed.
