@@ -76,10 +76,10 @@ These would hold even if the file were misread, or every import refused. So read
 
 - A preview names exactly those on the list who have that pass. It's right about whether each is ready for the start date, and whether they would be.
 - A correction is accepted exactly when a recruiter or the chief makes it for a check that exists, the two dates differ, the right one has come and has a four-digit year, and it names someone. Those it names have to be just whom a preview would name at that moment, in that order.
-- Each of them loses the pass of the date on record, gains one of the right date unless they had it, and gets one line in their history. Nobody else's record or history is changed.
+- Each of them loses the pass of the date on record, gains one of the right date unless they had it, and gets one line in their history. Nobody else's passes or history are changed.
 - No pass of another check or date changes, and no name, status, call or booking does.
 
-That the form sends the people whom it shows is only tested. So are its counts, its list of those who are left out, and that a correction dates an old screen.
+That a preview is answered, and that the form sends the people whom it shows, are only tested. So are its counts, its list of those who are left out, and that a correction dates an old screen.
 
 **Proved of what people read,** for all inputs (share/, `access.roster` and src/call_backs.stet):
 
