@@ -26,7 +26,7 @@ README.md or NOTES.md allows each of these. Each was tried, and could hurt someo
 
 - **The pages, in Chromium, by real keys and clicks:** correcting, calling, booking, canceling, appointing and enrolling on the start date, with passes that end that day and the day before. Also double clicks, reloads with a form half filled in, odd dates and page numbers in the address, and browsers in other time zones. In a scene, a page and a correction's form were left open overnight.
 - **The built server:** a stranger and an observer asking for a correction or a preview, three corrections of one day at once, inviting an address that's in use, and a recruiter's address as ADMIN_EMAIL. It was killed and restarted with an import waiting to be saved, and with a correction's form open.
-- **Files:** one cut short, one with its headings repeated, stray quotes and commas, old Mac line ends, invisible and accented names, and malformed dates. Each was refused, or previewed as it would be saved.
+- **Files:** one cut short, one with its headings repeated, stray quotes and commas, old Mac line ends, invisible and accented names, and malformed dates. A few odd ones get as far as the preview, which shows how they were read: `1/2/20` cut from `1/2/2027` is in 2020, and a repeated `Name,Phone` row is a candidate called Name.
 - **Size:** 2,000 people with 5, 12 and 20 checks. The slowest screen was Call-backs with 40,000 retakes, at 2.5 seconds on one machine. That reply is 72 MB before compression.
 
 Backups, real mail and other browsers weren't tried.
