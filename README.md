@@ -37,7 +37,9 @@ If the wrong date came from a spreadsheet, correct it there too, or importing th
     stet prove --thorough
     stet test --thorough --scripts    # needs Node 22.15 or later, Chromium and Python 3
 
-**Proved for every mutation,** and checked again on each write (`State.rules` in src/state.stet):
+Someone is "on the list" unless they've withdrawn or been enrolled. They're "waiting" if they're on it and have no seat.
+
+**Proved of every request that saves something,** and checked again on each write (`State.rules` in src/state.stet):
 
 - Only the chief sets the academy and the checks, appoints someone or enrolls them. Anyone else can free a seat only by recording a withdrawal, and an observer changes no candidate.
 - Only the chief changes the name of someone who has a seat or has been enrolled.
@@ -49,9 +51,10 @@ If the wrong date came from a spreadsheet, correct it there too, or importing th
 - A call that reaches nobody never ends or alters a saved booking whose day hasn't gone by.
 - No pass or call is recorded for someone who has withdrawn, and they come back with the passes that they had.
 - A pass is only recorded for a check that exists, and a check that has passes is never removed.
-- No check comes to be listed twice. That a new check's id is unused is checked on every call.
+- No check comes to be listed twice, going by its id. That a new id is unused is checked on every call, and that two checks can't share a name is only tested.
 - No account is given a name that another has. Which spellings count as one name is only tested, and accounts that already shared a name still do.
-- Each change to a candidate's name, passes or status adds a line to their history, and each change to the academy or its checks adds one to the department's. So does giving, changing or removing an account's name, as an invitation and its withdrawal do, except for a chief whom the settings add. It's saved under the account that made it, and no line and no candidate is ever removed. What a line says is only tested. So is that a second invitation, a change of role, and disabling or enabling an account each add one.
+- Each change to the academy, to its checks, or to a candidate's name, passes or status adds a line to the history. So does inviting someone new, withdrawing that, or renaming an account. That a second invitation, a change of role, and disabling or enabling an account each add one is only tested.
+- A line is saved under the account that made the change. No line and no candidate is ever removed. What a line says is only tested.
 
 These are about changes, so they say nothing of rows from a backup or an earlier release. That only the chief sets someone else's name, and that no candidate is given another's, are checked on each write, and aren't proved.
 
@@ -75,29 +78,40 @@ These would hold even if the file were misread, or every import refused. So read
 **Proved of correcting a test day** (src/corrections.stet):
 
 - A preview names exactly those on the list who have that pass. It's right about whether each is ready for the start date, and whether they would be.
-- A correction is accepted exactly when a recruiter or the chief makes it for a check that exists, the two dates differ, the right one has come and has a four-digit year, and it names someone. Those it names have to be just whom a preview would name at that moment, in that order.
+- A correction is accepted exactly when a recruiter or the chief makes it, the check exists, the dates are allowed, and it names just those whom a fresh preview would. It has to name someone. The two dates have to differ, and the right one has to be today or earlier, with a four-digit year.
 - Each of them loses the pass of the date on record, gains one of the right date unless they had it, and gets one line in their history. Nobody else's passes or history are changed.
-- No pass of another check or date changes, and no name, status, call or booking does.
+- No pass of another check or date changes, and no name or status does.
+- No saved call or booking changes. But a pass that's corrected to a later date is a newer pass, so Call-backs may stop showing one, as described below.
 
-That a preview is answered, and that the form sends the people whom it shows, are only tested. So are its counts, its list of those who are left out, and that a correction dates an old screen.
+That a preview is answered is only tested. So are its counts, its list of those who are left out, and that a screen from before a correction counts as out of date.
 
 **Proved of what people read,** for all inputs (share/, `access.roster` and src/call_backs.stet):
 
-- The list has the saved start date and checks, and everyone who hasn't been enrolled, as they're saved.
+- The page is given the saved start date and checks, and everyone who hasn't been enrolled, as they're saved.
 - Someone is "Ready" exactly when they're on the list, some check is required, and each required check has a pass whose period covers the day. Anyone else on the list "Needs a retake" if a required pass has run out by then, and is otherwise "Still testing".
 - The date after "Good to", "Ends" or "Ended" is the very last that's covered by a pass that they had by the start date.
 - A pass is found to be "after the start" exactly when that check has one that's dated after the start date, and none that's valid on it. The date is their newest.
 - A delay of up to someone's days to spare keeps them ready, and one day more doesn't.
-- Trying a date sends back exactly those who are ready for the start date and wouldn't be for that one, and spares exactly those for whom it's the other way round. Those who fall further behind are exactly the rest who would lose a required pass. The number who would be ready is the number now, less those sent back, plus those spared.
+- Trying a date sends back exactly those who are ready for the start date and wouldn't be for that one. Those for whom it's the other way round are "Ready only if it moves", and those two lists account for the whole change in how many are ready. Anyone else on the list who would lose a required pass is under "Not ready yet, and would lose another pass".
 - The call-backs are exactly the required checks that have run out by the start date for someone who is waiting, and those that a recruit with a seat lacks for any reason. One person's retakes never have a check twice. That the whole list repeats no row is only tested.
 - The days suggested for a retake are exactly those from today on whose pass would be valid on the start date, and a booking gets a warning exactly when it's for any other.
-- A call-back has its saved booking's day for as long as every pass of that check is from before the day on which the booking was made, or none is newer than there was then. It has the last call while it has a booking, and otherwise unless there's a newer pass than there was when that call was made. Who made each, and when, is only tested.
+- A call-back shows its booking as long as every pass of that check is from before the day on which the booking was made.
+- A pass clears a booking, or the last call, only if it's newer than every pass that they had when that was logged. The last call also stays while a booking shows. This is proved for one call-back at a time. That the whole list follows it, and who made each call and when, are only tested.
 
 **Proved of contact details** (src/privacy.stet): only `access.contact` can read a saved phone number or email address. Changing a saved one makes no difference to any reply or refusal that an observer gets from the seven queries that show them saved data, or from trying to edit a candidate, preview a file, import one or preview a correction. A new query needs a proof of its own. That adding, editing or importing a candidate copies them nowhere else, such as the history, is only tested, and nothing checks how long a reply takes.
 
 **Where the proofs stop.** They're about calls that end without a panic, and take Stet's store, sign-in and time zones on trust. They end at a function's answer, before it's sent or drawn.
 
-**Only tested:** what the pages show, that the call-backs' query is answered, which terms a candidate's own screen is given, what day it is in the academy's time zone, the wording of refusals and warnings, signing in, and refusing strangers. So is that the other mutations accept a valid request, save what was asked, and stop an edit or a decision from a screen that's out of date. Recording or striking out a pass, and changing someone's account, aren't stopped for that. src/model.tests compares the server with a plain model, over generated passes, corrections, withdrawals, appointments, delays, periods, enrollments and crashes. src/booking_model.tests does that for calls, cancellations, corrected passes and bookings that have gone by, and src/people_history.tests compares the history with what generated requests did to the accounts. src/import_model.tests compares imports with a plain model, over generated files and changes made after their previews. The scenes also cover people acting at once, lost replies, and a crash or a failing disk during an appointment, an import or a correction. test/largest_import.py gives the built server the largest files, corrects test days of 2,000 and 4,000 people, and allows 10 seconds for each call.
+**Only tested:**
+
+- What the pages show and send. That includes whom a typed name picks, which has a bug (see REVIEWS.md), and that an import or a correction sends just what its preview showed.
+- Signing in, refusing strangers, and that only a chief gives roles or disables accounts.
+- What day it is in the academy's time zone.
+- That Call-backs loads, which start date and periods a candidate's own page goes by, and the wording of refusals and warnings.
+- That any other valid request, such as recording a pass or a call, is accepted and saves what was asked.
+- That any other edit or decision is stopped if its screen is out of date. Recording or striking out a pass, and changing someone's account, aren't stopped for that.
+
+**How it's tested.** src/model.tests compares the server with a plain model, over generated passes, corrections, withdrawals, appointments, delays, periods, enrollments and crashes. src/booking_model.tests does that for calls, cancellations, corrected passes and bookings that have gone by, and src/people_history.tests compares the history with what generated requests did to the accounts. src/import_model.tests compares imports with a plain model, over generated files and changes made after their previews. The scenes also cover people acting at once, lost replies, and a crash or a failing disk during an appointment, an import or a correction. test/largest_import.py gives the built server the largest files, corrects test days of 2,000 and 4,000 people, and allows 10 seconds for each call.
 
 ## Finding your way
 
