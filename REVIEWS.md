@@ -30,3 +30,32 @@ README.md or NOTES.md allows each of these. Each was tried, and could hurt someo
 - **Size:** 2,000 people with 5, 12 and 20 checks. The slowest screen was Call-backs with 40,000 retakes, at 2.5 seconds on one machine. That reply is 72 MB before compression.
 
 Backups, real mail and other browsers weren't tried.
+
+## January 8, 2027, again, at 7b401bc
+
+This review looked where the one above didn't, at the same code. It found one more bug, which isn't fixed either. The pages were tried in Chromium, on the built server.
+
+### Bug: a form on Call-backs closes, unsaved, when someone else works on another candidate
+
+- **Input.** The start is May 3, 2027, with the usual three checks. Person 01 to Person 30 each need a retake of a fitness test from November 3, 2026, so Call-backs has two pages. Rita goes to page 2, presses "Log call" for Person 26, and chooses "Left a message". Before she saves, Sam records a fitness pass for Person 01.
+- **Right answer.** Rita's form stays open, and she can save it. Nothing about Person 26 has changed, and his retake is still due. That's what happens if she's on the page's second row.
+- **What it did.** Her form closed by itself, with no message, and the call wasn't logged. Person 26 had moved to page 1, and Person 27 was in his place. It looks like a finished job, and if she carries on down the page she never comes back to him.
+- **Also seen.** "Record pass" closes in the same way, with no message if its date was left as today. So does a form on the last row of page 1, when an import adds a retake above it. If a booking's date had been typed, the form still closes, but a notice quotes the date, without saying whose it was.
+
+### For the owner to decide
+
+README.md or NOTES.md allows each of these. Each was tried, and could hurt someone.
+
+1. **After a name is corrected, the old file adds that person a second time.** Jon Reyes and Kat Wu were imported, and then renamed John Reyes and Katherine Wu. John was appointed, and Katherine withdrew. Importing the same file again added Jon and Kat as new candidates, with their passes, and both were appointed. So one man had two seats, and was then enrolled twice, which is final. Someone who had withdrawn had the third. The preview lists them as new, and doesn't point out that their phones and emails are on record. README.md says that any other name is a new candidate, but NOTES.md says that importing the same file again changes nothing.
+2. **A pass that's too early to last clears the booking for the one that would.** With a 30-day check and a start on September 1, Cy was booked on January 8 for August 10. Recording a pass from January 8 changed his row from "Booked for Aug 10" to "Not called yet", though he still needs that retake. Only the history has the booking.
+
+### Tried, with nothing found
+
+- **Two people with forms open:** editing one candidate, editing one check, booking one retake, and a withdrawal while the chief was enrolling. Each was stopped, with the reason. Also the browser's Back with a question or a form open.
+- **Accounts:** demoting or disabling someone whose page was open, signing out in another tab, Back after signing out, and an observer signing in after a recruiter in the same browser. No contact details were left showing.
+- **Mail, through a local relay:** invitations, one sent while the relay was down and the server was then killed, one that was withdrawn meanwhile, and a link used after its account was disabled. Also an invited address as ADMIN_EMAIL.
+- **An upgrade** from the build at 5379983, with a seat, a booking, and candidates and accounts whose names now count as one. All were kept, through a second restart too.
+- **Tables and fields:** searching for names with odd spaces, dashes and accents, filtering by checks with commas and bars in their names, sorting, and changing the tab or the search from a later page. Also dates typed a key at a time, odd numbers for a period, and an enrolled recruit's page after a check was changed.
+- **Other screens:** a phone's width, and four other browser languages. With 2,000 people, the slider on "Try a date" takes about a tenth of a second a step.
+
+Backups still haven't been tried, since `stet deploy backup` couldn't make out/backup with this toolchain. Nor have mail over TLS or other browsers.
