@@ -2,7 +2,7 @@
 
 ## Open questions
 
-- Should correcting a test day reach those who have withdrawn or been enrolled? Its ticket says "everyone who has one", but an enrolled recruit's results never change, and no pass is recorded for someone who has withdrawn. Those two rules were kept, so a correction leaves such people alone, and its form names them. Someone who is put back on the list still has the wrong date, until the day is corrected again.
+None.
 
 ## Rules that always hold
 
@@ -68,6 +68,7 @@ Someone who isn't signed in sees nothing and changes nothing. Candidates don't s
 - It changes no pass of another check or another date, and nobody's name or status.
 - Everyone on the list who has that check's pass of the date on record gets the right date instead, and has that pass once. It counts just as striking out the one and recording the other would.
 - Each of them gets one line in the history, under whoever corrected it.
+- It leaves alone those who have withdrawn or been enrolled, and its form names them.
 
 ### Accounts
 
