@@ -1,12 +1,14 @@
 // The forms that record passes save just what they show.
 import test_tabs { BrowserTab, css }
-import server/scenarios { wait }
+import server/scenarios { TestClient, wait }
 import ../share/period { date }
 import ./academy { current_roster }
-import ./candidates { add_candidate, entry_of }
+import ./candidates { add_candidate, entry_of, record_withdrawal }
 import ./checks { set_up_academy }
+import ./imports { import_lines }
 import ./main { play }
-import ./sample { Sample, sample_list }
+import ./people { recruiter }
+import ./sample { add_tested, Sample, sample_list }
 
 with scenarios, test_tabs
 
@@ -142,6 +144,60 @@ test "a test day finds a name by any apostrophe and any dash, and shows it as it
       tab.type("Who passed", typed)
       expect tab.texts(css("[role=option]")) == [saved]
     }
+  })
+}
+
+fn enter(tab: BrowserTab, typed: Str) {
+  tab.type("Who passed", typed)
+  tab.press("enter")
+}
+
+fn picked(tab: BrowserTab) -> List<Text> {
+  tab.texts(css(".chip")).map(chip => chip.replace("×", "").trim())
+}
+
+fn ready_names(user: TestClient) -> List<Text> {
+  list = current_roster(user)
+  list.entries.filter(entry => list.verdict(entry) is :ready).map(entry => entry.name)
+}
+
+test "Enter picks the person whose whole name is typed, however many others contain it" {
+  set_time_limit(2m)
+  play(() => {
+    (_, rita) = (set_up_academy(), recruiter("Rita"))
+    names: List<Text> = [
+      "Ana Ruiz", "Adriana Ruiz", "Eric Lee", "Deric Lee", "José Vega", "Jose Vega",
+    ]
+    for name in names { _ = add_tested(rita, name, fitness: "2026-11-03") }
+    var others = "Name\n"
+    for i in 1..=each(0, 60) { others.add("Adriana Ruiz {i.zero_pad(2)}\n") }
+    import_lines(rita, others)
+
+    (tab, vega) = (rita.open_tab("/"), each("José Vega", "Jose Vega"))
+    tab.click("Record passes")
+    tab.type("Check", "Fitness test")
+    tab.type("Passed on", "2027-01-05")
+    enter(tab, "ana ruiz")
+    enter(tab, "Ana Ruiz")
+    enter(tab, "Eric Lee")
+    enter(tab, vega)
+    tab.press_in("Passed on", "enter")
+    expect ready_names(rita) == ["Ana Ruiz", "Eric Lee", vega]
+  })
+}
+
+test "the whole name of someone who has withdrawn picks nobody, and the form says why" {
+  play(() => {
+    (_, rita) = (set_up_academy(), recruiter("Rita"))
+    record_withdrawal(rita, add_candidate(rita, "Ana Ruiz"))
+    (_, tab) = (add_candidate(rita, "Adriana Ruiz"), rita.open_tab("/"))
+    tab.click("Record passes")
+    if each(true, false) { tab.type("Check", "Interview") }
+    enter(tab, "Ana Ruiz")
+    expect picked(tab) == []
+    expect tab.is_visible("Ana Ruiz has withdrawn, so they can't be picked.")
+    enter(tab, "Adri")
+    expect picked(tab) == ["Adriana Ruiz"] and not tab.screen().contains("has withdrawn")
   })
 }
 
