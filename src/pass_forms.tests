@@ -3,6 +3,7 @@ import test_tabs { BrowserTab, css }
 import server/scenarios { TestClient, wait }
 import ../share/period { date }
 import ./academy { current_roster }
+import ./appointments { give_seat }
 import ./candidates { add_candidate, entry_of, record_withdrawal }
 import ./checks { set_up_academy }
 import ./imports { import_lines }
@@ -198,6 +199,52 @@ test "the whole name of someone who has withdrawn picks nobody, and the form say
     expect tab.is_visible("Ana Ruiz has withdrawn, so they can't be picked.")
     enter(tab, "Adri")
     expect picked(tab) == ["Adriana Ruiz"] and not tab.screen().contains("has withdrawn")
+  })
+}
+
+// A search for most of these finds some of the others. `retyped` is the same name.
+table Namesake | name: Str          | retyped: Str {
+  ana          | "Ana"              | " ANA "
+  ana_ruiz     | "Ana Ruiz"         | "ana\u{a0} ruiz"
+  accented     | "Ána Ruíz"         | "A\u{301}NA RUI\u{301}Z"
+  adriana      | "Adriana Ruiz"     | "\u{200e}adriana ruiz"
+  hyphenated   | "Ana Ruiz-O'Ng"    | "Ana Ruiz–O’Ng"
+  longer       | "A. Ana Ruiz-O'Ng" | "a. ana ruiz—oʼng"
+}
+
+type Place = waiting | appointed | withdrawn
+type Namesakes = List<(Namesake, Place)> where it.size <= 6
+
+test "a whole name picks that person or nobody, whoever else is on record" (
+  drawn: Namesakes,
+  is_retyped: Bool,
+) {
+  set_time_limit(5m)
+  play(() => {
+    chief = set_up_academy()
+    _ = add_candidate(chief, "Zed Young")  // An empty list has no form.
+    places = Map.of(drawn, it => it)
+    for who, place in places {
+      id = add_tested(chief, who.name, fitness: "2027-02-10")
+      if place is :withdrawn { record_withdrawal(chief, id) }
+      if place is :appointed and current_roster(chief).recruits().is_empty() {
+        give_seat(chief, id)
+      }
+    }
+
+    tab = chief.open_tab("/")
+    begin_test_day(tab)
+    var meant = List<Text>()
+    for (who, _) in drawn {
+      enter(tab, if is_retyped { who.retyped } else { who.name })
+      if places[who] != :withdrawn and not meant.has(who.name) { meant.push(who.name) }
+      expect picked(tab) == meant
+    }
+
+    tab.type("Who passed", "")
+    tab.press_in("Passed on", "enter")
+    passed = current_roster(chief).entries.filter(entry => entry.passes.size == 4)
+    expect passed.map(entry => entry.name).sorted() == meant.sorted()
   })
 }
 
