@@ -1,6 +1,9 @@
 // Text that people type or paste, as it reads on a screen.
 import unicode
 
+// Two names that read the same, but for their capitals, have the same key.
+pub fn name_key(name: Str) -> Text { plain_punctuation(unicode.name_key(tidy(name))) }
+
 // Leaves just the words, with one plain space between them and nothing invisible in them.
 pub fn tidy(text: Str) -> Text {
   var visible = ""
@@ -12,7 +15,7 @@ pub fn tidy(text: Str) -> Text {
 }
 
 // A phone or a word processor swaps an apostrophe or a hyphen for one of these as it's typed.
-pub fn plain_punctuation(text: Str) -> Text {
+fn plain_punctuation(text: Str) -> Text {
   var plain = ""
   for char in text.chars {
     match char {

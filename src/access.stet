@@ -5,8 +5,9 @@ import server/backend { User }
 import server/private_rows
 import ../share/readiness { Check }
 import ../share/roster { Academy, Entry, Roster }
+import ../share/typed_text { name_key }
 import ./roles { Role }
-import ./state { Candidate, Contact, Event, name_key, PastClass, PhoneCall, State }
+import ./state { Candidate, Contact, Event, PastClass, PhoneCall, State }
 
 // Every account may look at the list, since only the chief's invitation makes one.
 pub table Right | least_role: Role | refusal: Str {

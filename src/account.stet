@@ -2,11 +2,12 @@
 import calls { Edit }
 import server/backend { Password, Session, Tx, User }
 import ../share/roster { Name }
+import ../share/typed_text { name_key }
 import ./access
 import ./history
 import ./roles
 import ./roles { Role }
-import ./state { database, name_key, State }
+import ./state { database, State }
 
 // The page offers a button only if one of these says that the server would allow it.
 pub data Me { name: Name, role: Role, may_recruit: Bool, may_command: Bool }

@@ -3,9 +3,10 @@ import calls { Edit, Seen }
 import server/backend { Now, Tx, User }
 import server/private_rows { Private }
 import ../share/roster { Entry, Name, Reason, Roster }
+import ../share/typed_text { name_key }
 import ./access
 import ./history { save_candidate }
-import ./state { Candidate, Contact, name_key, State }
+import ./state { Candidate, Contact, State }
 
 pub type Phone = Text where it.char_count() <= 40, "Enter a number of up to 40 characters."
 pub type Email = Text where it.char_count() <= 254, "Enter an address of up to 254 characters."

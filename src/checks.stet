@@ -2,9 +2,10 @@
 import calls { Edit, Seen }
 import server/backend { Tx, User }
 import ../share/readiness { Check, Terms }
+import ../share/typed_text { name_key }
 import ./access
 import ./history
-import ./state { name_key, State }
+import ./state { State }
 
 // Each check is a column of the list, and every change to the store copies them all.
 const max_checks = 20

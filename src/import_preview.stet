@@ -4,13 +4,13 @@ import unicode
 import server/backend { User }
 import ../share/readiness { Check, Pass }
 import ../share/roster { Entry, Name, Roster, Status }
-import ../share/typed_text { tidy }
+import ../share/typed_text { name_key, tidy }
 import ./access
 import ./candidates { Email, Phone }
 import ./import_claims { is_new_to }
 import ./sheet { has_known_checks, read_sheet, Row }
 import ./sheet_cells { Person, Problem, quoted, read_person }
-import ./state { Candidate, Contact, name_key, State }
+import ./state { Candidate, Contact, State }
 
 pub type Who = new(Name) | saved(id: Text)
 

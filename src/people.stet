@@ -9,12 +9,13 @@ import server/backend { After, Staff, Tx }
 import server/members
 import server/password_reset
 import ../share/roster { Name }
+import ../share/typed_text { name_key }
 import ./account
 import ./account_mail
 import ./history
 import ./roles
 import ./roles { Role }
-import ./state { database, name_key, State }
+import ./state { database, State }
 
 // If the role went to whoever joined first, a stranger could take over a new server. If no chief
 // can sign in, a new ADMIN_EMAIL adds another, who can then disable the old ones.

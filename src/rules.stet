@@ -1,7 +1,8 @@
 // The tests behind `State.rules`. Each compares the State before a change with the one after it.
 import time { Date }
 import ../share/readiness { is_ready }
-import ./state { name_key, State }
+import ../share/typed_text { name_key }
+import ./state { State }
 
 pub fn new_names_are_unused(before: State, after: State) -> Bool {
   after.candidates.all_new_values(

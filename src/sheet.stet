@@ -5,7 +5,7 @@ import csv
 import unicode
 import ../share/readiness { Check }
 import ../share/sheet_format { Column, max_bytes, max_people, too_big }
-import ./state { name_key }
+import ../share/typed_text { name_key }
 
 // `number` is the one that Excel shows. A blank cell is "", and `results` leaves those out.
 pub data Row {

@@ -2,14 +2,13 @@
 // synced to a log on disk before the reply is sent.
 import time { Date }
 import tzdata
-import unicode
 import server/members
 import server/private_rows { Private }
 import server/saved_state
 import server/store
 import ../share/readiness { Check, Pass }
 import ../share/roster { Academy, Entry, Name, Status }
-import ../share/typed_text { plain_punctuation, tidy }
+import ../share/typed_text { name_key }
 import ./roles { Role }
 import ./rules
 
@@ -45,9 +44,6 @@ pub data NameIndexes { name: store.Index<Text> }
 pub NameIndexes is store.Indexes<Text, Name> {
   fn add_keys(edit self, _id: Text, name: Name) { @name.add(name_key(name)) }
 }
-
-// Two names that read the same, but for their capitals, have the same key.
-pub fn name_key(name: Str) -> Text { plain_punctuation(unicode.name_key(tidy(name))) }
 
 pub data Contact { phone: Text, email: Text }
 
