@@ -48,6 +48,7 @@ Someone who isn't signed in sees nothing and changes nothing. Candidates don't s
 
 - No pass is recorded for a day that hasn't come.
 - No pass or call is recorded for someone who has withdrawn.
+- Typing a waiting, appointed or withdrawn candidate's whole name never picks anybody else.
 - A check with passes on record is never removed.
 - The start date is never moved into the past, and no retake is booked for a day that has gone by.
 - A call that reaches nobody never ends a booking whose day hasn't gone by.
@@ -84,6 +85,7 @@ Someone who isn't signed in sees nothing and changes nothing. Candidates don't s
 - An optional check is shown, and holds nobody back. There can be at most 20 checks.
 - A failed attempt isn't recorded, so it doesn't cancel an earlier pass. To cancel one, strike it out.
 - The same pass entered twice is kept once. A test day is recorded for all of its candidates, or for none, and not while a name is typed but not picked.
+- In "Record passes", someone whose whole name is typed is offered first, and Enter picks them. If they've withdrawn or are already picked, nobody is offered, and the form says why. Of two who were saved alike, it means the one who is spelled as typed. Anything else, even an enrolled recruit's name, offers those on the list whose names contain it, with or without accents.
 - No candidate is given another's name, even that of someone who has withdrawn or been enrolled. Capitals, invisible characters, and the kind and number of spaces between words make no difference. The marks ' ‘ ’ ʼ are one character, and hyphens, en dashes and em dashes another. Whether there's a space does count, so "De La Cruz" and "DeLaCruz" differ.
 - The names of checks and of accounts are compared in the same way, and a test day finds a name by any of those spellings. Names are shown as typed.
 - Two candidates or checks that were already saved alike keep working, and can be edited. Any change to the name itself has to be to a free one.

@@ -104,7 +104,7 @@ That a preview is answered is only tested. So are its counts, its list of those 
 
 **Only tested:**
 
-- What the pages show and send. That includes whom a typed name picks, which has a bug (see REVIEWS.md), and that an import or a correction sends just what its preview showed.
+- What the pages show and send. That includes whom a typed name picks, and that an import or a correction sends just what its preview showed.
 - Signing in, refusing strangers, and that only a chief gives roles or disables accounts.
 - What day it is in the academy's time zone.
 - That Call-backs loads, which start date and periods a candidate's own page goes by, and the wording of refusals and warnings.

@@ -180,6 +180,7 @@ test "Enter picks the person whose whole name is typed, however many others cont
     tab.type("Passed on", "2027-01-05")
     enter(tab, "ana ruiz")
     enter(tab, "Ana Ruiz")
+    expect tab.is_visible("Ana Ruiz is already picked.")
     enter(tab, "Eric Lee")
     enter(tab, vega)
     tab.press_in("Passed on", "enter")

@@ -7,7 +7,7 @@ import widgets/combobox { Option }
 import widgets/toasts
 import ../../share/readiness { Check }
 import ../../share/roster { Entry, Roster }
-import ../../share/typed_text { tidy }
+import ../../share/typed_text { name_key, tidy }
 import ../../src/passes
 import ./forms { Buttons, Field, FormDialog }
 
@@ -30,13 +30,21 @@ pub view PassForm(entry: Entry, check: Check, today: Date, on.close) {
 pub view TestDayForm(roster: Roster, on.close) {
   var search = ""
   var chosen: List<Option> = []
+  live named = whose_name(roster, @search)
+  live obstacle = why_not_offered(@named, @chosen)
 
   <FormDialog title="Record passes" on.close={on.close()}>
     <form
       on.submit={
         // Only those who have been picked are sent, so this one would be left out.
         if not @search.is_blank() {
-          fail calls.invalid("Pick “{@search}” from the list, or clear it.", field: "candidate_ids")
+          advice = if @obstacle is none {
+            "Pick “{@search}” from the list, or clear it."
+          } else {
+            "Clear “{@search}” to go on."
+          }
+
+          fail calls.invalid(advice, field: "candidate_ids")
         }
 
         // allow(unchecked-edit): The form only suggests today's date.
@@ -61,12 +69,15 @@ pub view TestDayForm(roster: Roster, on.close) {
           id="who-passed"
           name="candidate_ids"
           placeholder="Type a name"
-          no_options="Nobody on the list has that name."
+          no_options={@obstacle else "Nobody on the list has that name."}
           chosen={@chosen}
-          options={matching(roster, @search)}
+          options={if @obstacle is none { matching(roster, @search, @named) } else { [] }}
           on.search={@search = value}
           on.change={@chosen = value}
         />
+
+        // The list says this too, but it closes when the focus leaves the field.
+        if @obstacle is some(reason) { <p class="alert warning" role="alert">{reason}</p> }
       </div>
       <Buttons submit="Record" on.cancel={on.close()}/>
     </form>
@@ -80,14 +91,37 @@ view PassedOn(today: Date, ...input) {
   <Field label="Passed on" name="passed_on" type="date" value={@opened_on} required .../>
 }
 
-fn matching(roster: Roster, search: Str) -> List<Option> {
+// The person whose whole name is typed. Of two who were saved alike, the spelling decides.
+fn whose_name(roster: Roster, search: Str) -> Entry? {
+  key = name_key(search)
+  if key == "" { return none }
+  roster.entries
+    .filter(entry => name_key(entry.name) == key)
+    .min_by(entry => (tidy(entry.name) != tidy(search), not entry.is_on_list()))
+}
+
+// Enter picks the first option, so if the person who is named can't be one, nobody else may be.
+fn why_not_offered(named: Entry?, chosen: [Option]) -> Text? {
+  entry = try named
+  if not entry.is_on_list() {
+    return "{entry.name} has withdrawn, so they can't be picked."
+  }
+
+  if chosen.any(option => option.value == entry.id) { return "{entry.name} is already picked." }
+  none
+}
+
+fn matching(roster: Roster, search: Str, named: Entry?) -> List<Option> {
   typed = tidy(search)
-  found = roster.entries.filter(entry => {
-    entry.is_on_list() and text_search.contains(tidy(entry.name), typed)
+  others = roster.entries.filter(entry => {
+    entry.is_on_list() and entry.id != named?.id and text_search.contains(tidy(entry.name), typed)
   })
 
-  var options = found.map(entry => Option { value: entry.id, label: entry.name })
+  var options = others.map(option_for)
   locale.sort_by(edit options, option => option.label)
+  if named is some(entry) { options.insert(0, option_for(entry)) }
   options.truncate(50)
   options
 }
+
+fn option_for(entry: Entry) -> Option { Option { value: entry.id, label: entry.name } }
