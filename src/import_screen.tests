@@ -24,9 +24,9 @@ pub fn previewing(user: TestClient, lines: Str) -> BrowserTab {
 }
 
 // New candidates, new passes, details to fill in, skipped rows and ignored columns.
-fn counts(tab: BrowserTab) -> List<Text> { tab.texts(css(".stats dd")) }
+pub fn counts(tab: BrowserTab) -> List<Text> { tab.texts(css(".stats dd")) }
 
-fn rows_of(tab: BrowserTab, id: Str) -> List<Text> {
+pub fn rows_of(tab: BrowserTab, id: Str) -> List<Text> {
   width = tab.count(css("#{id} thead th"))
   tab.texts(css("#{id} tbody tr:not([aria-hidden]) > *"))
     .chunks(width)

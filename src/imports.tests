@@ -32,7 +32,7 @@ pub fn history_lines(user: TestClient) -> List<Text> {
   newest.reversed().map(line => "{line.who}|{line.candidate}|{line.text}")
 }
 
-fn entry_named(user: TestClient, name: Str) -> Entry {
+pub fn entry_named(user: TestClient, name: Str) -> Entry {
   current_roster(user).entries.first_where(entry => entry.name == name) else panic("not listed")
 }
 
@@ -44,7 +44,7 @@ pub fn set_details(user: TestClient, id: Str, details: Details) {
   _ = user.send(Server.candidates.update(id, calls.Edit.of(details_of(user, id), details)))
 }
 
-fn verdicts(user: TestClient) -> List<Text> {
+pub fn verdicts(user: TestClient) -> List<Text> {
   list = current_roster(user)
   list.entries.map(entry => "{entry.name}: {list.verdict(entry).label}").sorted()
 }

@@ -1,0 +1,69 @@
+// A department goes on adding rows to one spreadsheet, which doesn't have its later corrections.
+import test_tabs
+import server/scenarios { TestClient, kill, start }
+import ./appointments { give_seat }
+import ./checks { set_up_academy }
+import ./corrections { correct }
+import ./import_screen { counts, previewing, rows_of }
+import ./imports { entry_named, import_lines, verdicts }
+import ./main { play }
+import ./passes { record_pass, strike_pass }
+import ./people { recruiter }
+
+with scenarios, test_tabs
+
+// Each of them has passed all three checks, and would be ready.
+fn file_of(names: [Str]) -> Text {
+  "Name,Written exam,Fitness test,Interview"
+    + names.map(name => "\n{name},6/15/26,11/4/26,10/1/26").join("")
+}
+
+fn left_out(user: TestClient, file: Str) -> List<Text> {
+  tab = previewing(user, file)
+  expect tab.is_visible("This file has nothing new, so there's nothing to import.")
+  rows_of(tab, "left-out")
+}
+
+test "an old file leaves out the passes that were corrected or struck out, and adds the rest" {
+  play(() => {
+    (chief, rita) = (set_up_academy(), recruiter("Rita"))
+    import_lines(rita, file_of(["Ben Cole", "Cy Dunn"]))
+    (ben, cy) = (entry_named(rita, "Ben Cole").id, entry_named(rita, "Cy Dunn").id)
+    correct(rita, "2026-11-04", "2026-11-02")
+    strike_pass(rita, cy, "Interview", "2026-10-01")
+    kill()
+    start([])
+
+    longer = file_of(["Ben Cole", "Cy Dunn", "Hal Reyes"])
+    taken_off: List<Text> = [
+      "2|Ben Cole|Fitness test|Nov 4, 2026",
+      "3|Cy Dunn|Fitness test|Nov 4, 2026",
+      "3|Cy Dunn|Interview|Oct 1, 2026",
+    ]
+    tab = previewing(rita, longer)
+    expect counts(tab)[..2] == ["1", "3"] and rows_of(tab, "left-out") == taken_off
+    expect tab.is_visible("For the start on May 3, 2027, 0 are ready now, and 1 would be.")
+    tab.click("Confirm the import")
+    expect verdicts(rita)
+      == ["Ben Cole: Needs a retake", "Cy Dunn: Needs a retake", "Hal Reyes: Ready"]
+    expect give_seat(chief, ben) fails e and e.message.starts_with("Ben Cole won't be ready")
+    expect left_out(rita, longer) == taken_off
+
+    record_pass(rita, cy, "Interview", "2026-10-01")
+    expect left_out(rita, longer) == taken_off[..2]
+    import_lines(rita, "Name,Fitness test\nBen Cole,2/10/2027")
+    expect verdicts(rita).has("Ben Cole: Ready")
+  })
+}
+
+test "a day can be corrected back, and then it's the other date that a file can't bring back" {
+  play(() => {
+    chief = set_up_academy()
+    import_lines(chief, file_of(["Ben Cole"]))
+    correct(chief, "2026-11-04", "2026-11-02")
+    correct(chief, "2026-11-02", "2026-11-04")
+    expect verdicts(chief) == ["Ben Cole: Ready"]
+    expect left_out(chief, "Name,Fitness test,Interview\nBen Cole,11/2/26,10/1/26")
+      == ["2|Ben Cole|Fitness test|Nov 2, 2026"]
+  })
+}
