@@ -6,6 +6,7 @@ import ../share/roster { Status }
 import ./academy { current_roster }
 import ./candidates { add_candidate, Details, entry_of, record_withdrawal }
 import ./checks { check_named }
+import ./corrections { correct }
 import ./import_preview { preview_for, three_records }
 import ./imports { confirming, history_lines }
 import ./main { play }
@@ -41,10 +42,31 @@ table Address | cell: Str {
 
 data Line { who: Who, phone: Number, email: Address, fitness: Day }
 type Lines = List<Line> where it.size <= 3
-type Meanwhile = nothing | withdraw(Who) | add(Who) | record(Who) | strike_out(Who) | set_phone(Who)
+
+type Meanwhile =
+  | nothing
+  | withdraw(Who)
+  | add(Who)
+  | record(Who)
+  | strike_out(Who)
+  | correct
+  | correct_back
+  | set_phone(Who)
+
 type Rounds = List<(Lines, Meanwhile)> where it.size <= 3
 
-data Record { status: Status = :waiting, phone: Text = "", email: Text = "", days: List<Text> = [] }
+// All that a record has been seen to have, however it came to lose it.
+data Past { days: List<Text> = [] }
+type Pasts = Map<Text, Past>  // By id.
+
+data Record {
+  status: Status = :waiting,
+  phone: Text = "",
+  email: Text = "",
+  days: List<Text> = [],
+  past: Past = Past {},
+}
+
 type Records = Map<Text, Record>
 
 // The records after an import, and each thing that it saves. This is none if there's a problem.
@@ -72,7 +94,7 @@ fn imported(take records: Records, lines: [Line]) -> (Records, List<Text>)? {
     }
 
     if email != "" and email.lower_ascii() != record.email.lower_ascii() { return none }
-    if day != "" and not record.days.has(day) {
+    if day != "" and not record.days.has(day) and not record.past.days.has(day) {
       record.days.push(day)
       saves.push("{name} passed on {day}")
     }
@@ -81,13 +103,22 @@ fn imported(take records: Records, lines: [Line]) -> (Records, List<Text>)? {
   (records, saves)
 }
 
-fn saved_records(user: TestClient) -> Records {
+fn saved_records(user: TestClient, pasts: Pasts) -> Records {
   fitness = check_named(user, "Fitness test")
   Map.of(current_roster(user).entries, entry => {
     details = user.send(Server.candidates.profile(entry.id)).details else never
     days = entry.passes.filter(it => it.check_id == fitness.id).map(it => "{it.passed_on}")
-    (entry.name, Record { status: entry.status, phone: details.phone, email: details.email, days })
+    (phone, email, past) = (details.phone, details.email, pasts.get(entry.id) else Past {})
+    (entry.name, Record { status: entry.status, phone, email, days, past })
   })
+}
+
+fn remember(user: TestClient, edit pasts: Pasts) {
+  fitness = check_named(user, "Fitness test")
+  for entry in current_roster(user).entries {
+    edit past = pasts.get_or_insert(entry.id, Past {})
+    past.days += entry.passes.filter(it => it.check_id == fitness.id).map(it => "{it.passed_on}")
+  }
 }
 
 fn id_of(user: TestClient, who: Who) -> Text {
@@ -101,6 +132,8 @@ fn change_by_hand(user: TestClient, meanwhile: Meanwhile) {
     :add(who) => _ = add_candidate(user, who.name_on_record)
     :record(who) => record_pass(user, id_of(user, who), "Fitness test", "2027-03-01")
     :strike_out(who) => strike_pass(user, id_of(user, who), "Fitness test", "2026-11-03")
+    :correct => correct(user, "2026-11-03", "2027-02-10")
+    :correct_back => correct(user, "2027-02-10", "2026-11-03")
     :set_phone(who) => {
       id = id_of(user, who)
       saved = user.send(Server.candidates.profile(id)).details else never
@@ -110,19 +143,29 @@ fn change_by_hand(user: TestClient, meanwhile: Meanwhile) {
   }
 }
 
+// This is imported before the drawn rounds, and again after them.
+const old_file: Lines = [
+  Line { who: :ana, phone: :blank, email: :blank, fitness: :winter },
+  Line { who: :cy, phone: :blank, email: :blank, fitness: :autumn },
+  Line { who: :hal, phone: :blank, email: :blank, fitness: :autumn },
+]
+
 test "imports agree with a plain model" (rounds: Rounds) with scenarios {
   set_time_limit(5m)
   play(() => {
     department = three_records()
     rita = department.rita
-    for (lines, meanwhile) in rounds {
+    var pasts = Pasts()
+    old_round: List<(Lines, Meanwhile)> = [(old_file, :nothing)]
+    for (lines, meanwhile) in old_round + rounds + old_round {
+      remember(rita, edit pasts)
       file = "Name,Phone,Email,Fitness test\n"
         + lines
           .map(it => {
             "{it.who.name_in_file},{it.phone.cell},{it.email.cell},{it.fitness.cell}\n"
           })
           .join("")
-      previewed = imported(saved_records(rita), lines)
+      previewed = imported(saved_records(rita, pasts), lines)
       expect preview_for(rita, file).findings.problems.is_empty() == (previewed is not none)
       confirmation = confirming(rita, file)
       if previewed is not none {
@@ -131,18 +174,19 @@ test "imports agree with a plain model" (rounds: Rounds) with scenarios {
         }
       }
 
-      (before, line_count) = (saved_records(rita), history_lines(rita).size)
+      (before, line_count) = (saved_records(rita, pasts), history_lines(rita).size)
       is_accepted = rita.post_call(confirmation).status() == 200
       if imported(before, lines) is some((after, saves)) and previewed?.1 == saves {
-        expect is_accepted and saved_records(rita) == after
+        expect is_accepted and saved_records(rita, pasts) == after
         expect history_lines(rita).size == line_count + saves.size + min(saves.size, 1)
 
         once = (current_roster(rita), history_lines(rita))
         expect rita.send(confirming(rita, file)) is none
-        expect (current_roster(rita), history_lines(rita)) == once and saved_records(rita) == after
+        expect (current_roster(rita), history_lines(rita)) == once
+          and saved_records(rita, pasts) == after
       } else {
         expect not is_accepted
-        expect saved_records(rita) == before and history_lines(rita).size == line_count
+        expect saved_records(rita, pasts) == before and history_lines(rita).size == line_count
       }
     }
   })
