@@ -58,6 +58,7 @@ Someone who isn't signed in sees nothing and changes nothing. Candidates don't s
 
 - An import saves exactly what its preview showed, or nothing, and importing the same file again changes nothing. If what the file would save has changed since the preview, nothing is saved, and a fresh preview says so. No other change stops it.
 - An import only adds. It never removes a pass, or changes a saved name, status, phone number or email address.
+- An import never brings back a pass that was taken off that person's record, by a strike or a correction, going by its check and date. The preview lists those apart, and they aren't problems.
 - A preview saves nothing, and nothing is imported while the file has a problem.
 - A row for someone who has withdrawn or been enrolled is skipped whole, whatever else it holds.
 - Nothing from an ignored column is saved.
@@ -99,7 +100,7 @@ Someone who isn't signed in sees nothing and changes nothing. Candidates don't s
 - A newer pass clears the last call about that check, for as long as it's on record. To clear a booking and its reminder, it also has to be from the day on which the booking was made, or later. Striking out a pass clears no call.
 - A correction is refused if its two dates are the same, if "Record passes" would refuse the right date, or if nobody on the list has the pass. Its form gives the reason as soon as it's filled in.
 - That form says who would become ready for the start date, and who would stop being ready, and lists them first. A change to that alone, or to someone's name, doesn't stop the correction.
-- A corrected pass is no longer on record under its old date, so a file that still has that date would add it again.
+- A pass that was taken off a record can be recorded again by hand, or by correcting a day back to it. While it's on record, a preview doesn't list it as left out.
 - A form for a pass suggests the day on which it was opened.
 - The history shows each line under its author's current name, and says when someone has changed their own. A line about an account keeps the name that the account had then.
 - Inviting someone again replaces their link, so it adds a line. If it changes their name or their role, each of those adds one too.

@@ -26,11 +26,11 @@ Choose **Import** on Readiness, which also has a blank sheet to download. Save t
 
 Choosing the file shows its problems and all that it would add. Nothing is saved until you confirm that.
 
+A pass that was struck out or corrected on that person's record is left out, and listed apart. If it was right after all, record it by hand.
+
 ## Correcting a test day
 
 Choose **Correct a test day** on Readiness, and then the check, the date that's on record and the right date. The form names whose passes would change, and who would become ready or stop being ready. Nothing changes until you save that. It leaves out anyone who has withdrawn or been enrolled, and says so. Someone who is put back on the list keeps the wrong date until the day is corrected again.
-
-If the wrong date came from a spreadsheet, correct it there too, or importing that file again would add it back.
 
 ## What's proved, and what's tested
 

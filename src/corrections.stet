@@ -222,6 +222,7 @@ fn correct_one(
 
   var candidate = access.candidate(db, user, id, :recruit)
   candidate.passes = correction.applied_to(candidate.passes)
+  candidate.removed_passes.push(correction.wrong_pass())
   save_candidate(edit db, edit tx, id, candidate, news)
 }
 

@@ -23,10 +23,14 @@ pub data Addition { row: Int, name: Text, change: Change }
 pub data SkippedRow { row: Int, name: Text, status: Status }
 pub data OtherPhone { row: Int, name: Text, saved: Text, in_file: Text }
 
+// A pass in the file that was struck out or corrected on that person's record.
+pub data LeftOut { row: Int, name: Text, pass: Pass }
+
 // A row that has a problem is in none of the other lists.
 pub data Findings {
   problems: List<Problem> = [],
   additions: List<Addition> = [],
+  left_out: List<LeftOut> = [],
   other_phones: List<OtherPhone> = [],
   skipped: List<SkippedRow> = [],
 }
@@ -142,9 +146,13 @@ fn Findings.add_to_record(
     })
   }
 
+  lacked = person.passes.filter(pass => not saved.passes.has(pass))
+  removed = lacked.filter(pass => saved.removed_passes.has(pass))
+  @left_out += removed.map(pass => LeftOut { row, name: saved.name, pass })
+
   change = Change {
     who: :saved(id),
-    passes: person.passes.filter(pass => not saved.passes.has(pass)),
+    passes: lacked.filter(pass => not saved.removed_passes.has(pass)),
     phone: if contact.phone.is_blank() { person.phone } else { "" },
     email: if contact.email.is_blank() { person.email } else { "" },
   }

@@ -132,14 +132,17 @@ test "someone who has left is skipped whatever their rows hold, even if there ar
   })
 }
 
-test "a pass that was struck out is new, and a saved detail's outer spaces don't count" {
+test "a pass that was struck out is left out, and a saved detail's outer spaces don't count" {
   play(() => {
     Department { rita, cy, .. } = three_records()
     strike_pass(rita, cy, "Interview", "2026-10-01")
     _ = rita.send(Server.candidates.add(Details { name: "Di", phone: " ", email: " di@b.org " }))
     shown =
       preview_for(rita, "Name,Phone,Email,Interview\nCy Dunn,555 -0101,,10/1/26\nDi,1,DI@b.org")
-    expect additions_in(shown) == ["2 Cy Dunn|||2026-10-01", "3 Di|1||"]
+    expect additions_in(shown) == ["3 Di|1||"]
+    expect shown.findings.left_out.map(it => "{it.row} {it.name} {it.pass.passed_on}")
+      == ["2 Cy Dunn 2026-10-01"]
+    expect preview_for(rita, "Name,Email,Interview\nCy Dunn,nope,10/1/26").findings.left_out == []
     expect shown.findings.other_phones.is_empty() and shown.findings.problems.is_empty()
   })
 }

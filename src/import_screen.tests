@@ -23,7 +23,8 @@ pub fn previewing(user: TestClient, lines: Str) -> BrowserTab {
   tab
 }
 
-// New candidates, new passes, details to fill in, skipped rows and ignored columns.
+// New candidates, new passes, passes left out, details to fill in, skipped rows and ignored
+// columns.
 pub fn counts(tab: BrowserTab) -> List<Text> { tab.texts(css(".stats dd")) }
 
 pub fn rows_of(tab: BrowserTab, id: Str) -> List<Text> {
@@ -37,7 +38,7 @@ test "a recruiter previews new candidates, confirms them, and then finds nothing
   play(() => {
     rita = three_records().rita
     tab = previewing(rita, applicants)
-    expect counts(tab) == ["3", "7", "0", "0", "1"]
+    expect counts(tab) == ["3", "7", "0", "0", "0", "1"]
     expect rows_of(tab, "people")
       == ["2|Hal Reyes||hal@example.com", "3|Ida Boyd, Jr.||", "4|José Vega||"]
     expect rows_of(tab, "passes") == [
@@ -68,7 +69,7 @@ test "a recruiter previews new candidates, confirms them, and then finds nothing
 test "a preview names the details to fill in, a different phone and who is skipped" {
   play(() => {
     tab = previewing(three_records().rita, results)
-    expect counts(tab) == ["0", "2", "1", "1", "0"]
+    expect counts(tab) == ["0", "2", "0", "1", "1", "0"]
     expect rows_of(tab, "passes")
       == ["2|Cy Dunn|Fitness test|Feb 27, 2027", "3|Ana Ruiz|Fitness test|Mar 1, 2027"]
     expect rows_of(tab, "details") == ["2|Cy Dunn|Email|cy@example.com"]
@@ -110,7 +111,7 @@ test "a confirmation that's out of date saves nothing, and brings a fresh previe
       "Nothing was saved, because what this file would save has changed since your preview. This is a fresh one.",
     ]
     expect current_roster(rita).entries.size == 3
-    expect counts(tab) == ["1", "0", "0", "1", "0"]
+    expect counts(tab) == ["1", "0", "0", "0", "1", "0"]
     expect rows_of(tab, "skipped") == ["3|Cy Dunn|Withdrawn"]
 
     tab.click("Confirm the import")
@@ -168,7 +169,7 @@ test "the blank sheet has nothing new, until a row is typed into it" {
 test "a long list is in pages, and can be searched" {
   play(() => {
     tab = previewing(set_up_academy(), crowd(300))
-    expect counts(tab) == ["300", "900", "0", "0", "0"] and rows_of(tab, "people").size == 25
+    expect counts(tab) == ["300", "900", "0", "0", "0", "0"] and rows_of(tab, "people").size == 25
     tab.type("Search New candidates", "person 299")
     wait(1s)
 

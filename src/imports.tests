@@ -178,7 +178,10 @@ test "an import is stopped if what it would save has changed" {
       0 => record_withdrawal(sam, cy)
       1 => _ = add_candidate(sam, "Hal Reyes")
       2 => record_pass(sam, cy, "Fitness test", "2027-02-27")
-      3 => strike_pass(sam, cy, "Interview", "2026-10-01")
+      3 => {
+        record_pass(sam, cy, "Fitness test", "2027-02-27")
+        strike_pass(sam, cy, "Fitness test", "2027-02-27")
+      }
       4 => set_details(sam, cy, Details { name: "Cy Dunn", email: "cy@example.com" })
       5 => set_details(sam, cy, Details { name: "Cyrus Dunn" })
       6 => set_details(sam, ana, Details { name: "Ana Ruiz", email: "new@example.com" })
@@ -198,6 +201,7 @@ test "other changes don't stop an import, and it doesn't undo them" {
     set_details(sam, ana, Details { name: "Ana Ruiz", phone: "555-0102", email: "ana@example.com" })
     set_details(sam, cy, Details { name: "CY DUNN", phone: "555-0103" })
     record_pass(sam, cy, "Interview", "2027-01-05")
+    strike_pass(sam, cy, "Interview", "2026-10-01")
     record_withdrawal(sam, ana)
     _ = add_candidate(sam, "Ida Boyd")
     set_start(chief, "2027-06-01")
@@ -205,7 +209,8 @@ test "other changes don't stop an import, and it doesn't undo them" {
     expect rita.send(confirmation) == "Imported 1 new candidate, 1 new pass and 1 filled-in detail"
     expect details_of(rita, cy)
       == Details { name: "CY DUNN", phone: "555-0103", email: "cy@example.com" }
-    expect entry_of(rita, cy).passes.size == 5
+    expect entry_of(rita, cy).passes.map(pass => "{pass.passed_on}")
+      == ["2026-06-15", "2026-11-03", "2027-01-05", "2027-02-27"]
   })
 }
 

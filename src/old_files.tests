@@ -41,7 +41,7 @@ test "an old file leaves out the passes that were corrected or struck out, and a
       "3|Cy Dunn|Interview|Oct 1, 2026",
     ]
     tab = previewing(rita, longer)
-    expect counts(tab)[..2] == ["1", "3"] and rows_of(tab, "left-out") == taken_off
+    expect counts(tab)[..3] == ["1", "3", "3"] and rows_of(tab, "left-out") == taken_off
     expect tab.is_visible("For the start on May 3, 2027, 0 are ready now, and 1 would be.")
     tab.click("Confirm the import")
     expect verdicts(rita)

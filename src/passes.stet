@@ -69,6 +69,7 @@ export mutation strike_out(
   pass = Pass { check_id, passed_on }
   if not candidate.passes.has(pass) { return }
   candidate.passes.retain(other => other != pass)
+  candidate.removed_passes.push(pass)
   news = "Struck out the {check.name} pass of {date_text(passed_on)}"
   save_candidate(edit db, edit tx, id, candidate, news)
 }

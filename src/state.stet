@@ -18,6 +18,9 @@ pub data Candidate {
   status: Status = :waiting,
   passes: List<Pass> = [],
   revision: Text = "",
+
+  // An old spreadsheet may still have these. One that's recorded again is in `passes` too.
+  removed_passes: List<Pass> = [],
 }
 
 pub fn Candidate.entry(self, id: Str) -> Entry {

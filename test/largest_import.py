@@ -70,15 +70,22 @@ def correct(check_name, recorded_on, passed_on):
     return len(ids)
 
 
+def expect_left_out(file, count):
+    found = preview(file)["findings"]
+    assert (found["problems"], found["additions"], len(found["left_out"])) == ([], [], count)
+
+
 def run():
     call("account/sign_in", email="chief@example.com", password="a-password")
     call("academy/plan_first", academy={"name": "Class", "starts": "2999-05-03", "seats": 3, "time_zone": "UTC"})
     call("checks/add_usual")
     checks = ["Written exam", "Fitness test", "Interview"]
     rows = [[f"Person {i}", "2020-06-15", "2/10/2020", "10/1/20"] for i in range(2000)]
-    summary = import_once(from_excel([["Name"] + checks] + rows))
+    plain = from_excel([["Name"] + checks] + rows)
+    summary = import_once(plain)
     assert summary == "Imported 2,000 new candidates, 6,000 new passes and 0 filled-in details", summary
     assert correct("Fitness test", "2020-02-10", "2020-01-01") == 2000
+    expect_left_out(plain, 2000)
 
     # Every limit at once: 20 checks, and the longest details, in characters that JSON has to escape.
     for i in range(17):
@@ -92,6 +99,7 @@ def run():
     assert preview(full + b" ", status=400)["message"].startswith("That file is over 2 MB.")
     assert len(call("academy/roster")["entries"]) == 4000
     assert correct("Fitness test", "2020-01-01", "2020-01-02") == 4000
+    expect_left_out(full, 2000)
     call("history/page", query={"search": "", "filter": "", "sort": "", "page": 1, "page_size": 25})
 
     wrong = [["Twin", "5" * 41, "nope"] + ["Fail"] * 20] * 2000

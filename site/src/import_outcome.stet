@@ -2,6 +2,7 @@
 import fields
 import locale
 import extra/data_table { column }
+import ../../share/readiness { Pass }
 import ../../src/import_preview { Preview }
 
 // A line of any of the tables. `row` is Excel's number for it, which has no commas.
@@ -26,9 +27,10 @@ pub view Outcome(preview: Preview, children: view()) {
       <span class="muted" role="status">"Nothing is saved until you confirm."</span>
     </div>
   }
-  <dl class="stats">
+  <dl class="stats import-counts">
     <div><dt>"New candidates"</dt><dd>{@people.size.with_commas()}</dd></div>
     <div><dt>"New passes"</dt><dd>{@passes.size.with_commas()}</dd></div>
+    <div><dt>"Passes left out"</dt><dd>{@found.left_out.size.with_commas()}</dd></div>
     <div><dt>"Details to fill in"</dt><dd>{@details.size.with_commas()}</dd></div>
     <div><dt>"Skipped rows"</dt><dd>{@found.skipped.size.with_commas()}</dd></div>
     <div><dt>"Ignored columns"</dt><dd>{preview.ignored_columns.size.with_commas()}</dd></div>
@@ -45,6 +47,13 @@ pub view Outcome(preview: Preview, children: view()) {
       "Ignored, and not saved: {locale.list(preview.ignored_columns.map(name => "“{name}”"))}"
     </p>
   }
+  <Listing
+    id="left-out"
+    title="Passes left out"
+    note="These were struck out or corrected, so they aren't imported. If one is right after all, record it by hand."
+    headings={["Name", "Check", "Passed on"]}
+    lines={@found.left_out.map(it => pass_line(preview, it.row, it.name, it.pass))}
+  />
   <Listing
     id="other-phones"
     title="Different phones"
@@ -114,7 +123,7 @@ view Problems(preview: Preview) {
   <h2>"In the other rows"</h2>
 }
 
-view Listing(id: HtmlName, title: Str, headings: List<Text>, lines: List<Line>) {
+view Listing(id: HtmlName, title: Str, note: Str = "", headings: List<Text>, lines: List<Line>) {
   live columns = columns_for(headings)
   live table = data_table.table(lines, line => id_of(line), @columns)
   live is_long = lines.size > (data_table.Query {}).page_size
@@ -125,6 +134,7 @@ view Listing(id: HtmlName, title: Str, headings: List<Text>, lines: List<Line>) 
       <h2>"{title} ({lines.size.with_commas()})"</h2>
       if @is_long { <data_table.Search table={@table} label="Search {title}"/> }
     </header>
+    if note != "" { <p class="muted">{note}</p> }
     <data_table.Table table={@table} label={title}>
       view cell(line, field) {
         // On a phone, the number is a card's title, and has no heading.
@@ -163,11 +173,15 @@ fn new_candidates(preview: Preview) -> List<Line> {
 }
 
 fn new_passes(preview: Preview) -> List<Line> {
-  preview.findings.additions.flat_map(it => it.change.passes.map(pass => {
-    check = preview.checks.first_where(check => check.id == pass.check_id)
-      else panic("every pass has its check")
-    Line { row: "{it.row}", first: it.name, second: check.name, third: locale.date(pass.passed_on) }
-  }))
+  preview.findings.additions.flat_map(it => {
+    it.change.passes.map(pass => pass_line(preview, it.row, it.name, pass))
+  })
+}
+
+fn pass_line(preview: Preview, row: Int, name: Str, pass: Pass) -> Line {
+  check = preview.checks.first_where(check => check.id == pass.check_id)
+    else panic("every pass has its check")
+  Line { row: "{row}", first: name, second: check.name, third: locale.date(pass.passed_on) }
 }
 
 fn filled_details(preview: Preview) -> List<Line> {
