@@ -1,11 +1,15 @@
 // A department goes on adding rows to one spreadsheet, which doesn't have its later corrections.
 import test_tabs
 import server/scenarios { TestClient, kill, start }
+import ./academy { set_start }
 import ./appointments { give_seat }
+import ./candidates { add_candidate, Details, record_withdrawal }
 import ./checks { set_up_academy }
+import ./classes { enrolling }
 import ./corrections { correct }
+import ./import_preview { preview_for }
 import ./import_screen { counts, previewing, rows_of }
-import ./imports { entry_named, import_lines, verdicts }
+import ./imports { entry_named, import_lines, set_details, verdicts }
 import ./main { play }
 import ./passes { record_pass, strike_pass }
 import ./people { recruiter }
@@ -65,5 +69,61 @@ test "a day can be corrected back, and then it's the other date that a file can'
     expect verdicts(chief) == ["Ben Cole: Ready"]
     expect left_out(chief, "Name,Fitness test,Interview\nBen Cole,11/2/26,10/1/26")
       == ["2|Ben Cole|Fitness test|Nov 2, 2026"]
+  })
+}
+
+fn rename(user: TestClient, id: Str, name: Str) { set_details(user, id, Details { name }) }
+
+fn now_called(name: Str) -> Text {
+  "This used to be the name of {name}. Put their current name in the file or, if this is someone else, add them by hand first."
+}
+
+fn reasons(user: TestClient, names: [Str]) -> List<Text> {
+  preview_for(user, file_of(names)).findings.problems.map(it => it.reason)
+}
+
+test "a row with a record's former name is a problem, until someone has that name again" {
+  play(() => {
+    (_, rita) = (set_up_academy(), recruiter("Rita"))
+    original = file_of(["Jon Reyes", "Kat Wu"])
+    import_lines(rita, original)
+    (john, kat) = (entry_named(rita, "Jon Reyes").id, entry_named(rita, "Kat Wu").id)
+    rename(rita, john, "John Reyes")
+    rename(rita, kat, "Katherine Wu")
+    record_withdrawal(rita, kat)
+    kill()
+    start([])
+
+    tab = previewing(rita, original)
+    expect rows_of(tab, "problems")
+      == ["2|Name|{now_called("John Reyes")}", "3|Name|{now_called("Katherine Wu")}"]
+    expect not tab.is_visible("Confirm the import")
+    expect import_lines(rita, original) fails e and e.code == "has_problems"
+
+    mended = previewing(rita, file_of(["John Reyes", "Katherine Wu"]))
+    expect mended.is_visible("This file has nothing new, so there's nothing to import.")
+    expect rows_of(mended, "skipped") == ["3|Katherine Wu|Withdrawn"]
+
+    rename(rita, john, "John A. Reyes")
+    expect reasons(rita, ["jon reyes", "John Reyes"])
+      == [now_called("John A. Reyes"), now_called("John A. Reyes")]
+
+    other = add_candidate(rita, "Jon Reyes")
+    expect preview_for(rita, file_of(["Jon Reyes"])).findings.additions.map(it => it.change.who)
+      == [:saved(other)]
+  })
+}
+
+test "a former name's problem names everyone who has had it, once, even if they're enrolled" {
+  play(() => {
+    chief = set_up_academy()
+    import_lines(chief, file_of(["Jon Reyes"]))
+    first = entry_named(chief, "Jon Reyes").id
+    give_seat(chief, first)
+    set_start(chief, "2027-03-01")
+    chief.send(enrolling(chief))
+    for name in ["JON REYES", "Jon Reyes", "John Reyes"] { rename(chief, first, name) }
+    rename(chief, add_candidate(chief, "Jon Reyes"), "Jonas Reyes")
+    expect reasons(chief, ["Jon Reyes"]) == [now_called("John Reyes and of Jonas Reyes")]
   })
 }
