@@ -24,6 +24,11 @@ pub fn record_withdrawal(user: TestClient, id: Str) {
   user.send(Server.candidates.withdraw(id, as_seen(user, id), :another_job))
 }
 
+pub fn rename(user: TestClient, id: Str, name: Str) {
+  saved = user.send(Server.candidates.profile(id)).details else panic("it's an observer")
+  _ = user.send(Server.candidates.update(id, Edit.of(saved, Details { ..saved, name })))
+}
+
 test "a recruiter withdraws a candidate and puts them back, and an observer can do neither" {
   play(() => {
     (_, rae, olu) = (set_up_academy(), recruiter("rae"), observer("olu"))

@@ -4,7 +4,7 @@ import calls
 import server/scenarios { TestClient }
 import ../share/roster { Status }
 import ./academy { current_roster }
-import ./candidates { add_candidate, Details, entry_of, record_withdrawal }
+import ./candidates { add_candidate, Details, entry_of, record_withdrawal, rename }
 import ./checks { check_named }
 import ./corrections { correct }
 import ./import_preview { preview_for, three_records }
@@ -52,11 +52,13 @@ type Meanwhile =
   | correct
   | correct_back
   | set_phone(Who)
+  | rename(Who)
+  | give_name(Who, Who)
 
 type Rounds = List<(Lines, Meanwhile)> where it.size <= 3
 
 // All that a record has been seen to have, however it came to lose it.
-data Past { days: List<Text> = [] }
+data Past { names: List<Text> = [], days: List<Text> = [] }
 type Pasts = Map<Text, Past>  // By id.
 
 data Record {
@@ -78,6 +80,7 @@ fn imported(take records: Records, lines: [Line]) -> (Records, List<Text>)? {
     if line.fitness is :to_come or lines.count(it => it.who == line.who) > 1 { return none }
     (phone, email, day) = (line.phone.cell, line.email.cell, line.fitness.meaning)
     if not records.has(name) {
+      if records.any((_, other) => other.past.names.has(name)) { return none }
       records[name] = Record { phone, email }
       saves.push("{name} is added")
     }
@@ -117,6 +120,7 @@ fn remember(user: TestClient, edit pasts: Pasts) {
   fitness = check_named(user, "Fitness test")
   for entry in current_roster(user).entries {
     edit past = pasts.get_or_insert(entry.id, Past {})
+    past.names.push(entry.name)
     past.days += entry.passes.filter(it => it.check_id == fitness.id).map(it => "{it.passed_on}")
   }
 }
@@ -134,6 +138,8 @@ fn change_by_hand(user: TestClient, meanwhile: Meanwhile) {
     :strike_out(who) => strike_pass(user, id_of(user, who), "Fitness test", "2026-11-03")
     :correct => correct(user, "2026-11-03", "2027-02-10")
     :correct_back => correct(user, "2027-02-10", "2026-11-03")
+    :rename(who) => rename(user, id_of(user, who), "{who.name_on_record} II")
+    :give_name(who, other) => rename(user, id_of(user, who), other.name_on_record)
     :set_phone(who) => {
       id = id_of(user, who)
       saved = user.send(Server.candidates.profile(id)).details else never

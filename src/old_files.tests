@@ -3,13 +3,13 @@ import test_tabs
 import server/scenarios { TestClient, kill, start }
 import ./academy { set_start }
 import ./appointments { give_seat }
-import ./candidates { add_candidate, Details, record_withdrawal }
+import ./candidates { add_candidate, record_withdrawal, rename }
 import ./checks { set_up_academy }
 import ./classes { enrolling }
 import ./corrections { correct }
 import ./import_preview { preview_for }
 import ./import_screen { counts, previewing, rows_of }
-import ./imports { entry_named, import_lines, set_details, verdicts }
+import ./imports { entry_named, import_lines, verdicts }
 import ./main { play }
 import ./passes { record_pass, strike_pass }
 import ./people { recruiter }
@@ -71,8 +71,6 @@ test "a day can be corrected back, and then it's the other date that a file can'
       == ["2|Ben Cole|Fitness test|Nov 2, 2026"]
   })
 }
-
-fn rename(user: TestClient, id: Str, name: Str) { set_details(user, id, Details { name }) }
 
 fn now_called(name: Str) -> Text {
   "This used to be the name of {name}. Put their current name in the file or, if this is someone else, add them by hand first."
