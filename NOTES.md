@@ -59,6 +59,7 @@ Someone who isn't signed in sees nothing and changes nothing. Candidates don't s
 - An import saves exactly what its preview showed, or nothing, and importing the same file again changes nothing. If what the file would save has changed since the preview, nothing is saved, and a fresh preview says so. No other change stops it.
 - An import only adds. It never removes a pass, or changes a saved name, status, phone number or email address.
 - An import never brings back a pass that was taken off that person's record, by a strike or a correction, going by its check and date. The preview lists those apart, and they aren't problems.
+- An import never adds a candidate under a record's former name. A row is a problem if its name is nobody's now, but a record used to have it, whatever that record's status. The problem gives the current name of each such record. A name that somebody has now means that person.
 - A preview saves nothing, and nothing is imported while the file has a problem.
 - A row for someone who has withdrawn or been enrolled is skipped whole, whatever else it holds.
 - Nothing from an ignored column is saved.

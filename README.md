@@ -21,12 +21,14 @@ Open http://127.0.0.1:8080 and sign in as that chief. Plan the academy, add the 
 Choose **Import** on Readiness, which also has a blank sheet to download. Save the file in Excel as "CSV UTF-8", with up to 2,000 people and 2 MB.
 
 - The first row has the headings, in any order: Name, and if you like Phone, Email and any of the checks. Other columns are ignored.
-- Each row is one person. A name that's on record is that person, and any other is a new candidate.
+- Each row is one person. A name that's on record is that person. One that a record used to have is a problem, so put the current name in the file or, if it's someone else, add them by hand first. Any other is a new candidate.
 - A check's cell is blank, or the day of a pass: `2027-02-10`, `2/10/2027` or `2/10/27`. The month comes first, and a two-digit year is 20-something.
 
 Choosing the file shows its problems and all that it would add. Nothing is saved until you confirm that.
 
 A pass that was struck out or corrected on that person's record is left out, and listed apart. If it was right after all, record it by hand.
+
+An import doesn't know of strikes, corrections and renamings from before the release that added "Passes left out". Correct those in the spreadsheet too, or it would add the wrong pass or the old name again.
 
 ## Correcting a test day
 

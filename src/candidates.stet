@@ -65,6 +65,7 @@ export mutation update(
     ", and changed their name from {saved.name}"
   }
 
+  if edited.name != saved.name { candidate.former_names.push(saved.name) }
   candidate.name = edited.name
   save_candidate(edit db, edit tx, id, candidate, "Edited their details{renaming}")
   save_contact(edit db, id, Contact { phone: edited.phone, email: edited.email })

@@ -95,6 +95,10 @@ fn compare(db: State, user: User, today: Date, rows: [Row]) -> Findings {
       problems.push(Problem(row, :name, "More than one record has this name. Rename one of them."))
     }
 
+    if row.name != "" and records.is_empty() and renaming(db, user, row.name) is some(reason) {
+      problems.push(Problem(row, :name, reason))
+    }
+
     person = read_person(row, today, edit problems)
     if records is [(id, saved)] {
       contact = access.contact(db, user, id) else panic("every candidate has a contact")
@@ -122,6 +126,14 @@ fn compare(db: State, user: User, today: Date, rows: [Row]) -> Findings {
 }
 
 const tell_apart = "If this is someone else, add a middle name or an initial."
+
+// Says who used to have this name, if anyone did.
+fn renaming(db: State, user: User, name: Str) -> Text? {
+  renamed = access.candidates_once_named(db, user, name)
+  if renamed.is_empty() { return none }
+  names = renamed.map(it => it.name).join(" and of ")
+  "This used to be the name of {names}. Put their current name in the file or, if this is someone else, add them by hand first."
+}
 
 fn is_other_email(saved: Str, given: Str) -> Bool {
   given != "" and not saved.is_blank() and not unicode.equals_no_case(unicode.trim(saved), given)

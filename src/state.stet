@@ -19,15 +19,20 @@ pub data Candidate {
   passes: List<Pass> = [],
   revision: Text = "",
 
-  // An old spreadsheet may still have these. One that's recorded again is in `passes` too.
+  // An old spreadsheet may still have these. They stay here even if they're given back by hand.
   removed_passes: List<Pass> = [],
+  former_names: List<Name> = [],
 }
 
 pub fn Candidate.entry(self, id: Str) -> Entry {
   Entry { id, revision: @revision, name: @name, status: @status, passes: @passes }
 }
 
-pub data CandidateIndexes { name: store.Index<Text>, status: store.Index<Int> }
+pub data CandidateIndexes {
+  name: store.Index<Text>,
+  former_name: store.Index<Text>,
+  status: store.Index<Int>,
+}
 
 pub CandidateIndexes is store.Indexes<Text, Candidate> {
   fn add_keys(edit self, _id: Text, candidate: Candidate) {
@@ -38,6 +43,7 @@ pub CandidateIndexes is store.Indexes<Text, Candidate> {
 
     // A rule keeps names apart. A unique key would stop the server if two saved ones were alike.
     @name.add(name_key(candidate.name))
+    for name in candidate.former_names { @former_name.add(name_key(name)) }
     @status.add(Int(candidate.status))
   }
 }
