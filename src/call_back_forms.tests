@@ -1,0 +1,105 @@
+// A form on Call-backs stays open while other people change the list behind it.
+import test_tabs { BrowserTab, css }
+import server/scenarios { TestClient, wait }
+import ../share/period { date }
+import ./call_backs { call_about }
+import ./checks { set_up_academy }
+import ./corrections { days_passed }
+import ./imports { entry_named, import_lines }
+import ./main { play }
+import ./passes { record_pass }
+import ./people { recruiter }
+
+with scenarios, test_tabs
+
+fn person(number: Int) -> Text { "Person {number.zero_pad(2)}" }
+
+fn import_retakes(user: TestClient, names: [Text]) {
+  rows = names.map(name => "\n{name},6/15/26,11/3/26,10/1/26").join("")
+  import_lines(user, "Name,Written exam,Fitness test,Interview{rows}")
+}
+
+// Returns Rita and Sam. The first 25 retakes are on page 1.
+fn thirty_retakes() -> (TestClient, TestClient) {
+  import_retakes(set_up_academy(), List.filled_by(30, i => person(i + 1)))
+  (recruiter("Rita"), recruiter("Sam"))
+}
+
+type Form = call | pass
+
+fn filling_in(user: TestClient, form: Form, number: Int) -> BrowserTab {
+  tab = user.open_tab("/call-backs")
+  if number > 25 { tab.click("Next page") }
+  match form {
+    :call => {
+      tab.click("Log call to {person(number)} about Fitness test")
+      tab.type("How it went", "Booked a retake")
+      tab.type("Booked for", "2027-03-10")
+    }
+    :pass => {
+      tab.click("Record pass of Fitness test for {person(number)}")
+      tab.type("Passed on", "2027-02-20")
+    }
+  }
+
+  tab
+}
+
+fn is_filled_in(tab: BrowserTab, form: Form) -> Bool {
+  tab.count(css("dialog[open]")) == 1 and match form {
+    :call => tab.value("How it went") == "booked" and tab.value("Booked for") == "2027-03-10"
+    :pass => tab.value("Passed on") == "2027-02-20"
+  }
+}
+
+fn bookings(user: TestClient) -> List<Text> {
+  user.send(Server.call_backs.list()).filter_map(it => {
+    it.last_call?.booking.map(booking => "{it.entry.id} {booking.day}")
+  })
+}
+
+fn expect_it_saves(user: TestClient, tab: BrowserTab, form: Form, id: Str) {
+  tab.click(if form is :call { "Log the call" } else { "Record" })
+  expect tab.count(css("dialog[open]")) == 0
+  expect bookings(user) == if form is :call { ["{id} 2027-03-10"] } else { [] }
+  expect days_passed(user, id).has("2027-02-20") == (form is :pass)
+}
+
+test "a form stays open when its row moves up to the page before" {
+  play(() => {
+    ((rita, sam), form) = (thirty_retakes(), each(Form.call, :pass))
+    tab = filling_in(rita, form, 26)
+    record_pass(sam, entry_named(sam, "Person 01").id, "Fitness test", "2027-03-01")
+    wait(15s)
+    expect tab.texts(css("tbody .name"))[0] == "Person 27" and is_filled_in(tab, form)
+    expect_it_saves(rita, tab, form, entry_named(rita, "Person 26").id)
+  })
+}
+
+test "a form stays open when an import moves its row down to the next page" {
+  play(() => {
+    ((rita, sam), form) = (thirty_retakes(), each(Form.call, :pass))
+    tab = filling_in(rita, form, 25)
+    import_retakes(sam, ["Abe Lee"])
+    wait(15s)
+    expect tab.texts(css("tbody .name")).last() == "Person 24" and is_filled_in(tab, form)
+    expect_it_saves(rita, tab, form, entry_named(rita, "Person 25").id)
+  })
+}
+
+test "a call that someone else has just logged stops the first press, even if the row shows it" {
+  play(() => {
+    (rita, sam) = thirty_retakes()
+    (id, tab, is_open_first) =
+      (entry_named(sam, "Person 02").id, rita.open_tab("/call-backs"), each(true, false))
+    if is_open_first { tab.click("Log call to Person 02 about Fitness test") }
+    call_about(sam, id, :booked(date("2027-03-20")))
+    wait(15s)
+    if not is_open_first { tab.click("Log call to Person 02 about Fitness test") }
+    tab.type("How it went", "Booked a retake")
+    tab.type("Booked for", "2027-03-10")
+    tab.click("Log the call")
+    expect bookings(rita) == ["{id} 2027-03-20"] and is_filled_in(tab, :call)
+    expect_it_saves(rita, tab, :call, id)
+  })
+}
