@@ -2,13 +2,15 @@
 import test_tabs { BrowserTab, css }
 import server/scenarios { TestClient, wait }
 import ../share/period { date }
+import ./academy { set_start }
 import ./call_backs { call_about }
+import ./candidates { record_withdrawal, rename }
 import ./checks { set_up_academy }
 import ./corrections { days_passed }
 import ./imports { entry_named, import_lines }
 import ./main { play }
 import ./passes { record_pass }
-import ./people { recruiter }
+import ./people { recruiter, the_chief }
 
 with scenarios, test_tabs
 
@@ -84,6 +86,60 @@ test "a form stays open when an import moves its row down to the next page" {
     wait(15s)
     expect tab.texts(css("tbody .name")).last() == "Person 24" and is_filled_in(tab, form)
     expect_it_saves(rita, tab, form, entry_named(rita, "Person 25").id)
+  })
+}
+
+// These are the rows at each end of both pages.
+table Spot     | number: Int {
+  first        | 1
+  last_of_page | 25
+  top_of_page  | 26
+  last         | 30
+}
+
+type Meanwhile =
+  | pass(Spot)
+  | withdraw(Spot)
+  | rename_to_first(Spot)
+  | rename_to_last(Spot)
+  | import_above
+  | start_early  // Then nobody needs a retake.
+  | start_as_planned
+
+type Changes = List<Meanwhile> where it.size <= 4
+
+fn make_change(user: TestClient, ids: [Text], change: Meanwhile, step: Int) {
+  match change {
+    :pass(spot) => record_pass(user, ids[Int(spot)], "Fitness test", "2027-03-01")
+    :withdraw(spot) => record_withdrawal(user, ids[Int(spot)])
+    :rename_to_first(spot) => rename(user, ids[Int(spot)], "Al {step}")
+    :rename_to_last(spot) => rename(user, ids[Int(spot)], "Zoe {step}")
+    :import_above => import_retakes(user, ["Abe {step}"])
+    :start_early => set_start(user, "2027-05-01")
+    :start_as_planned => set_start(user, "2027-05-03")
+  }
+}
+
+test "nothing that others do to the list loses what's in a form, or changes whom it's for" (
+  form: Form,
+  spot: Spot,
+  changes: Changes,
+) {
+  set_time_limit(5m)
+  play(() => {
+    (rita, chief) = (thirty_retakes().0, the_chief())
+    ids = Spot.all.map(it => entry_named(rita, person(it.number)).id)
+    tab = filling_in(rita, form, spot.number)
+    for step, change in changes {
+      _ = make_change(chief, ids, change, step) catch e { expect e.message.ends_with("withdrawn.") }
+      wait(15s)
+      expect is_filled_in(tab, form)
+    }
+
+    id = ids[Int(spot)]
+    if rita.send(Server.call_backs.list()).any(it => it.entry.id == id) {
+      expect_it_saves(rita, tab, form, id)
+    }
   })
 }
 
