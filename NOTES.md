@@ -102,6 +102,7 @@ Someone who isn't signed in sees nothing and changes nothing. Candidates don't s
 - A correction is refused if its two dates are the same, if "Record passes" would refuse the right date, or if nobody on the list has the pass. Its form gives the reason as soon as it's filled in.
 - That form says who would become ready for the start date, and who would stop being ready, and lists them first. A change to that alone, or to someone's name, doesn't stop the correction.
 - A pass that was taken off a record can be recorded again by hand, or by correcting a day back to it. While it's on record, a preview doesn't list it as left out.
+- A form on Call-backs stays open, with all that was entered, wherever its row goes. If that retake is no longer due, "Record pass" can still be saved. "Log call" can't, and says whose retake it was.
 - A form for a pass suggests the day on which it was opened.
 - The history shows each line under its author's current name, and says when someone has changed their own. A line about an account keeps the name that the account had then.
 - Inviting someone again replaces their link, so it adds a line. If it changes their name or their role, each of those adds one too.

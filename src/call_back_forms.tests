@@ -9,7 +9,7 @@ import ./checks { set_up_academy }
 import ./corrections { days_passed }
 import ./imports { entry_named, import_lines }
 import ./main { play }
-import ./passes { record_pass }
+import ./passes { record_pass, strike_pass }
 import ./people { recruiter, the_chief }
 
 with scenarios, test_tabs
@@ -89,6 +89,33 @@ test "a form stays open when an import moves its row down to the next page" {
   })
 }
 
+test "a call's form says whose retake is no longer due, and works again if it comes to be" {
+  play(() => {
+    (rita, sam) = thirty_retakes()
+    (id, tab) = (entry_named(sam, "Person 26").id, filling_in(rita, :call, 26))
+    record_pass(sam, id, "Fitness test", "2027-03-01")
+    wait(15s)
+    expect tab.is_visible(
+      "Person 26 is no longer due to retake Fitness test, so this call can't be logged."
+    )
+    expect is_filled_in(tab, :call) and tab.is_disabled("Log the call")
+
+    strike_pass(sam, id, "Fitness test", "2027-03-01")
+    wait(15s)
+    expect_it_saves(rita, tab, :call, id)
+  })
+}
+
+test "a form for a pass can still be saved once the retake is no longer due" {
+  play(() => {
+    (rita, sam) = thirty_retakes()
+    (id, tab) = (entry_named(sam, "Person 26").id, filling_in(rita, :pass, 26))
+    record_pass(sam, id, "Fitness test", "2027-03-01")
+    wait(15s)
+    expect_it_saves(rita, tab, :pass, id)
+  })
+}
+
 // These are the rows at each end of both pages.
 table Spot     | number: Int {
   first        | 1
@@ -154,6 +181,11 @@ test "a call that someone else has just logged stops the first press, even if th
     if not is_open_first { tab.click("Log call to Person 02 about Fitness test") }
     tab.type("How it went", "Booked a retake")
     tab.type("Booked for", "2027-03-10")
+    if each(true, false) {
+      rename(sam, id, "Zoe Young")  // This moves the row to page 2.
+      wait(15s)
+    }
+
     tab.click("Log the call")
     expect bookings(rita) == ["{id} 2027-03-20"] and is_filled_in(tab, :call)
     expect_it_saves(rita, tab, :call, id)

@@ -1,14 +1,12 @@
 // The cells of one retake's row.
-import calls
+import calls { Seen }
 import locale
 import time { Date }
 import ../../share/readiness { Check }
 import ../../share/retakes { booking_problem }
 import ../../share/roster { Roster }
-import ../../src/call_backs { CallBack, Outcome }
-import ./call_form { CallForm }
+import ../../src/call_backs { CallBack, LastCall, Outcome }
 import ./marks { ContactLinks, SeatBadge, StandingMark }
-import ./pass_forms { PassForm }
 import ./wording
 
 pub view Who(call_back: CallBack) {
@@ -81,41 +79,26 @@ view Caller(who: Str, at: Moment, today: Date) {
   <small class="muted">"{who}, {wording.short_date(@called_on, today)}"</small>
 }
 
-pub view Actions(roster: Roster, call_back: CallBack) {
+// The screen draws the forms, since a row can leave the page while one is open.
+pub view Actions(call_back: CallBack, on.log_call: Seen<LastCall?>, on.record_pass) {
   live entry = call_back.entry
   live check = call_back.check
   live decision = calls.deciding_on(call_back.last_call)
-  var is_logging = false
-  var is_recording = false
 
   <span class="badges">
     <button
       class="small"
       aria-label="Log call to {@entry.name} about {@check.name}"
-      on.click={@is_logging = true}
+      on.click={on.log_call(@decision.seen)}
     >
       "Log call"
     </button>
     <button
       class="small"
       aria-label="Record pass of {@check.name} for {@entry.name}"
-      on.click={@is_recording = true}
+      on.click={on.record_pass()}
     >
       "Record pass"
     </button>
   </span>
-  if @is_logging {
-    <CallForm
-      roster={roster}
-      call_back={call_back}
-      on.log={
-        await Server.call_backs.log_call(@entry.id, @check.id, @decision.seen, value)
-        @is_logging = false
-      }
-      on.close={@is_logging = false}
-    />
-  }
-  if @is_recording {
-    <PassForm entry={@entry} check={@check} today={roster.today} on.close={@is_recording = false}/>
-  }
 }
