@@ -1,0 +1,49 @@
+// Whichever way a plain slip comes in, it's refused.
+import test_tabs
+import server/scenarios
+import ./academy { current_roster }
+import ./candidates { add_candidate, rename }
+import ./checks { set_up_academy }
+import ./import_preview { preview_for }
+import ./imports { history_lines, import_lines }
+import ./main { play }
+
+with scenarios, test_tabs
+
+const name_advice = "A name needs at least one letter, and can't have an @."
+
+test "an email address or a phone number is refused as a name, in either form and in a file" {
+  play(() => {
+    (chief, slip) = (set_up_academy(), each("al@example.com", "555-010-0100"))
+    id = add_candidate(chief, "Al Ng")
+    before = (current_roster(chief), history_lines(chief))
+
+    tab = chief.open_tab("/")
+    tab.click("Add a candidate")
+    tab.type("Name", slip)
+    tab.click("Add")
+    expect tab.is_visible(name_advice)
+    tab.click("Cancel")
+
+    tab.visit("/candidates/{id}")
+    tab.click("Edit")
+    tab.type("Name", slip)
+    tab.click("Save")
+    expect tab.is_visible(name_advice)
+
+    file = "Name\nHal Reyes\n{slip}"
+    expect preview_for(chief, file).findings.problems.map(it => (it.row, it.column, it.reason))
+      == [(3, "Name", name_advice)]
+    expect import_lines(chief, file) fails e and e.code == "has_problems"
+    expect (current_roster(chief), history_lines(chief)) == before
+  })
+}
+
+test "a name can be in any alphabet, and can have digits" {
+  play(() => {
+    (chief, name) = (set_up_academy(), each("李 明", "Person 01", "Ольга", "محمد"))
+    rename(chief, add_candidate(chief, name), "{name} 2")
+    import_lines(chief, "Name\n{name} 3")
+    expect current_roster(chief).entries.map(entry => entry.name) == ["{name} 2", "{name} 3"]
+  })
+}
