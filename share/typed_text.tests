@@ -37,3 +37,13 @@ test "in a name, all apostrophes are one character, and all hyphens and dashes a
     }
   }
 }
+
+test "a name has a letter of some alphabet, and no @" {
+  expect could_be_name(each("李 明", "Person 01", "x", "0 ñ", "Ольга", "ᏣᎳᎩ"))
+  expect not could_be_name(
+    each("al@example.com", "Al <al@b.org>", "@", "+1 (555) 010-0100", "５５５", "—", "ʼ", "😀")
+  )
+  for unseen in chars_with("Default_Ignorable_Code_Point") {
+    expect not could_be_name("555{unseen}0100")
+  }
+}

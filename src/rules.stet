@@ -1,7 +1,7 @@
 // The tests behind `State.rules`. Each compares the State before a change with the one after it.
 import time { Date }
 import ../share/readiness { is_ready }
-import ../share/typed_text { name_key }
+import ../share/typed_text { could_be_name, name_key }
 import ./state { State }
 
 pub fn new_names_are_unused(before: State, after: State) -> Bool {
@@ -10,6 +10,13 @@ pub fn new_names_are_unused(before: State, after: State) -> Bool {
     candidate => candidate.name,
     name => after.candidates.count_by(it => it.name, name_key(name)) == 1,
   )
+}
+
+pub fn new_names_could_be_names(before: State, after: State) -> Bool {
+  after.candidates.all_changes(before.candidates, (_, was, now) => {
+    candidate = now else return true
+    candidate.name == was?.name or could_be_name(candidate.name)
+  })
 }
 
 pub fn new_account_names_are_unused(before: State, after: State) -> Bool {

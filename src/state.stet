@@ -185,6 +185,12 @@ pub State is saved_state.Stored {
 
     tx.guard_rule("no candidate is given another's name", rules.new_names_are_unused(before, after))
 
+    kept_real_names = tx.keeps_rule(
+      "no candidate is given a name that has an @, or no letter",
+      rules.new_names_could_be_names(before, after),
+    )
+    proved require kept_real_names
+
     same_terms = academy == before.academy
       and checks == before.checks
       and past_classes.all_changes(before.past_classes, (_, _, _) => false)

@@ -99,6 +99,18 @@ test "no candidate is given another's name" {
   expect broken_from(twins, :chief, "2027-03-01", db => force(edit db, "BEN", :withdrawn)) is none
 }
 
+test "no candidate is given a name that has an @, or no letter" {
+  rule = "no candidate is given a name that has an @, or no letter"
+  slip: Name = each("al@example.com", "555-010-0100")
+  expect broken_by(:chief, db => force(edit db, slip, :waiting)) == rule
+  expect broken_by(:chief, db => force_name(edit db, "ana", slip)) == rule
+
+  // One that's already saved stops nothing.
+  var before = sample_state()
+  before.candidates.insert("al", Candidate { name: slip })
+  expect broken_from(before, :chief, "2027-03-01", db => force(edit db, "al", :withdrawn)) is none
+}
+
 test "an observer changes no candidate" {
   expect broken_by(:recruiter, db => force(edit db, "ana", :withdrawn)) is none
   expect broken_by(:observer, db => force(edit db, each("ana", "new"), :withdrawn))
