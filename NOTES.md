@@ -47,6 +47,7 @@ Someone who isn't signed in sees nothing and changes nothing. Candidates don't s
 ### Records
 
 - No pass is recorded for a day that hasn't come.
+- No candidate is given a name that has an @, or no letter of any alphabet. In a file, that's a problem of its row.
 - No pass or call is recorded for someone who has withdrawn.
 - Typing a waiting, appointed or withdrawn candidate's whole name never picks anybody else.
 - A check with passes on record is never removed.
@@ -91,6 +92,7 @@ Someone who isn't signed in sees nothing and changes nothing. Candidates don't s
 - No candidate is given another's name, even that of someone who has withdrawn or been enrolled. Capitals, invisible characters, and the kind and number of spaces between words make no difference. The marks ' ‘ ’ ʼ are one character, and hyphens, en dashes and em dashes another. Whether there's a space does count, so "De La Cruz" and "DeLaCruz" differ.
 - The names of checks and of accounts are compared in the same way, and a test day finds a name by any of those spellings. Names are shown as typed.
 - Two candidates or checks that were already saved alike keep working, and can be edited. Any change to the name itself has to be to a free one.
+- A candidate whose saved name has an @ or no letter keeps working, in a file too. When they're renamed, the history doesn't give that name.
 - Recruiters record both kinds of withdrawal: a candidate withdraws, and a pass is struck out.
 - A withdrawal frees a recruit's seat, even if a recruiter records it. Putting them back on the list restores their passes, but not the seat.
 - Someone who has never passed a check is "still testing", and isn't called back for it unless they have a seat.

@@ -3,7 +3,7 @@ import calls { Edit, Seen }
 import server/backend { Now, Tx, User }
 import server/private_rows { Private }
 import ../share/roster { Entry, Name, Reason, Roster }
-import ../share/typed_text { name_key }
+import ../share/typed_text { could_be_name, name_key }
 import ./access
 import ./history { save_candidate }
 import ./state { Candidate, Contact, State }
@@ -39,6 +39,7 @@ export mutation add(user: User, edit db: State, edit tx: Tx, details: Details) -
   _ = access.academy(db, user, :recruit)
   id = tx.new_id()
   if db.candidates.has(id) { panic("a new id is in use") }
+  refuse_non_name(details.name)
   refuse_taken_name(db, id, details.name)
   save_candidate(edit db, edit tx, id, Candidate { name: details.name }, "Added to the list")
   save_contact(edit db, id, Contact { phone: details.phone, email: details.email })
@@ -57,19 +58,28 @@ export mutation update(
   edited = change.over(saved)
   if edited == saved { return edited }
 
-  if edited.name != saved.name { access.permit_renaming(user, candidate) }
-  refuse_taken_name(db, id, edited.name)
-  renaming = if edited.name == saved.name {
-    ""
-  } else {
-    ", and changed their name from {saved.name}"
+  var news = "Edited their details"
+  if edited.name != saved.name {
+    access.permit_renaming(user, candidate)
+    refuse_non_name(edited.name)
+    news.add(renaming_from(saved.name))
+    candidate.former_names.push(saved.name)
+    candidate.name = edited.name
   }
 
-  if edited.name != saved.name { candidate.former_names.push(saved.name) }
-  candidate.name = edited.name
-  save_candidate(edit db, edit tx, id, candidate, "Edited their details{renaming}")
+  refuse_taken_name(db, id, edited.name)
+  save_candidate(edit db, edit tx, id, candidate, news)
   save_contact(edit db, id, Contact { phone: edited.phone, email: edited.email })
   edited
+}
+
+// An earlier release took an email address or a phone number for a name, and observers read this.
+fn renaming_from(name: Str) -> Text {
+  if could_be_name(name) {
+    ", and changed their name from {name}"
+  } else {
+    ", and changed their name"
+  }
 }
 
 pub fn save_contact(edit db: State, id: Str, contact: Contact) {
@@ -110,6 +120,12 @@ pub fn refuse_if_off_list(candidate: Candidate) {
   if candidate.status is :enrolled {
     fail calls.invalid("{candidate.name} has been enrolled, so that can't be changed.")
   }
+}
+
+pub const not_a_name = "A name needs at least one letter, and can't have an @."
+
+fn refuse_non_name(name: Str) {
+  if not could_be_name(name) { fail calls.invalid(not_a_name, field: "name") }
 }
 
 // People are picked by name on every screen, so two alike would soon get each other's passes.

@@ -178,3 +178,8 @@ test "one of two who were saved alike may keep their name, but not take the othe
   expect refuse_taken_name(db, "second", "Pat O'Brien") fails e and e.field == "name"
   expect refuse_taken_name(db, "new", "Pat O’Brien") fails e and e.field == "name"
 }
+
+test "a renaming's line gives the old name, unless that was an address or a number" {
+  expect renaming_from("Jon Reyes") == ", and changed their name from Jon Reyes"
+  expect renaming_from(each("al@example.com", "555-010-0100")) == ", and changed their name"
+}

@@ -4,9 +4,9 @@ import unicode
 import server/backend { User }
 import ../share/readiness { Check, Pass }
 import ../share/roster { Entry, Name, Roster, Status }
-import ../share/typed_text { name_key, tidy }
+import ../share/typed_text { could_be_name, name_key, tidy }
 import ./access
-import ./candidates { Email, Phone }
+import ./candidates { Email, not_a_name, Phone }
 import ./import_claims { is_new_to }
 import ./sheet { has_known_checks, read_sheet, Row }
 import ./sheet_cells { Person, Problem, quoted, read_person }
@@ -95,7 +95,7 @@ fn compare(db: State, user: User, today: Date, rows: [Row]) -> Findings {
       problems.push(Problem(row, :name, "More than one record has this name. Rename one of them."))
     }
 
-    if row.name != "" and records.is_empty() and renaming(db, user, row.name) is some(reason) {
+    if row.name != "" and records.is_empty() and why_not_new(db, user, row.name) is some(reason) {
       problems.push(Problem(row, :name, reason))
     }
 
@@ -127,10 +127,13 @@ fn compare(db: State, user: User, today: Date, rows: [Row]) -> Findings {
 
 const tell_apart = "If this is someone else, add a middle name or an initial."
 
-// Says who used to have this name, if anyone did.
-fn renaming(db: State, user: User, name: Str) -> Text? {
+// Says why a name that's nobody's now can't be a new candidate's.
+fn why_not_new(db: State, user: User, name: Str) -> Text? {
   renamed = access.candidates_once_named(db, user, name)
-  if renamed.is_empty() { return none }
+  if renamed.is_empty() {
+    return if could_be_name(name) { none } else { not_a_name }
+  }
+
   names = renamed.map(it => it.name).join(" and of ")
   "This used to be the name of {names}. Put their current name in the file or, if this is someone else, add them by hand first."
 }

@@ -157,6 +157,16 @@ test "a name that matches two saved records is a problem" {
   expect found == Findings { problems: [Problem { row: 2, column: "Name", reason }] }
 }
 
+test "a row with a slip that was saved as a name means that record, until it's put right" {
+  var db = State {}
+  db.candidates.insert("1", Candidate { name: "al@example.com", status: :withdrawn })
+  db.candidates.insert("2", Candidate { name: "Bo Ng", former_names: ["555-010-0100"] })
+  rows = [Row { number: 2, name: "al@example.com" }, Row { number: 3, name: "555-010-0100" }]
+  found = compare(db, backend.fake_user("rita"), date("2027-03-01"), rows)
+  expect found.skipped.map(it => it.row) == [2]
+  expect found.problems is [problem] and problem.reason.contains("the name of Bo Ng.")
+}
+
 test "a day has come when it has in the academy's time zone" {
   play(() => {
     chief = the_chief()
