@@ -33,12 +33,6 @@ pub fn candidates_named(db: State, user: User, name: Str) -> List<(Text, Candida
   db.candidates.all_with_key(it => it.name, name_key(name)).to_list()
 }
 
-// These may have any status.
-pub fn candidates_once_named(db: State, user: User, name: Str) -> List<Candidate> {
-  permit(user, :look)
-  db.candidates.all_with_key(it => it.former_name, name_key(name)).values()
-}
-
 // This includes those who have withdrawn or been enrolled.
 pub fn all_candidates(db: State, user: User) -> List<(Text, Candidate)> {
   permit(user, :look)

@@ -73,6 +73,7 @@ fn compare(db: State, user: User, today: Date, rows: [Row]) -> Findings {
     rows_by_name.get_or_insert(name_key(row.name), []).push(row.number)
   }
 
+  renamed = renamed_records(db, user)
   var found = Findings {}
   for row in rows {
     invariant if has_known_checks(rows, db.checks) {
@@ -95,7 +96,7 @@ fn compare(db: State, user: User, today: Date, rows: [Row]) -> Findings {
       problems.push(Problem(row, :name, "More than one record has this name. Rename one of them."))
     }
 
-    if row.name != "" and records.is_empty() and why_not_new(db, user, row.name) is some(reason) {
+    if row.name != "" and records.is_empty() and why_not_new(renamed, row.name) is some(reason) {
       problems.push(Problem(row, :name, reason))
     }
 
@@ -127,14 +128,25 @@ fn compare(db: State, user: User, today: Date, rows: [Row]) -> Findings {
 
 const tell_apart = "If this is someone else, add a middle name or an initial."
 
+// A record's current name, and the `name_key` of each that it used to have.
+data Renamed { name: Text, former_keys: List<Text> }
+
+fn renamed_records(db: State, user: User) -> List<Renamed> {
+  access.all_candidates(db, user).filter(it => not it.1.former_names.is_empty()).map(it => Renamed {
+    name: it.1.name,
+    former_keys: it.1.former_names.map(name => name_key(name)),
+  })
+}
+
 // Says why a name that's nobody's now can't be a new candidate's.
-fn why_not_new(db: State, user: User, name: Str) -> Text? {
-  renamed = access.candidates_once_named(db, user, name)
-  if renamed.is_empty() {
+fn why_not_new(renamed: [Renamed], name: Str) -> Text? {
+  key = name_key(name)
+  owners = renamed.filter(it => it.former_keys.has(key))
+  if owners.is_empty() {
     return if could_be_name(name) { none } else { not_a_name }
   }
 
-  names = renamed.map(it => it.name).join(" and of ")
+  names = owners.map(it => it.name).join(" and of ")
   "This used to be the name of {names}. Put their current name in the file or, if this is someone else, add them by hand first."
 }
 

@@ -28,11 +28,7 @@ pub fn Candidate.entry(self, id: Str) -> Entry {
   Entry { id, revision: @revision, name: @name, status: @status, passes: @passes }
 }
 
-pub data CandidateIndexes {
-  name: store.Index<Text>,
-  former_name: store.Index<Text>,
-  status: store.Index<Int>,
-}
+pub data CandidateIndexes { name: store.Index<Text>, status: store.Index<Int> }
 
 pub CandidateIndexes is store.Indexes<Text, Candidate> {
   fn add_keys(edit self, _id: Text, candidate: Candidate) {
@@ -43,7 +39,6 @@ pub CandidateIndexes is store.Indexes<Text, Candidate> {
 
     // A rule keeps names apart. A unique key would stop the server if two saved ones were alike.
     @name.add(name_key(candidate.name))
-    for name in candidate.former_names { @former_name.add(name_key(name)) }
     @status.add(Int(candidate.status))
   }
 }
