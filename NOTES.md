@@ -50,6 +50,7 @@ Someone who isn't signed in sees nothing and changes nothing. Candidates don't s
 - No candidate is given a name that has an @, or no letter of any alphabet. In a file, that's a problem of its row.
 - No pass or call is recorded for someone who has withdrawn.
 - Typing a waiting, appointed or withdrawn candidate's whole name never picks anybody else.
+- A record remembers every pass that's taken off it, and every name that it has had.
 - A check with passes on record is never removed.
 - The start date is never moved into the past, and no retake is booked for a day that has gone by.
 - A call that reaches nobody never ends a booking whose day hasn't gone by.

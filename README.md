@@ -55,6 +55,8 @@ Someone is "on the list" unless they've withdrawn or been enrolled. They're "wai
 - A pass is only recorded for a check that exists, and a check that has passes is never removed.
 - No check comes to be listed twice, going by its id. That a new id is unused is checked on every call, and that two checks can't share a name is only tested.
 - No account is given a name that another has. Which spellings count as one name is only tested, and accounts that already shared a name still do.
+- No candidate is given a name that fails `could_be_name`. That this refuses just those with an @ or no letter is only tested.
+- A record remembers every pass that's taken off it, and every name that it has had.
 - Each change to the academy, to its checks, or to a candidate's name, passes or status adds a line to the history. So does inviting someone new, withdrawing that, or renaming an account. That a second invitation, a change of role, and disabling or enabling an account each add one is only tested.
 - A line is saved under the account that made the change. No line and no candidate is ever removed. What a line says is only tested.
 
@@ -72,10 +74,11 @@ A screen is up to date for an appointment if it has the saved start date and tha
 - An import is only saved if a preview that's made at that moment has no problem, and lists the same changes as the one that was confirmed.
 - It only adds. Every record keeps its name, its status and its passes, and any phone number or email address that wasn't blank.
 - It saves the listed changes and no others. Each new candidate gets one waiting record, with the listed name, passes and details. A saved record gains just the passes that are listed for it, and a listed phone or email if there is one.
+- Nobody gets back a pass that their record remembers losing, and nobody is added under a name that a record remembers having. Which spellings count as one name is only tested.
 - If no change is listed, nothing is saved, not even a line in the history.
-- A preview lists no pass that's on record, no detail that's already filled in, and no change to someone who has withdrawn or been enrolled.
+- A preview lists as new no pass that's on record or was taken off it, no detail that's already filled in, and no change to someone who has withdrawn or been enrolled.
 
-These would hold even if the file were misread, or every import refused. So reading the file, matching its names, finding its problems, the preview's counts and accepting a good file are only tested. So is that no two changes are for one person, and that the same file then has nothing new.
+These would hold even if the file were misread, or every import refused. So reading the file, matching its names, finding its problems, the preview's counts, its list of the passes that are left out, and accepting a good file are only tested. So is that no two changes are for one person, and that the same file then has nothing new.
 
 **Proved of correcting a test day** (src/corrections.stet):
 

@@ -108,6 +108,9 @@ fn enroll_recruits(user: User, edit db: State, edit tx: Tx, academy: Academy) {
           and db.candidates.row(other) is some(now)
           and now.status is :enrolled
           and now.passes == was.passes
+          and now.name == was.name
+          and now.removed_passes == was.removed_passes
+          and now.former_names == was.former_names
       } else {
         db.candidates.row(other) == (old db).candidates.row(other)
       }

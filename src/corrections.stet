@@ -12,6 +12,7 @@ import ./history { date_text, save_candidate }
 import ./import_claims { edits_are_allowed, history_is_added_to, recruit_count }
 import ./passes { refuse_impossible_day }
 import ./roles { Role }
+import ./rules { remembers }
 import ./state { Candidate, State }
 
 // A check's passes that are on record for `recorded_on` were really on `passed_on`.
@@ -209,6 +210,7 @@ fn correct_one(
     and now.name == was.name
     and now.status == was.status
     and is_corrected(correction, was.passes, now.passes)
+    and remembers(now, was)
     and (every pass in now.passes { was.passes.has(pass) or pass == correction.right_pass() })
     and db.history.row((id, now.revision)) is not none
     and (old db).history.row((id, now.revision)) is none

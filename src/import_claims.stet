@@ -3,7 +3,9 @@ import time { Date }
 import server/private_rows
 import ../share/readiness { Pass }
 import ../share/roster { Status }
+import ../share/typed_text { could_be_name, name_key }
 import ./import_preview { Change }
+import ./rules { remembers }
 import ./state { Candidate, Contact, State }
 
 pub spec fn contact_of(db: State, id: Str) -> Contact? {
@@ -15,13 +17,24 @@ spec fn is_possible(db: State, today: Date, pass: Pass) -> Bool {
   pass.passed_on <= today and any check in db.checks { check.id == pass.check_id }
 }
 
-// If it's for a record, that person is on the list, and lacks all that it gives them.
+pub spec fn is_former_name(db: State, name: Str) -> Bool {
+  any id: Text {
+    db.candidates.row(id) is some(saved)
+      and any former in saved.former_names { name_key(former) == name_key(name) }
+  }
+}
+
+// If it's for a record, that person is on the list, lacks all that it gives them, and has had none
+// of those passes taken off.
 pub spec fn is_new_to(db: State, today: Date, change: Change) -> Bool {
   (every pass in change.passes { is_possible(db, today, pass) })
+    and (if change.who is :new(name) { could_be_name(name) and not is_former_name(db, name) })
     and if change.who is :saved(id) {
       db.candidates.row(id) is some(saved)
         and saved.status is :waiting | :appointed
-        and (every pass in change.passes { not saved.passes.has(pass) })
+        and (every pass in change.passes {
+          not saved.passes.has(pass) and not saved.removed_passes.has(pass)
+        })
         and contact_of(db, id) is some(contact)
         and (change.phone == "" or contact.phone.is_blank())
         and (change.email == "" or contact.email.is_blank())
@@ -39,6 +52,8 @@ pub spec fn is_applied(before: State, after: State, id: Str, change: Change) -> 
     and after.candidates.row(id) is some(now)
     and now.name == was.name
     and now.status == was.status
+    and identical(now.removed_passes, was.removed_passes)
+    and identical(now.former_names, was.former_names)
     and (every pass: Pass {
       now.passes.has(pass) == (was.passes.has(pass) or change.passes.has(pass))
     })
@@ -61,6 +76,19 @@ pub spec fn only_adds(before: State, after: State) -> Bool {
             and (had.phone.is_blank() or has.phone == had.phone)
             and (had.email.is_blank() or has.email == had.email)
         }
+    }
+  }
+}
+
+// Nobody has a pass back that was taken off their record, and nobody is new under a former name.
+pub spec fn undoes_no_correction(before: State, after: State) -> Bool {
+  every id: Text {
+    if after.candidates.row(id) is some(now) {
+      if before.candidates.row(id) is some(was) {
+        every pass in was.removed_passes { now.passes.has(pass) == was.passes.has(pass) }
+      } else {
+        not is_former_name(before, now.name)
+      }
     }
   }
 }
@@ -133,6 +161,8 @@ pub spec fn edits_are_allowed(before: State, after: State, today: Date) -> Bool 
       or (after.candidates.row(id) is some(now)
         and now.status is :waiting | :appointed
         and now.status == (was?.status else :waiting)
+        and (now.name == was?.name or could_be_name(now.name))
+        and (if was is some(prior) { remembers(now, prior) })
         and after.history.row((id, now.revision)) is not none
         and before.history.row((id, now.revision)) is none
         and every pass in now.passes {

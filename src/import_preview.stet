@@ -132,6 +132,16 @@ const tell_apart = "If this is someone else, add a middle name or an initial."
 data Renamed { name: Text, former_keys: List<Text> }
 
 fn renamed_records(db: State, user: User) -> List<Renamed> {
+  claim if succeeds {
+    every id: Text {
+      if db.candidates.row(id) is some(saved) {
+        every former in saved.former_names {
+          any it in result { it.former_keys.has(name_key(former)) }
+        }
+      }
+    }
+  }
+
   access.all_candidates(db, user).filter(it => not it.1.former_names.is_empty()).map(it => Renamed {
     name: it.1.name,
     former_keys: it.1.former_names.map(name => name_key(name)),
@@ -140,6 +150,9 @@ fn renamed_records(db: State, user: User) -> List<Renamed> {
 
 // Says why a name that's nobody's now can't be a new candidate's.
 fn why_not_new(renamed: [Renamed], name: Str) -> Text? {
+  claim (result is none)
+    == (could_be_name(name) and every it in renamed { not it.former_keys.has(name_key(name)) })
+
   key = name_key(name)
   owners = renamed.filter(it => it.former_keys.has(key))
   if owners.is_empty() {
@@ -162,6 +175,19 @@ fn Findings.add_to_record(
   contact: Contact,
   person: Person,
 ) {
+  claim every addition in @additions {
+    Change { who, passes, phone, email } = addition.change
+    (old @additions).has(addition)
+      or (who == :saved(id)
+        and (phone == "" or contact.phone.is_blank())
+        and (email == "" or contact.email.is_blank())
+        and every pass in passes {
+          person.passes.has(pass)
+            and not saved.passes.has(pass)
+            and not saved.removed_passes.has(pass)
+        })
+  }
+
   if person.phone != ""
       and not contact.phone.is_blank()
       and tidy(contact.phone).replace(" ", "") != tidy(person.phone).replace(" ", "") {

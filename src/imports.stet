@@ -6,7 +6,7 @@ import ./candidates { save_contact }
 import ./history { save_candidate }
 import ./import_claims {
   edits_are_allowed, history_is_added_to, is_applied, has_listed_details, has_listed_passes,
-  has_listed_people, is_new_to, only_adds, recruit_count,
+  has_listed_people, is_new_to, only_adds, recruit_count, undoes_no_correction,
 }
 import ./import_preview { Change, Preview, preview_of }
 import ./passes
@@ -32,6 +32,7 @@ export mutation confirm(
   }
 
   claim if succeeds { only_adds(old db, db) }
+  claim if succeeds { undoes_no_correction(old db, db) }
   claim if succeeds {
     has_listed_people(old db, db, seen.value)
       and has_listed_passes(old db, db, seen.value)
@@ -89,9 +90,9 @@ fn save_changes(edit db: State, edit tx: Tx, user: User, changes: [Change]) {
 // Returns the candidate's id.
 fn save_change(edit db: State, edit tx: Tx, user: User, change: Change) -> Text {
   claim tx.user_id == old tx.user_id and tx.now == old tx.now
+  claim if succeeds { is_applied(old db, db, result, change) }
   claim if succeeds {
-    is_applied(old db, db, result, change)
-      and db.candidates.differs_only_at((old db).candidates, result)
+    db.candidates.differs_only_at((old db).candidates, result)
       and db.contacts.differs_only_at((old db).contacts, result)
       and db.candidates.size()
         == (old db).candidates.size() + if change.who is :new(_) { 1 } else { 0 }
@@ -121,7 +122,9 @@ fn save_change(edit db: State, edit tx: Tx, user: User, change: Change) -> Text 
   }
 
   with_passes = Candidate { ..candidate, passes: candidate.passes + change.passes }
+  prove (with_passes.status is :appointed) == (db.candidates.row(id)?.status == :appointed)
   save_candidate(edit db, edit tx, id, with_passes, lines[0])
+  prove recruit_count(db) == recruit_count(old db)
   record_lines(edit db, edit tx, id, lines[1..])
   save_contact(edit db, id, Contact {
     phone: if change.phone == "" { contact.phone } else { change.phone },

@@ -2,7 +2,7 @@
 import time { Date }
 import ../share/readiness { is_ready }
 import ../share/typed_text { could_be_name, name_key }
-import ./state { State }
+import ./state { Candidate, State }
 
 pub fn new_names_are_unused(before: State, after: State) -> Bool {
   after.candidates.all_new_values(
@@ -176,6 +176,21 @@ pub fn changes_are_recorded(before: State, after: State) -> Bool {
     candidate = now else return false
     after.history.has((id, candidate.revision)) and not before.history.has((id, candidate.revision))
   })
+}
+
+// An import goes by these, so that an old file can't undo a correction.
+pub fn losses_are_remembered(before: State, after: State) -> Bool {
+  after.candidates.all_changes(before.candidates, (_, was, now) => {
+    earlier = was else return true
+    now is some(candidate) and remembers(candidate, earlier)
+  })
+}
+
+pub fn remembers(now: Candidate, was: Candidate) -> Bool {
+  was.passes.all(pass => now.passes.has(pass) or now.removed_passes.has(pass))
+    and was.removed_passes.all(pass => now.removed_passes.has(pass))
+    and (now.name == was.name or now.former_names.has(was.name))
+    and was.former_names.all(name => now.former_names.has(name))
 }
 
 // A chief whom the server's settings add names themselves, and that needs no line.

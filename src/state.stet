@@ -287,6 +287,12 @@ pub State is saved_state.Stored {
     )
     proved require kept_record
 
+    kept_losses = tx.keeps_rule(
+      "a record remembers every pass and name that it has lost",
+      rules.losses_are_remembered(before, after),
+    )
+    proved require kept_losses
+
     kept_terms_record = tx.keeps_rule(
       "every change to the terms is in the history",
       same_terms or rules.adds_a_line_about(before, after, ""),

@@ -193,7 +193,8 @@ test "only the chief appoints someone, or takes that back" {
 
 fn force_name(edit db: State, id: Str, name: Name) {
   saved = db.candidates.get(id) else panic("no such candidate")
-  db.candidates.put(id, Candidate { ..saved, name, revision: "2" })
+  former_names = saved.former_names + [saved.name]
+  db.candidates.put(id, Candidate { ..saved, name, former_names, revision: "2" })
   db.history.put((id, "2"), event_by("me"))
 }
 
@@ -318,6 +319,43 @@ test "no pass is left without its check" {
     force(edit db, "hal", :waiting)
     set_checks(edit db, [])
   }) == rule
+}
+
+test "a record remembers every pass and name that it has lost" {
+  (struck, held) = (pass("fitness", "2027-01-05"), pass("fitness", "2027-02-03"))
+  var before = sample_state()
+  before.candidates.put("ana", Candidate {
+    name: "Ana",
+    passes: [held],
+    removed_passes: [struck],
+    former_names: ["Anna"],
+  })
+
+  fair = Candidate {
+    name: "Anne",
+    revision: "2",
+    removed_passes: [struck, held],
+    former_names: ["Anna", "Ana"],
+  }
+
+  saved = each(
+    copy fair,
+    Candidate { ..fair, removed_passes: [struck] },
+    Candidate { ..fair, removed_passes: [held] },
+    Candidate { ..fair, former_names: ["Anna"] },
+    Candidate { ..fair, former_names: ["Ana"] },
+  )
+  broken = broken_from(before, :chief, "2027-03-01", db => {
+    db.candidates.put("ana", saved)
+    db.history.put(("ana", "2"), event_by("me"))
+  })
+
+  expect broken
+    == if saved == fair {
+      none
+    } else {
+      some("a record remembers every pass and name that it has lost")
+    }
 }
 
 test "no check is listed twice" {
