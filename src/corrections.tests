@@ -81,6 +81,8 @@ pub const refusals: List<(Text, Text, Text)> = [
   ("2026-11-05", "2026-11-06", "There's no Fitness test pass of Nov 5, 2026 to correct."),
   ("2026-11-03", "2027-03-02", "That day hasn't come yet. Today is Mar 1, 2027."),
   ("2026-11-03", "0026-11-04", "Enter the year in four digits."),
+  ("2026-11-03", "1026-11-04", "A pass can't be from before 1900. Check the year."),
+  ("2026-11-03", "1899-12-31", "A pass can't be from before 1900. Check the year."),
 ]
 
 test "a preview is refused with the reason, and to an observer" {

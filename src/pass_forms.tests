@@ -295,3 +295,21 @@ test "every form for a pass saves the day that it opened on, however long it's o
     expect entry_of(chief, dee).passes.last()?.passed_on == date(day)
   })
 }
+
+test "every form for a pass refuses one from before 1900, and takes one from its first day" {
+  play(() => {
+    Sample { chief, dee, .. } = sample_list()
+    (before, tab) = (current_roster(chief), chief.open_tab("/"))
+    open_form(tab, PassEntry.all[each(0..3)], dee)
+    for day in ["1026-11-04", "1899-12-31"] {
+      tab.type("Passed on", day)
+      tab.press_in("Passed on", "enter")
+      expect current_roster(chief) == before
+      expect tab.is_visible("A pass can't be from before 1900. Check the year.")
+    }
+
+    tab.type("Passed on", "1900-01-01")
+    tab.press_in("Passed on", "enter")
+    expect entry_of(chief, dee).passes.last()?.passed_on == date("1900-01-01")
+  })
+}

@@ -4,8 +4,9 @@ import server/scenarios
 import ./academy { current_roster }
 import ./candidates { add_candidate, rename }
 import ./checks { set_up_academy }
+import ./corrections { correct, days_passed }
 import ./import_preview { preview_for }
-import ./imports { history_lines, import_lines }
+import ./imports { entry_named, history_lines, import_lines }
 import ./main { play }
 
 with scenarios, test_tabs
@@ -45,5 +46,21 @@ test "a name can be in any alphabet, and can have digits" {
     rename(chief, add_candidate(chief, name), "{name} 2")
     import_lines(chief, "Name\n{name} 3")
     expect current_roster(chief).entries.map(entry => entry.name) == ["{name} 2", "{name} 3"]
+  })
+}
+
+test "a pass from before 1900 is a problem of its row, and one from its first day is saved" {
+  play(() => {
+    chief = set_up_academy()
+    file = "Name,Fitness test\nAl,11/4/1026\nBo,1899-12-31\nCy,1/1/1900"
+    expect preview_for(chief, file).findings.problems.map(it => (it.row, it.column, it.reason)) == [
+      (2, "Fitness test", "Nov 4, 1026 is before 1900. Check the year."),
+      (3, "Fitness test", "Dec 31, 1899 is before 1900. Check the year."),
+    ]
+    expect import_lines(chief, file) fails e and e.code == "has_problems"
+
+    import_lines(chief, "Name,Fitness test\nCy,1/1/1900\nDi,1/2/1900")
+    correct(chief, "1900-01-02", "1900-01-01")
+    expect days_passed(chief, entry_named(chief, each("Cy", "Di")).id) == ["1900-01-01"]
   })
 }
