@@ -111,6 +111,15 @@ pub fn no_pass_is_postdated(before: State, after: State, today: Date) -> Bool {
   })
 }
 
+pub fn no_pass_is_ancient(before: State, after: State) -> Bool {
+  after.candidates.all_changes(before.candidates, (_, was, now) => {
+    candidate = now else return true
+    candidate.passes.all(pass => {
+      pass.passed_on.year >= 1900 or (was is some(earlier) and earlier.passes.has(pass))
+    })
+  })
+}
+
 // This reads the candidates only when a check has been removed.
 pub fn passed_checks_are_kept(before: State, after: State) -> Bool {
   before.checks.all(check => has_check(after, check.id) or not is_passed(before, check.id))

@@ -253,6 +253,12 @@ pub State is saved_state.Stored {
     )
     proved require kept_passes
 
+    kept_years = tx.keeps_rule(
+      "no pass is recorded for a day before 1900",
+      rules.no_pass_is_ancient(before, after),
+    )
+    proved require kept_years
+
     kept_checks = tx.keeps_rule(
       "no pass is left without its check",
       rules.passed_checks_are_kept(before, after) and rules.new_passes_have_checks(before, after),

@@ -124,6 +124,21 @@ test "no pass is recorded for a day that hasn't come" {
     == "no pass is recorded for a day that hasn't come"
 }
 
+test "no pass is recorded for a day before 1900" {
+  (first_day, eve) = (pass("fitness", "1900-01-01"), pass("fitness", "1899-12-31"))
+  expect broken_by(:chief, db => force(edit db, "ana", :waiting, [first_day])) is none
+  expect broken_by(:chief, db => force(edit db, each("ana", "new"), :waiting, [eve]))
+    == "no pass is recorded for a day before 1900"
+
+  // One that's already saved stops nothing.
+  var before = sample_state()
+  before.candidates.put("ana", Candidate { name: "Ana", passes: [eve] })
+  expect broken_from(before, :chief, "2027-03-01", db => force(edit db, "ana", :waiting, [
+    eve,
+    first_day,
+  ])) is none
+}
+
 test "every change to a candidate is in the history, and none is deleted" {
   rule = "every change to a candidate is in the history, and none is deleted"
   expect broken_by(:chief, db => db.candidates.put("ana", Candidate { name: "Anna" })) == rule
