@@ -46,7 +46,7 @@ Someone who isn't signed in sees nothing and changes nothing. Candidates don't s
 
 ### Records
 
-- No pass is recorded for a day that hasn't come.
+- No pass is recorded for a day that hasn't come, or for one before 1900. In a file, either is a problem of its row.
 - No candidate is given a name that has an @, or no letter of any alphabet. In a file, that's a problem of its row.
 - No pass or call is recorded for someone who has withdrawn.
 - Typing a waiting, appointed or withdrawn candidate's whole name never picks anybody else.
@@ -94,6 +94,7 @@ Someone who isn't signed in sees nothing and changes nothing. Candidates don't s
 - The names of checks and of accounts are compared in the same way, and a test day finds a name by any of those spellings. Names are shown as typed.
 - Two candidates or checks that were already saved alike keep working, and can be edited. Any change to the name itself has to be to a free one.
 - A candidate whose saved name has an @ or no letter keeps working, in a file too. When they're renamed, the history doesn't give that name.
+- A saved pass from before 1900 stays until it's struck out or corrected. A file that repeats it still has a problem.
 - Recruiters record both kinds of withdrawal: a candidate withdraws, and a pass is struck out.
 - A withdrawal frees a recruit's seat, even if a recruiter records it. Putting them back on the list restores their passes, but not the seat.
 - Someone who has never passed a check is "still testing", and isn't called back for it unless they have a seat.

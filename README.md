@@ -49,7 +49,7 @@ Someone is "on the list" unless they've withdrawn or been enrolled. They're "wai
 - A class never comes to have more recruits than seats.
 - Only a recruit who is ready for a start date that has come is enrolled, and their passes and status never change after that.
 - A class is saved as it's enrolled, with its recruits, its date and its periods. It's never changed or removed, though it shows its recruits' current names.
-- No pass is recorded for a day that hasn't come. Neither the start nor a booking is moved into the past.
+- No pass is recorded for a day that hasn't come, or for one before 1900. Neither the start nor a booking is moved into the past.
 - A call that reaches nobody never ends or alters a saved booking whose day hasn't gone by.
 - No pass or call is recorded for someone who has withdrawn, and they come back with the passes that they had.
 - A pass is only recorded for a check that exists, and a check that has passes is never removed.
@@ -83,7 +83,7 @@ These would hold even if the file were misread, or every import refused. So read
 **Proved of correcting a test day** (src/corrections.stet):
 
 - A preview names exactly those on the list who have that pass. It's right about whether each is ready for the start date, and whether they would be.
-- A correction is accepted exactly when a recruiter or the chief makes it, the check exists, the dates are allowed, and it names just those whom a fresh preview would. It has to name someone. The two dates have to differ, and the right one has to be today or earlier, with a four-digit year.
+- A correction is accepted exactly when a recruiter or the chief makes it, the check exists, the dates are allowed, and it names just those whom a fresh preview would. It has to name someone. The two dates have to differ, and the right one has to be from 1900 to today.
 - Each of them loses the pass of the date on record, gains one of the right date unless they had it, and gets one line in their history. Nobody else's passes or history are changed.
 - No pass of another check or date changes, and no name or status does.
 - No saved call or booking changes. But a pass that's corrected to a later date is a newer pass, so Call-backs may stop showing one, as described below.

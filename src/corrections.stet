@@ -90,7 +90,7 @@ export mutation save(
       and (any known in (old db).checks { known.id == correction.check_id })
       and correction.passed_on != correction.recorded_on
       and correction.passed_on <= (old db).today(old tx.now)
-      and correction.passed_on.year >= 1000
+      and correction.passed_on.year >= 1900
       and seen.value == affected_ids(old db, correction)
       and not seen.value.is_empty())
 
@@ -167,6 +167,7 @@ fn correct_each(
   proved require user.role >= Role.recruiter.rank() and has_no_repeats(ids)
   proved require correction.passed_on != correction.recorded_on
     and correction.passed_on <= db.today(tx.now)
+    and correction.passed_on.year >= 1900
   proved require any check in db.checks { check.id == correction.check_id }
   proved require every id in ids {
     db.candidates.row(id) is some(saved) and saved.status is :waiting | :appointed

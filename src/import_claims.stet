@@ -14,7 +14,9 @@ pub spec fn contact_of(db: State, id: Str) -> Contact? {
 }
 
 spec fn is_possible(db: State, today: Date, pass: Pass) -> Bool {
-  pass.passed_on <= today and any check in db.checks { check.id == pass.check_id }
+  pass.passed_on <= today
+    and pass.passed_on.year >= 1900
+    and any check in db.checks { check.id == pass.check_id }
 }
 
 pub spec fn is_former_name(db: State, name: Str) -> Bool {

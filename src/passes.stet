@@ -74,6 +74,9 @@ export mutation strike_out(
   save_candidate(edit db, edit tx, id, candidate, news)
 }
 
+// An earlier year is a slip.
+pub const earliest_year = 1900
+
 pub fn refuse_impossible_day(passed_on: Date, today: Date) {
   if passed_on > today {
     fail calls.invalid("That day hasn't come yet. Today is {date_text(today)}.", field: "passed_on")
@@ -82,5 +85,12 @@ pub fn refuse_impossible_day(passed_on: Date, today: Date) {
   // A browser reads a year that's typed as 27 as the year 27.
   if passed_on.year < 1000 {
     fail calls.invalid("Enter the year in four digits.", field: "passed_on")
+  }
+
+  if passed_on.year < earliest_year {
+    fail calls.invalid(
+      "A pass can't be from before {earliest_year}. Check the year.",
+      field: "passed_on",
+    )
   }
 }

@@ -7,6 +7,7 @@ import ../share/sheet_format { Column }
 import ../share/typed_text { tidy }
 import ./candidates { Email, Phone }
 import ./history { date_text }
+import ./passes { earliest_year }
 import ./sheet { Row }
 
 pub data Problem { row: Int, column: Text, reason: Text }
@@ -20,7 +21,9 @@ pub data Person { name: Name?, phone: Phone = "", email: Email = "", passes: Lis
 
 pub fn read_person(row: Row, today: Date, edit problems: List<Problem>) -> Person {
   claim every pass in result.passes {
-    pass.passed_on <= today and any it in row.results { it.0.id == pass.check_id }
+    pass.passed_on <= today
+      and pass.passed_on.year >= 1900
+      and any it in row.results { it.0.id == pass.check_id }
   }
 
   var person = Person { name: Name.of(row.name) }
@@ -44,6 +47,10 @@ pub fn read_person(row: Row, today: Date, edit problems: List<Problem>) -> Perso
 
   for (check, cell) in row.results {
     match read_date(cell) {
+      some(day) if day.year < earliest_year => {
+        reason = "{date_text(day)} is before {earliest_year}. Check the year."
+        problems.push(Problem(row, :check(check), reason))
+      }
       some(day) if day <= today => person.passes.push(Pass { check_id: check.id, passed_on: day })
       some(day) => problems.push(Problem(row, :check(check), "{date_text(day)} hasn't come yet."))
       none => problems.push(Problem(row, :check(check), not_a_date(cell)))
