@@ -72,6 +72,20 @@ test "a day can be corrected back, and then it's the other date that a file can'
   })
 }
 
+test "a corrected test day of 2,000 people is counted as left out" {
+  set_time_limit(5m)
+  play(() => {
+    chief = set_up_academy()
+    var file = "Name,Fitness test"
+    for i in 0..2_000 { file.add("\nPerson {i},11/4/2026") }
+    import_lines(chief, file)
+    correct(chief, "2026-11-04", "2026-11-02")
+    tab = previewing(chief, file)
+    expect tab.is_visible("This file has nothing new, so there's nothing to import.")
+    expect counts(tab)[..3] == ["0", "0", "2,000"] and rows_of(tab, "left-out").size == 25
+  })
+}
+
 fn now_called(name: Str) -> Text {
   "This used to be the name of {name}. Put their current name in the file or, if this is someone else, add them by hand first."
 }
