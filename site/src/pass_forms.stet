@@ -30,7 +30,8 @@ pub view PassForm(entry: Entry, check: Check, today: Date, on.close) {
 pub view TestDayForm(roster: Roster, on.close) {
   var search = ""
   var chosen: List<Option> = []
-  live named = whose_name(roster, @search)
+  live keyed = with_keys(roster.entries)
+  live named = whose_name(@keyed, @search)
   live obstacle = why_not_offered(@named, @chosen)
 
   <FormDialog title="Record passes" on.close={on.close()}>
@@ -91,13 +92,17 @@ view PassedOn(today: Date, ...input) {
   <Field label="Passed on" name="passed_on" type="date" value={@opened_on} required .../>
 }
 
+// These are worked out once, and not at each keystroke.
+fn with_keys(entries: [Entry]) -> List<(Text, Entry)> {
+  entries.map(entry => (name_key(entry.name), entry))
+}
+
 // The person whose whole name is typed. Of two who were saved alike, the spelling decides.
-fn whose_name(roster: Roster, search: Str) -> Entry? {
+fn whose_name(keyed: [(Text, Entry)], search: Str) -> Entry? {
   key = name_key(search)
   if key == "" { return none }
-  roster.entries
-    .filter(entry => name_key(entry.name) == key)
-    .min_by(entry => (tidy(entry.name) != tidy(search), not entry.is_on_list()))
+  alike = keyed.filter(it => it.0 == key).map(it => it.1)
+  alike.min_by(entry => (tidy(entry.name) != tidy(search), not entry.is_on_list()))
 }
 
 // Enter picks the first option, so if the person who is named can't be one, nobody else may be.
