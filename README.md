@@ -56,7 +56,7 @@ Someone is "on the list" unless they've withdrawn or been enrolled. They're "wai
 - No check comes to be listed twice, going by its id. That a new id is unused is checked on every call, and that two checks can't share a name is only tested.
 - No account is given a name that another has. Which spellings count as one name is only tested, and accounts that already shared a name still do.
 - No candidate is given a name that fails `could_be_name`. That this refuses just those with an @ or no letter is only tested.
-- A record remembers every pass that's taken off it, and every name that it has had.
+- A record remembers each pass that's taken off it, and each name that's replaced, and never forgets one.
 - Each change to the academy, to its checks, or to a candidate's name, passes or status adds a line to the history. So does inviting someone new, withdrawing that, or renaming an account. That a second invitation, a change of role, and disabling or enabling an account each add one is only tested.
 - A line is saved under the account that made the change. No line and no candidate is ever removed. What a line says is only tested.
 
@@ -109,14 +109,14 @@ That a preview is answered is only tested. So are its counts, its list of those 
 
 **Only tested:**
 
-- What the pages show and send. That includes whom a typed name picks, and that an import or a correction sends just what its preview showed.
+- What the pages show and send. That includes whom a typed name picks, that a form on Call-backs stays open, and that an import or a correction sends just what its preview showed.
 - Signing in, refusing strangers, and that only a chief gives roles or disables accounts.
 - What day it is in the academy's time zone.
 - That Call-backs loads, which start date and periods a candidate's own page goes by, and the wording of refusals and warnings.
 - That any other valid request, such as recording a pass or a call, is accepted and saves what was asked.
 - That any other edit or decision is stopped if its screen is out of date. Recording or striking out a pass, and changing someone's account, aren't stopped for that.
 
-**How it's tested.** src/model.tests compares the server with a plain model, over generated passes, corrections, withdrawals, appointments, delays, periods, enrollments and crashes. src/booking_model.tests does that for calls, cancellations, corrected passes and bookings that have gone by, and src/people_history.tests compares the history with what generated requests did to the accounts. src/import_model.tests compares imports with a plain model, over generated files and changes made after their previews. The scenes also cover people acting at once, lost replies, and a crash or a failing disk during an appointment, an import or a correction. test/largest_import.py gives the built server the largest files, corrects test days of 2,000 and 4,000 people, and allows 10 seconds for each call.
+**How it's tested.** src/model.tests compares the server with a plain model, over generated passes, corrections, withdrawals, appointments, delays, periods, enrollments and crashes. src/booking_model.tests does that for calls, cancellations, corrected passes and bookings that have gone by, and src/people_history.tests compares the history with what generated requests did to the accounts. src/import_model.tests compares imports with a plain model, over generated files, and strikes, corrections, renamings and other changes made after their previews. src/pass_forms.tests draws names that contain one another, and src/call_back_forms.tests draws changes to the list under an open form. The scenes also cover people acting at once, lost replies, and a crash or a failing disk during an appointment, an import or a correction. test/largest_import.py gives the built server the largest files, corrects test days of 2,000 and 4,000 people, previews those files again, and allows 10 seconds for each call.
 
 ## Finding your way
 

@@ -1,5 +1,7 @@
 # Reviews
 
+Each says what was so at its commit. Both bugs below have since been fixed, as have the two points about importing an old file. The other points stay as they are, by the owner's decision.
+
 ## January 8, 2027, at 3fd12aa
 
 One bug was found, and it isn't fixed. The dates below are for a start on May 3, 2027, with the usual three checks.
