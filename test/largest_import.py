@@ -92,7 +92,7 @@ def run():
         checks.append(f"Check {i}")
         call("checks/add", terms={"name": checks[-1], "length": 12, "unit": "months", "is_required": True})
     headings = ["Name", "Phone", "Email"] + checks + ["Notes"]
-    rows = [[f"{i}".ljust(100, "\1"), "\1" * 40, "@b.org".rjust(254, "a")] + ["1/1/20"] * 20 + [""] for i in range(2000)]
+    rows = [[f"P{i}".ljust(100, "\1"), "\1" * 40, "@b.org".rjust(254, "a")] + ["1/1/20"] * 20 + [""] for i in range(2000)]
     rows[0][-1] = "x" * (MAX_BYTES - len(from_excel([headings] + rows)))
     full = from_excel([headings] + rows)
     assert import_once(full) == "Imported 2,000 new candidates, 40,000 new passes and 0 filled-in details"
