@@ -18,6 +18,16 @@ pub spec fn affected_ids(db: State, correction: Correction) -> List<Text> {
 
 // The right date takes the place of the one on record, unless they had it. The rest is as it was.
 pub spec fn is_corrected(correction: Correction, was: [Pass], now: [Pass]) -> Bool {
+  // This spares the proof of `corrections.save` from going by the counts.
+  claim if result {
+    every pass: Pass {
+      if pass.check_id != correction.check_id
+          or (pass.passed_on != correction.recorded_on and pass.passed_on != correction.passed_on) {
+        now.has(pass) == was.has(pass)
+      }
+    }
+  }
+
   every pass: Pass {
     times = was.count(it => it == pass)
     now.count(it => it == pass)
