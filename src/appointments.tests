@@ -3,7 +3,7 @@ import server/scenarios { TestClient, anonymous, wait }
 import ../share/period { date }
 import ../share/readiness { Terms }
 import ./academy { class_27, current_roster, moving, set_start }
-import ./candidates { as_seen, entry_of, record_withdrawal }
+import ./candidates { as_seen, entry_of, put_back, record_withdrawal }
 import ./checks { set_terms, set_up_academy }
 import ./main { play }
 import ./passes { strike_pass }
@@ -124,7 +124,7 @@ test "a recruit who withdraws gives up their seat, and doesn't get it back by re
     (Sample { chief, ana, .. }, rae) = (sample_list(), recruiter("rae"))
     give_seat(chief, ana)
     record_withdrawal(rae, ana)
-    rae.send(Server.candidates.reinstate(ana, as_seen(rae, ana)))
+    put_back(rae, ana)
     expect entry_of(chief, ana).status is :waiting
   })
 }

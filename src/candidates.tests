@@ -24,10 +24,31 @@ pub fn record_withdrawal(user: TestClient, id: Str) {
   user.send(Server.candidates.withdraw(id, as_seen(user, id), :another_job))
 }
 
-pub fn rename(user: TestClient, id: Str, name: Str) {
-  saved = user.send(Server.candidates.profile(id)).details else panic("it's an observer")
-  _ = user.send(Server.candidates.update(id, Edit.of(saved, Details { ..saved, name })))
+pub fn put_back(user: TestClient, id: Str) {
+  user.send(Server.candidates.reinstate(id, as_seen(user, id)))
 }
+
+pub fn saved_details(user: TestClient, id: Str) -> Details {
+  user.send(Server.candidates.profile(id)).details else panic("it's an observer")
+}
+
+// The call that Edit would send from a screen that's drawn now. What isn't given stays as it is.
+pub fn editing(
+  user: TestClient,
+  id: Str,
+  name: Name? = none,
+  phone: Phone? = none,
+  email: Email? = none,
+) -> calls.ExportCall<Details> {
+  saved = saved_details(user, id)
+  Server.candidates.update(id, Edit.of(saved, Details {
+    name: name else saved.name,
+    phone: phone else saved.phone,
+    email: email else saved.email,
+  }))
+}
+
+pub fn rename(user: TestClient, id: Str, name: Str) { _ = user.send(editing(user, id, name)) }
 
 test "a recruiter withdraws a candidate and puts them back, and an observer can do neither" {
   play(() => {
@@ -40,7 +61,7 @@ test "a recruiter withdraws a candidate and puts them back, and an observer can 
     expect record_withdrawal(rae, ana) fails e and e.message == "Ana Ruiz has withdrawn."
     expect olu.send(Server.candidates.reinstate(ana, as_seen(rae, ana))) fails e
       and e.kind is :forbidden
-    rae.send(Server.candidates.reinstate(ana, as_seen(rae, ana)))
+    put_back(rae, ana)
     expect entry_of(olu, ana).status is :waiting
   })
 }
@@ -51,7 +72,7 @@ test "a withdrawal that arrives late doesn't undo putting someone back" {
     ana = add_candidate(chief, "Ana Ruiz")
     late = Server.candidates.withdraw(ana, as_seen(chief, ana), :no_response)
     record_withdrawal(chief, ana)
-    chief.send(Server.candidates.reinstate(ana, as_seen(chief, ana)))
+    put_back(chief, ana)
     expect chief.send(late) fails e and e.code == "changed_elsewhere"
   })
 }
@@ -73,33 +94,23 @@ test "an edit can't come from an observer, undo another, or take someone else's 
   })
 }
 
-fn editing(
-  user: TestClient,
-  id: Str,
-  name: Name,
-  phone: Phone = "555-0100",
-) -> calls.ExportCall<Details> {
-  saved = user.send(Server.candidates.profile(id)).details else panic("it's an observer")
-  Server.candidates.update(id, Edit.of(saved, Details { name, phone }))
-}
-
 test "only the chief renames a recruit, even once they're enrolled, and a recruiter does the rest" {
   play(() => {
     (Sample { chief, ana, ben, fay, .. }, rita) = (sample_list(), recruiter("Rita"))
     give_seat(chief, ana)
-    expect rita.send(editing(rita, ana, "Zed Young")) fails e and e.kind is :forbidden
-    _ = chief.send(editing(chief, ana, "Ana Ruiz-Vega"))
+    expect rename(rita, ana, "Zed Young") fails e and e.kind is :forbidden
+    rename(chief, ana, "Ana Ruiz-Vega")
 
     set_start(chief, "2027-03-01")
     chief.send(enrolling(chief))
-    expect rita.send(editing(rita, ana, each("Zed Young", "ana ruiz-vega"))) fails e
+    expect rename(rita, ana, each("Zed Young", "ana ruiz-vega")) fails e
       and e.message == "Ana Ruiz-Vega has been enrolled. Ask the chief to change their name."
-    expect rita.send(editing(rita, ana, "Ana Ruiz-Vega", "555-0199")).phone == "555-0199"
-    _ = chief.send(editing(chief, ana, "Ana Vega"))
+    expect rita.send(editing(rita, ana, phone: "555-0199")).phone == "555-0199"
+    rename(chief, ana, "Ana Vega")
     expect chief.send(Server.classes.past())[0].recruits[0].name == "Ana Vega"
 
-    _ = rita.send(editing(rita, ben, "Benjamin Cho"))
-    _ = rita.send(editing(rita, fay, "Faye Novak"))
+    rename(rita, ben, "Benjamin Cho")
+    rename(rita, fay, "Faye Novak")
     expect [entry_of(rita, ben).name, entry_of(rita, fay).name] == ["Benjamin Cho", "Faye Novak"]
   })
 }
@@ -107,7 +118,7 @@ test "only the chief renames a recruit, even once they're enrolled, and a recrui
 test "a renaming that races an appointment doesn't get the seat" {
   play(() => {
     (Sample { chief, ana, .. }, rita) = (sample_list(), recruiter("Rita"))
-    (renaming, appointment) = (editing(rita, ana, "Zed Young"), appointing(chief, ana))
+    (renaming, appointment) = (editing(rita, ana, name: "Zed Young"), appointing(chief, ana))
     first = each(0, 1)
     statuses = tasks.map_index(2, i => {
       if i == first {

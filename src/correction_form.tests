@@ -1,10 +1,10 @@
 import test_tabs { BrowserTab, css }
 import server/scenarios { TestClient, wait }
 import ./academy { current_roster, set_start }
-import ./candidates { Details }
+import ./candidates { editing }
 import ./checks { set_up_academy }
 import ./corrections { correct, days_passed, four_records, FourRecords, refusals, with_two_gone }
-import ./imports { history_lines, import_lines, set_details }
+import ./imports { history_lines, import_lines }
 import ./main { play }
 import ./passes { record_pass, strike_pass }
 import ./people { observer, recruiter }
@@ -173,8 +173,8 @@ test "other changes don't stop the form, even those that it shows" {
   play(() => {
     (FourRecords { chief, rita, cy, dee, .. }, sam) = (four_records(), recruiter("Sam"))
     tab = filled_in(rita, "2026-11-03", "2026-11-04")
-    set_details(sam, dee, Details { name: "Dee Okafor", phone: "555-0199" })
-    set_details(sam, cy, Details { name: "Zed Dunn" })
+    _ = sam.send(editing(sam, dee, phone: "555-0199"))
+    _ = sam.send(editing(sam, cy, name: "Zed Dunn", phone: ""))
     set_start(chief, "2027-05-04")
     wait(15s)
     expect rows(tab) == ["Dee Okafor|Still not ready", "Zed Dunn|Still not ready"]

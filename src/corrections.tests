@@ -4,10 +4,10 @@ import ../share/period { date }
 import ./academy { current_roster, set_start }
 import ./appointments { appointing, give_seat }
 import ./call_backs { call_about }
-import ./candidates { add_candidate, as_seen, Details, entry_of, record_withdrawal }
+import ./candidates { add_candidate, editing, entry_of, put_back, record_withdrawal }
 import ./checks { check_named, set_up_academy }
 import ./classes { enrolling }
-import ./imports { history_lines, import_lines, set_details }
+import ./imports { history_lines, import_lines }
 import ./main { play }
 import ./passes { record_pass, strike_pass }
 import ./people { observer, recruiter }
@@ -240,7 +240,7 @@ test "other changes don't stop a correction, and it doesn't undo them" {
   play(() => {
     (FourRecords { chief, rita, ben, cy, dee, .. }, sam) = (four_records(), recruiter("Sam"))
     saving = correcting(rita, "2026-11-03", "2026-11-04")
-    set_details(sam, dee, Details { name: "Dee Abara", phone: "555-0199" })
+    _ = sam.send(editing(sam, dee, name: "Dee Abara", phone: "555-0199"))
     record_pass(sam, cy, "Fitness test", "2027-02-01")
     give_seat(chief, cy)
     record_withdrawal(sam, ben)
@@ -284,7 +284,7 @@ test "a correction leaves alone those who have withdrawn or been enrolled" {
     expect [entry_of(rita, ana), entry_of(rita, ben)] == gone
 
     // Once he's back, the same correction reaches him.
-    rita.send(Server.candidates.reinstate(ben, as_seen(rita, ben)))
+    put_back(rita, ben)
     correct(rita, "2026-11-04", "2026-11-05")
     expect days_passed(rita, ben) == ["2026-11-05"]
   })

@@ -1,10 +1,9 @@
 // Imports generated files into the server and into a plain model, which is written from the ticket
 // and shares no code with it. Someone may change a record between a preview and its confirmation.
-import calls
 import server/scenarios { TestClient }
 import ../share/roster { Status }
 import ./academy { current_roster }
-import ./candidates { add_candidate, Details, entry_of, record_withdrawal, rename }
+import ./candidates { add_candidate, editing, Phone, record_withdrawal, rename, saved_details }
 import ./checks { check_named }
 import ./corrections { correct }
 import ./import_preview { preview_for, three_records }
@@ -109,7 +108,7 @@ fn imported(take records: Records, lines: [Line]) -> (Records, List<Text>)? {
 fn saved_records(user: TestClient, pasts: Pasts) -> Records {
   fitness = check_named(user, "Fitness test")
   Map.of(current_roster(user).entries, entry => {
-    details = user.send(Server.candidates.profile(entry.id)).details else never
+    details = saved_details(user, entry.id)
     days = entry.passes.filter(it => it.check_id == fitness.id).map(it => "{it.passed_on}")
     (phone, email, past) = (details.phone, details.email, pasts.get(entry.id) else Past {})
     (entry.name, Record { status: entry.status, phone, email, days, past })
@@ -142,9 +141,8 @@ fn change_by_hand(user: TestClient, meanwhile: Meanwhile) {
     :give_name(who, other) => rename(user, id_of(user, who), other.name_on_record)
     :set_phone(who) => {
       id = id_of(user, who)
-      saved = user.send(Server.candidates.profile(id)).details else never
-      phone = if saved.phone == "" { "555-0177" } else { "" }
-      _ = user.send(Server.candidates.update(id, calls.Edit.of(saved, Details { ..saved, phone })))
+      phone: Phone = if saved_details(user, id).phone == "" { "555-0177" } else { "" }
+      _ = user.send(editing(user, id, phone: phone))
     }
   }
 }

@@ -7,7 +7,7 @@ import ../share/roster { Entry }
 import ./academy { current_roster, set_start }
 import ./appointments { appointing }
 import ./call_backs { call_about }
-import ./candidates { add_candidate, Details, entry_of, record_withdrawal }
+import ./candidates { add_candidate, Details, editing, entry_of, record_withdrawal, saved_details }
 import ./import_preview {
   applicants, Department, faulty, from_excel, preview_for, results, three_records,
 }
@@ -36,14 +36,6 @@ pub fn entry_named(user: TestClient, name: Str) -> Entry {
   current_roster(user).entries.first_where(entry => entry.name == name) else panic("not listed")
 }
 
-fn details_of(user: TestClient, id: Str) -> Details {
-  user.send(Server.candidates.profile(id)).details else panic("they're hidden")
-}
-
-pub fn set_details(user: TestClient, id: Str, details: Details) {
-  _ = user.send(Server.candidates.update(id, calls.Edit.of(details_of(user, id), details)))
-}
-
 pub fn verdicts(user: TestClient) -> List<Text> {
   list = current_roster(user)
   list.entries.map(entry => "{entry.name}: {list.verdict(entry).label}").sorted()
@@ -65,7 +57,7 @@ test "new candidates are imported with their passes, and a second time nothing i
       "Ida Boyd, Jr.: Needs a retake", "José Vega: Still testing",
     ]
     expect call_backs_of(rita) == ["Cy Dunn: Fitness test", "Ida Boyd, Jr.: Fitness test"]
-    expect details_of(rita, entry_named(rita, "Hal Reyes").id).email == "hal@example.com"
+    expect saved_details(rita, entry_named(rita, "Hal Reyes").id).email == "hal@example.com"
     expect history_lines(rita)
       == earlier + [
         "Rita|Hal Reyes|Added to the list (imported)",
@@ -101,10 +93,10 @@ test "results are added to those on record, and what's saved of them stays" {
     (earlier, fay_before) = (history_lines(rita), rita.send(Server.candidates.profile(fay)))
     import_lines(rita, results)
 
-    expect details_of(rita, cy)
+    expect saved_details(rita, cy)
       == Details { name: "Cy Dunn", phone: "555-0101", email: "cy@example.com" }
     expect verdicts(rita).has("Cy Dunn: Ready") and call_backs_of(rita).is_empty()
-    expect details_of(rita, ana) == Details { name: "Ana Ruiz", email: "ana@example.com" }
+    expect saved_details(rita, ana) == Details { name: "Ana Ruiz", email: "ana@example.com" }
     expect entry_of(rita, ana).status is :appointed
     expect entry_of(rita, ana).passes.map(pass => "{pass.passed_on}")
       == ["2026-06-15", "2026-10-01", "2027-02-10", "2027-03-01"]
@@ -182,9 +174,9 @@ test "an import is stopped if what it would save has changed" {
         record_pass(sam, cy, "Fitness test", "2027-02-27")
         strike_pass(sam, cy, "Fitness test", "2027-02-27")
       }
-      4 => set_details(sam, cy, Details { name: "Cy Dunn", email: "cy@example.com" })
-      5 => set_details(sam, cy, Details { name: "Cyrus Dunn" })
-      6 => set_details(sam, ana, Details { name: "Ana Ruiz", email: "new@example.com" })
+      4 => _ = sam.send(editing(sam, cy, phone: "", email: "cy@example.com"))
+      5 => _ = sam.send(editing(sam, cy, name: "Cyrus Dunn", phone: ""))
+      6 => _ = sam.send(editing(sam, ana, email: "new@example.com"))
       else => chief.send(Server.checks.add(Terms { name: "Medical", length: 6 }))
     }
 
@@ -198,8 +190,8 @@ test "other changes don't stop an import, and it doesn't undo them" {
   play(() => {
     (Department { chief, rita, ana, cy, .. }, sam) = (three_records(), recruiter("Sam"))
     confirmation = confirming(rita, hal_and_cy)
-    set_details(sam, ana, Details { name: "Ana Ruiz", phone: "555-0102", email: "ana@example.com" })
-    set_details(sam, cy, Details { name: "CY DUNN", phone: "555-0103" })
+    _ = sam.send(editing(sam, ana, phone: "555-0102"))
+    _ = sam.send(editing(sam, cy, name: "CY DUNN", phone: "555-0103"))
     record_pass(sam, cy, "Interview", "2027-01-05")
     strike_pass(sam, cy, "Interview", "2026-10-01")
     record_withdrawal(sam, ana)
@@ -207,7 +199,7 @@ test "other changes don't stop an import, and it doesn't undo them" {
     set_start(chief, "2027-06-01")
 
     expect rita.send(confirmation) == "Imported 1 new candidate, 1 new pass and 1 filled-in detail"
-    expect details_of(rita, cy)
+    expect saved_details(rita, cy)
       == Details { name: "CY DUNN", phone: "555-0103", email: "cy@example.com" }
     expect entry_of(rita, cy).passes.map(pass => "{pass.passed_on}")
       == ["2026-06-15", "2026-11-03", "2027-01-05", "2027-02-27"]

@@ -10,7 +10,7 @@ import ../share/readiness { Terms }
 import ../share/roster { Academy, Status }
 import ./academy { class_27, current_roster, moving }
 import ./appointments { give_seat }
-import ./candidates { add_candidate, as_seen, entry_of, record_withdrawal }
+import ./candidates { add_candidate, as_seen, entry_of, put_back, record_withdrawal }
 import ./checks { set_terms }
 import ./classes { Roll }
 import ./corrections { correct }
@@ -138,10 +138,7 @@ fn send(chief: TestClient, ids: [Text], step: Step) {
     :strike_out(who, exam, day) => strike_pass(chief, ids[Int(who)], exam.name, "{date_of(day)}")
     :correct(exam, from, to) => correct(chief, "{date_of(from)}", "{date_of(to)}", exam.name)
     :withdraw(who) => record_withdrawal(chief, ids[Int(who)])
-    :reinstate(who) => {
-      id = ids[Int(who)]
-      chief.send(Server.candidates.reinstate(id, as_seen(chief, id)))
-    }
+    :reinstate(who) => put_back(chief, ids[Int(who)])
     :appoint(who) => give_seat(chief, ids[Int(who)])
     :take_back(who) => {
       id = ids[Int(who)]
