@@ -17,6 +17,11 @@ pub fn current_roster(user: TestClient) -> Roster {
   user.send(Server.academy.roster()) else panic("no academy has been planned")
 }
 
+pub fn verdicts(user: TestClient) -> List<Text> {
+  list = current_roster(user)
+  list.entries.map(entry => "{entry.name}: {list.verdict(entry).label}").sorted()
+}
+
 pub fn set_start(chief: TestClient, starts: Str) {
   saved = current_roster(chief).academy
   _ = chief.send(Server.academy.update(Edit.of(saved, Academy { ..saved, starts: date(starts) })))

@@ -8,9 +8,10 @@ import ./call_backs { calling }
 import ./candidates { as_seen, Details }
 import ./checks { set_up_academy }
 import ./classes { enrolling }
-import ./corrections { days_passed, of_fitness }
+import ./corrections { of_fitness }
 import ./imports { import_lines }
 import ./main { play }
+import ./passes { days_passed }
 import ./people { invited, observer, recruiter, the_chief }
 import ./sample { add_tested }
 import ./imports

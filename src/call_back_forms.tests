@@ -4,26 +4,25 @@ import server/scenarios { TestClient, wait }
 import ../share/period { date }
 import ./academy { set_start }
 import ./call_backs { call_about }
-import ./candidates { record_withdrawal, rename }
+import ./candidates { entry_named, record_withdrawal, rename }
 import ./checks { set_up_academy }
-import ./corrections { days_passed }
-import ./imports { entry_named, import_lines }
+import ./import_preview { file_of }
+import ./imports { import_lines }
 import ./main { play }
-import ./passes { record_pass, strike_pass }
+import ./passes { days_passed, record_pass, strike_pass }
 import ./people { recruiter, the_chief }
 
 with scenarios, test_tabs
 
 fn person(number: Int) -> Text { "Person {number.zero_pad(2)}" }
 
-fn import_retakes(user: TestClient, names: [Text]) {
-  rows = names.map(name => "\n{name},6/15/26,11/3/26,10/1/26").join("")
-  import_lines(user, "Name,Written exam,Fitness test,Interview{rows}")
-}
+// A fitness test of this day ends a day too soon.
+const too_early = "11/3/26"
 
 // Returns Rita and Sam. The first 25 retakes are on page 1.
 fn thirty_retakes() -> (TestClient, TestClient) {
-  import_retakes(set_up_academy(), List.filled_by(30, i => person(i + 1)))
+  names = List.filled_by(30, i => person(i + 1))
+  import_lines(set_up_academy(), file_of(names, fitness: too_early))
   (recruiter("Rita"), recruiter("Sam"))
 }
 
@@ -82,7 +81,7 @@ test "a form stays open when an import moves its row down to the next page" {
   play(() => {
     ((rita, sam), form) = (thirty_retakes(), each(Form.call, :pass))
     tab = filling_in(rita, form, 25)
-    import_retakes(sam, ["Abe Lee"])
+    import_lines(sam, file_of(["Abe Lee"], fitness: too_early))
     wait(15s)
     expect tab.texts(css("tbody .name")).last() == "Person 24" and is_filled_in(tab, form)
     expect_it_saves(rita, tab, form, entry_named(rita, "Person 25").id)
@@ -141,7 +140,7 @@ fn make_change(user: TestClient, ids: [Text], change: Meanwhile, step: Int) {
     :withdraw(spot) => record_withdrawal(user, ids[Int(spot)])
     :rename_to_first(spot) => rename(user, ids[Int(spot)], "Al {step}")
     :rename_to_last(spot) => rename(user, ids[Int(spot)], "Zoe {step}")
-    :import_above => import_retakes(user, ["Abe {step}"])
+    :import_above => import_lines(user, file_of(["Abe {step}"], fitness: too_early))
     :start_early => set_start(user, "2027-05-01")
     :start_as_planned => set_start(user, "2027-05-03")
   }

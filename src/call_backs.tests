@@ -25,7 +25,7 @@ pub fn call_about(user: TestClient, id: Str, outcome: Outcome) {
   user.send(Server.call_backs.log_call(id, check.id, Seen.of(row?.last_call), outcome))
 }
 
-fn to_call(user: TestClient) -> List<Text> {
+pub fn to_call(user: TestClient) -> List<Text> {
   user.send(Server.call_backs.list()).map(it => "{it.entry.name}: {it.check.name}").sorted()
 }
 

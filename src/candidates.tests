@@ -18,6 +18,10 @@ pub fn entry_of(user: TestClient, id: Str) -> Entry {
   user.send(Server.candidates.profile(id)).entry
 }
 
+pub fn entry_named(user: TestClient, name: Str) -> Entry {
+  current_roster(user).entries.first_where(entry => entry.name == name) else panic("not listed")
+}
+
 pub fn as_seen(user: TestClient, id: Str) -> Seen<Text> { Seen.of(entry_of(user, id).revision) }
 
 pub fn record_withdrawal(user: TestClient, id: Str) {

@@ -3,10 +3,11 @@ import server/scenarios { TestClient, wait }
 import ./academy { current_roster, set_start }
 import ./candidates { editing }
 import ./checks { set_up_academy }
-import ./corrections { correct, days_passed, four_records, FourRecords, refusals, with_two_gone }
-import ./imports { history_lines, import_lines }
+import ./corrections { correct, four_records, FourRecords, refusals, with_two_gone }
+import ./history { history_lines }
+import ./imports { import_lines }
 import ./main { play }
-import ./passes { record_pass, strike_pass }
+import ./passes { days_passed, record_pass, strike_pass }
 import ./people { observer, recruiter }
 
 with scenarios, test_tabs

@@ -7,9 +7,10 @@ import ./call_backs { call_about }
 import ./candidates { add_candidate, editing, entry_of, put_back, record_withdrawal }
 import ./checks { check_named, set_up_academy }
 import ./classes { enrolling }
-import ./imports { history_lines, import_lines }
+import ./history { history_lines }
+import ./imports { import_lines }
 import ./main { play }
-import ./passes { record_pass, strike_pass }
+import ./passes { days_passed, record_pass, strike_pass }
 import ./people { observer, recruiter }
 import ./sample { add_tested }
 
@@ -133,11 +134,6 @@ fn correcting(
 
 pub fn correct(user: TestClient, from: Str, to: Str, check_name: Str = "Fitness test") {
   user.send(correcting(user, from, to, check_name))
-}
-
-pub fn days_passed(user: TestClient, id: Str, check_name: Str = "Fitness test") -> List<Text> {
-  check = check_named(user, check_name)
-  entry_of(user, id).passes.filter(it => it.check_id == check.id).map(it => "{it.passed_on}")
 }
 
 fn fitness_ends(user: TestClient, id: Str) -> Date? {

@@ -1,8 +1,14 @@
 import test_tabs { css }
-import server/scenarios { wait }
+import server/scenarios { TestClient, wait }
 import ./academy { class_27, set_start }
 import ./main { play }
 import ./people { id_of, observer, the_chief }
+
+// The newest hundred lines, oldest first.
+pub fn history_lines(user: TestClient) -> List<Text> {
+  newest = user.send(Server.history.page(Query { page_size: 100 })).rows
+  newest.reversed().map(line => "{line.who}|{line.candidate}|{line.text}")
+}
 
 test "the history lists who did what, newest first, and can be searched" with scenarios, test_tabs {
   play(() => {

@@ -6,8 +6,9 @@ import ./academy { current_roster }
 import ./candidates { add_candidate, editing, Phone, record_withdrawal, rename, saved_details }
 import ./checks { check_named }
 import ./corrections { correct }
+import ./history { history_lines }
 import ./import_preview { preview_for, three_records }
-import ./imports { confirming, history_lines }
+import ./imports { confirming }
 import ./main { play }
 import ./passes { record_pass, strike_pass }
 

@@ -38,6 +38,12 @@ fn add_interviewed(chief: TestClient, details: Details) -> Text {
 // With Excel's byte order mark and line endings.
 pub fn from_excel(lines: Str) -> List<u8> { "\u{feff}{lines.replace("\n", "\r\n")}\r\n".bytes }
 
+// Each of these people has passed all three checks. By default they'd be ready.
+pub fn file_of(names: [Text], fitness: Str = "11/4/26") -> Text {
+  "Name,Written exam,Fitness test,Interview"
+    + names.map(name => "\n{name},6/15/26,{fitness},10/1/26").join("")
+}
+
 pub const applicants = """
   Email,Name,written exam,Fitness test,Interview,Notes
   hal@example.com,Hal Reyes,2026-06-15,11/4/2026,10/1/26,knee injury

@@ -3,8 +3,8 @@ import server/scenarios { TestClient, wait }
 import ./academy { current_roster }
 import ./candidates { record_withdrawal }
 import ./checks { set_up_academy }
+import ./history { history_lines }
 import ./import_preview { applicants, Department, faulty, from_excel, results, three_records }
-import ./imports { history_lines }
 import ./main { play }
 import ./people { observer, recruiter, the_chief }
 import ./sheet { crowd }

@@ -1,13 +1,14 @@
 import tasks
-import extra/data_table { Query }
 import server/scenarios { TestClient, count_files_containing, kill, move_clock, start }
 import ../share/period { date }
 import ../share/readiness { Terms }
-import ../share/roster { Entry }
-import ./academy { current_roster, set_start }
+import ./academy { current_roster, set_start, verdicts }
 import ./appointments { appointing }
-import ./call_backs { call_about }
-import ./candidates { add_candidate, Details, editing, entry_of, record_withdrawal, saved_details }
+import ./call_backs { call_about, to_call }
+import ./candidates {
+  add_candidate, Details, editing, entry_named, entry_of, record_withdrawal, saved_details,
+}
+import ./history { history_lines }
 import ./import_preview {
   applicants, Department, faulty, from_excel, preview_for, results, three_records,
 }
@@ -26,25 +27,6 @@ pub fn confirming(user: TestClient, lines: Str) -> calls.ExportCall<Text?> {
 
 pub fn import_lines(user: TestClient, lines: Str) { _ = user.send(confirming(user, lines)) }
 
-// The newest hundred lines, oldest first.
-pub fn history_lines(user: TestClient) -> List<Text> {
-  newest = user.send(Server.history.page(Query { page_size: 100 })).rows
-  newest.reversed().map(line => "{line.who}|{line.candidate}|{line.text}")
-}
-
-pub fn entry_named(user: TestClient, name: Str) -> Entry {
-  current_roster(user).entries.first_where(entry => entry.name == name) else panic("not listed")
-}
-
-pub fn verdicts(user: TestClient) -> List<Text> {
-  list = current_roster(user)
-  list.entries.map(entry => "{entry.name}: {list.verdict(entry).label}").sorted()
-}
-
-fn call_backs_of(user: TestClient) -> List<Text> {
-  user.send(Server.call_backs.list()).map(it => "{it.entry.name}: {it.check.name}").sorted()
-}
-
 test "new candidates are imported with their passes, and a second time nothing is" {
   play(() => {
     rita = three_records().rita
@@ -56,7 +38,7 @@ test "new candidates are imported with their passes, and a second time nothing i
       "Ana Ruiz: Ready", "Cy Dunn: Needs a retake", "Fay Novak: Withdrawn", "Hal Reyes: Ready",
       "Ida Boyd, Jr.: Needs a retake", "José Vega: Still testing",
     ]
-    expect call_backs_of(rita) == ["Cy Dunn: Fitness test", "Ida Boyd, Jr.: Fitness test"]
+    expect to_call(rita) == ["Cy Dunn: Fitness test", "Ida Boyd, Jr.: Fitness test"]
     expect saved_details(rita, entry_named(rita, "Hal Reyes").id).email == "hal@example.com"
     expect history_lines(rita)
       == earlier + [
@@ -95,7 +77,7 @@ test "results are added to those on record, and what's saved of them stays" {
 
     expect saved_details(rita, cy)
       == Details { name: "Cy Dunn", phone: "555-0101", email: "cy@example.com" }
-    expect verdicts(rita).has("Cy Dunn: Ready") and call_backs_of(rita).is_empty()
+    expect verdicts(rita).has("Cy Dunn: Ready") and to_call(rita).is_empty()
     expect saved_details(rita, ana) == Details { name: "Ana Ruiz", email: "ana@example.com" }
     expect entry_of(rita, ana).status is :appointed
     expect entry_of(rita, ana).passes.map(pass => "{pass.passed_on}")

@@ -1,26 +1,20 @@
 // A department goes on adding rows to one spreadsheet, which doesn't have its later corrections.
 import test_tabs
 import server/scenarios { TestClient, kill, start }
-import ./academy { set_start }
+import ./academy { set_start, verdicts }
 import ./appointments { give_seat }
-import ./candidates { add_candidate, record_withdrawal, rename }
+import ./candidates { add_candidate, entry_named, record_withdrawal, rename }
 import ./checks { set_up_academy }
 import ./classes { enrolling }
 import ./corrections { correct }
-import ./import_preview { preview_for }
+import ./import_preview { file_of, preview_for }
 import ./import_screen { counts, previewing, rows_of }
-import ./imports { entry_named, import_lines, verdicts }
+import ./imports { import_lines }
 import ./main { play }
 import ./passes { record_pass, strike_pass }
 import ./people { recruiter }
 
 with scenarios, test_tabs
-
-// Each of them has passed all three checks, and would be ready.
-fn file_of(names: [Str]) -> Text {
-  "Name,Written exam,Fitness test,Interview"
-    + names.map(name => "\n{name},6/15/26,11/4/26,10/1/26").join("")
-}
 
 fn left_out(user: TestClient, file: Str) -> List<Text> {
   tab = previewing(user, file)
@@ -90,7 +84,7 @@ fn now_called(name: Str) -> Text {
   "This used to be the name of {name}. Put their current name in the file or, if this is someone else, add them by hand first."
 }
 
-fn reasons(user: TestClient, names: [Str]) -> List<Text> {
+fn reasons(user: TestClient, names: [Text]) -> List<Text> {
   preview_for(user, file_of(names)).findings.problems.map(it => it.reason)
 }
 

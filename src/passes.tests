@@ -16,6 +16,11 @@ pub fn strike_pass(user: TestClient, id: Str, check_name: Str, passed_on: Str) {
   user.send(Server.passes.strike_out(id, check_named(user, check_name).id, date(passed_on)))
 }
 
+pub fn days_passed(user: TestClient, id: Str, check_name: Str = "Fitness test") -> List<Text> {
+  check = check_named(user, check_name)
+  entry_of(user, id).passes.filter(it => it.check_id == check.id).map(it => "{it.passed_on}")
+}
+
 test "a pass can be from today, but not from tomorrow or the year 27" {
   play(() => {
     (_, rae) = (set_up_academy(), recruiter("rae"))

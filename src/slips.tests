@@ -2,12 +2,14 @@
 import test_tabs
 import server/scenarios
 import ./academy { current_roster }
-import ./candidates { add_candidate, rename }
+import ./candidates { add_candidate, entry_named, rename }
 import ./checks { set_up_academy }
-import ./corrections { correct, days_passed }
+import ./corrections { correct }
+import ./history { history_lines }
 import ./import_preview { preview_for }
-import ./imports { entry_named, history_lines, import_lines }
+import ./imports { import_lines }
 import ./main { play }
+import ./passes { days_passed }
 
 with scenarios, test_tabs
 
