@@ -5,6 +5,7 @@ import ./main { play }
 import ./people { recruiter, the_chief }
 import ./passes { record_pass }
 import ./sample { Sample, sample_list }
+import ./screens { let_pages_catch_up }
 
 with scenarios
 
@@ -48,7 +49,7 @@ test "the chief plans the first academy, and moves it, but not into the past" wi
     expect tab.is_visible("That day has gone by. Choose today or a later one.")
     tab.type("Start date", "2027-03-01")
     tab.click("Save")
-    wait(15s)
+    let_pages_catch_up()
     expect waiting.texts(css("hgroup p")) == ["Starts today, Monday, March 1, 2027"]
   })
 }

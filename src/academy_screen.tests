@@ -7,6 +7,7 @@ import ./main { play }
 import ./passes { strike_pass }
 import ./people { recruiter }
 import ./sample { add_tested, Sample, sample_list }
+import ./screens { let_pages_catch_up }
 
 with scenarios, test_tabs
 
@@ -66,7 +67,7 @@ test "the question is taken away if the candidate withdraws while it's being ask
     tab = chief.open_tab("/academy")
     tab.click("Appoint Ben Cho")
     record_withdrawal(rae, ben)
-    wait(15s)
+    let_pages_catch_up()
     expect tab.screen().contains("This page changed before you")
     expect not tab.is_visible("Yes, appoint") and entry_of(chief, ben).status is :withdrawn
   })

@@ -1,6 +1,6 @@
 // A form on Call-backs stays open while other people change the list behind it.
 import test_tabs { BrowserTab, css }
-import server/scenarios { TestClient, wait }
+import server/scenarios { TestClient }
 import ../share/period { date }
 import ./academy { set_start }
 import ./call_backs { call_about }
@@ -11,6 +11,7 @@ import ./imports { import_lines }
 import ./main { play }
 import ./passes { days_passed, record_pass, strike_pass }
 import ./people { recruiter, the_chief }
+import ./screens { let_pages_catch_up }
 
 with scenarios, test_tabs
 
@@ -71,7 +72,7 @@ test "a form stays open when its row moves up to the page before" {
     ((rita, sam), form) = (thirty_retakes(), each(Form.call, :pass))
     tab = filling_in(rita, form, 26)
     record_pass(sam, entry_named(sam, "Person 01").id, "Fitness test", "2027-03-01")
-    wait(15s)
+    let_pages_catch_up()
     expect tab.texts(css("tbody .name"))[0] == "Person 27" and is_filled_in(tab, form)
     expect_it_saves(rita, tab, form, entry_named(rita, "Person 26").id)
   })
@@ -82,7 +83,7 @@ test "a form stays open when an import moves its row down to the next page" {
     ((rita, sam), form) = (thirty_retakes(), each(Form.call, :pass))
     tab = filling_in(rita, form, 25)
     import_lines(sam, file_of(["Abe Lee"], fitness: too_early))
-    wait(15s)
+    let_pages_catch_up()
     expect tab.texts(css("tbody .name")).last() == "Person 24" and is_filled_in(tab, form)
     expect_it_saves(rita, tab, form, entry_named(rita, "Person 25").id)
   })
@@ -93,14 +94,14 @@ test "a call's form says whose retake is no longer due, and works again if it co
     (rita, sam) = thirty_retakes()
     (id, tab) = (entry_named(sam, "Person 26").id, filling_in(rita, :call, 26))
     record_pass(sam, id, "Fitness test", "2027-03-01")
-    wait(15s)
+    let_pages_catch_up()
     expect tab.is_visible(
       "Person 26 is no longer due to retake Fitness test, so this call can't be logged."
     )
     expect is_filled_in(tab, :call) and tab.is_disabled("Log the call")
 
     strike_pass(sam, id, "Fitness test", "2027-03-01")
-    wait(15s)
+    let_pages_catch_up()
     expect_it_saves(rita, tab, :call, id)
   })
 }
@@ -110,7 +111,7 @@ test "a form for a pass can still be saved once the retake is no longer due" {
     (rita, sam) = thirty_retakes()
     (id, tab) = (entry_named(sam, "Person 26").id, filling_in(rita, :pass, 26))
     record_pass(sam, id, "Fitness test", "2027-03-01")
-    wait(15s)
+    let_pages_catch_up()
     expect_it_saves(rita, tab, :pass, id)
   })
 }
@@ -158,7 +159,7 @@ test "nothing that others do to the list loses what's in a form, or changes whom
     tab = filling_in(rita, form, spot.number)
     for step, change in changes {
       _ = make_change(chief, ids, change, step) catch e { expect e.message.ends_with("withdrawn.") }
-      wait(15s)
+      let_pages_catch_up()
       expect is_filled_in(tab, form)
     }
 
@@ -176,13 +177,13 @@ test "a call that someone else has just logged stops the first press, even if th
       (entry_named(sam, "Person 02").id, rita.open_tab("/call-backs"), each(true, false))
     if is_open_first { tab.click("Log call to Person 02 about Fitness test") }
     call_about(sam, id, :booked(date("2027-03-20")))
-    wait(15s)
+    let_pages_catch_up()
     if not is_open_first { tab.click("Log call to Person 02 about Fitness test") }
     tab.type("How it went", "Booked a retake")
     tab.type("Booked for", "2027-03-10")
     if each(true, false) {
       rename(sam, id, "Zoe Young")  // This moves the row to page 2.
-      wait(15s)
+      let_pages_catch_up()
     }
 
     tab.click("Log the call")

@@ -10,6 +10,7 @@ import ./checks { set_terms, set_up_academy }
 import ./main { play }
 import ./people { observer, recruiter, the_chief }
 import ./sample { Sample, sample_list }
+import ./screens { let_pages_catch_up }
 
 with scenarios, test_tabs
 
@@ -60,7 +61,7 @@ test "a booking is flagged once it's too early to last, or has gone by with no p
     expect tab.is_visible("Booked for Mar 1") and tab.texts(css(".window"))[0] == "Now to May 3"
 
     set_terms(chief, Terms { name: "Fitness test", length: 63, unit: :days })
-    wait(15s)
+    let_pages_catch_up()
     expect tab.is_visible("Booked for Mar 1, but that's too early to last")
     expect tab.texts(css(".window"))[0] == "Mar 2 to May 3" and tab.screen().contains("0 booked")
 

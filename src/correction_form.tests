@@ -9,6 +9,7 @@ import ./imports { import_lines }
 import ./main { play }
 import ./passes { days_passed, record_pass, strike_pass }
 import ./people { observer, recruiter }
+import ./screens { let_pages_catch_up, rows_of }
 
 with scenarios, test_tabs
 
@@ -28,17 +29,13 @@ fn set_dates(tab: BrowserTab, from: Str, to: Str) {
 fn summary(tab: BrowserTab) -> Text { tab.texts(css("dialog form > p[role=status]")).join("") }
 fn alerts(tab: BrowserTab) -> List<Text> { tab.texts(css("dialog .alert")) }
 
-fn rows(tab: BrowserTab) -> List<Text> {
-  tab.texts(css("dialog tbody tr:not([aria-hidden]) > *")).chunks(2).map(cells => cells.join("|"))
-}
-
 test "the form names who would become ready, and saves once, even if its reply is lost" {
   play(() => {
     rita = four_records().rita
     tab = filled_in(rita, "2026-11-03", "2026-11-04")
     expect summary(tab)
       == "This corrects the pass of 2 people. 2 would become ready, and 0 would stop being ready."
-    expect rows(tab) == ["Cy Dunn|Would become ready", "Dee Okafor|Would become ready"]
+    expect rows_of(tab, "dialog") == ["Cy Dunn|Would become ready", "Dee Okafor|Would become ready"]
     expect current_roster(rita).count(:ready) == 2
 
     tab.set_network(each(:ok, :lost_reply(1)))
@@ -62,7 +59,8 @@ test "the form names who would stop being ready, and the chief's open screen can
     tab.type("Date on record", "2026-11-04")
     expect summary(tab)
       == "This corrects the pass of 2 people. 0 would become ready, and 2 would stop being ready."
-    expect rows(tab) == ["Ana Ruiz|Would stop being ready", "Ben Cole|Would stop being ready"]
+    expect rows_of(tab, "dialog")
+      == ["Ana Ruiz|Would stop being ready", "Ben Cole|Would stop being ready"]
     tab.click("Save")
     expect tab.is_visible("Appointed, but no longer ready on the day: Ana Ruiz.")
     tab.visit("/call-backs")
@@ -83,9 +81,9 @@ test "those whose readiness would change come first, and those who are left out 
     tab = filled_in(rita, "2026-11-03", "2026-11-04")
     expect summary(tab)
       == "This corrects the pass of 2 people. 1 would become ready, and 0 would stop being ready."
-    expect rows(tab) == ["Dee Okafor|Would become ready", "Cy Dunn|Still ready"]
+    expect rows_of(tab, "dialog") == ["Dee Okafor|Would become ready", "Cy Dunn|Still ready"]
     tab.type("Right date", "2026-11-01")
-    expect rows(tab) == ["Cy Dunn|Still ready", "Dee Okafor|Still not ready"]
+    expect rows_of(tab, "dialog") == ["Cy Dunn|Still ready", "Dee Okafor|Still not ready"]
   })
 }
 
@@ -94,7 +92,7 @@ test "the form says whom it leaves out" {
     tab = filled_in(with_two_gone().rita, "2026-11-04", "2026-11-05")
     expect summary(tab)
       == "This corrects the pass of 1 person. 0 would become ready, and 0 would stop being ready. It leaves out 2 who have withdrawn or been enrolled."
-    expect rows(tab) == [
+    expect rows_of(tab, "dialog") == [
       "Cy Dunn|Still ready",
       "Ben Cole|Not changed: withdrawn",
       "Ana Ruiz|Not changed: enrolled",
@@ -132,7 +130,7 @@ test "if the people have changed, nothing is saved until they've been named afre
     expect alerts(tab)
       == ["Nothing was saved, because the people with that pass have changed. Here they are now."]
     names: List<Text> = if is_struck { ["Cy Dunn"] } else { ["Cy Dunn", "Dee Okafor", "Ben Cole"] }
-    expect rows(tab).map(row => Text(row.cut('|').0)) == names
+    expect rows_of(tab, "dialog").map(row => Text(row.cut('|').0)) == names
 
     tab.click("Save")
     expect tab.count(css("dialog[open]")) == 0
@@ -150,7 +148,7 @@ test "if someone else has corrected the day first, the form says that nothing wa
       "Nothing was saved, because the people with that pass have changed.",
       "There's no Fitness test pass of Nov 3, 2026 to correct.",
     ]
-    expect rows(tab).is_empty() and days_passed(rita, cy) == ["2026-11-05"]
+    expect rows_of(tab, "dialog").is_empty() and days_passed(rita, cy) == ["2026-11-05"]
     expect tab.texts(css("#notices")).join("").is_blank()
   })
 }
@@ -160,13 +158,13 @@ test "an open form follows the last pass being struck out, and another being rec
     FourRecords { chief, rita, ben, cy, dee, .. } = four_records()
     tab = filled_in(rita, "2026-11-03", "2026-11-04")
     for id in [cy, dee] { strike_pass(chief, id, "Fitness test", "2026-11-03") }
-    wait(15s)
+    let_pages_catch_up()
     expect alerts(tab) == ["There's no Fitness test pass of Nov 3, 2026 to correct."]
-    expect rows(tab).is_empty() and tab.is_disabled("Save")
+    expect rows_of(tab, "dialog").is_empty() and tab.is_disabled("Save")
 
     record_pass(chief, ben, "Fitness test", "2026-11-03")
-    wait(15s)
-    expect alerts(tab).is_empty() and rows(tab) == ["Ben Cole|Still ready"]
+    let_pages_catch_up()
+    expect alerts(tab).is_empty() and rows_of(tab, "dialog") == ["Ben Cole|Still ready"]
   })
 }
 
@@ -177,8 +175,8 @@ test "other changes don't stop the form, even those that it shows" {
     _ = sam.send(editing(sam, dee, phone: "555-0199"))
     _ = sam.send(editing(sam, cy, name: "Zed Dunn", phone: ""))
     set_start(chief, "2027-05-04")
-    wait(15s)
-    expect rows(tab) == ["Dee Okafor|Still not ready", "Zed Dunn|Still not ready"]
+    let_pages_catch_up()
+    expect rows_of(tab, "dialog") == ["Dee Okafor|Still not ready", "Zed Dunn|Still not ready"]
     tab.click("Save")
     expect [cy, dee].all(id => days_passed(rita, id) == ["2026-11-04"])
   })
@@ -189,7 +187,7 @@ test "nor does a change to the people that has been undone" {
     FourRecords { chief, rita, cy, dee, .. } = four_records()
     tab = filled_in(rita, "2026-11-03", "2026-11-04")
     strike_pass(chief, dee, "Fitness test", "2026-11-03")
-    wait(15s)
+    let_pages_catch_up()
     save_after(tab, true, () => record_pass(chief, dee, "Fitness test", "2026-11-03"))
     expect [cy, dee].all(id => days_passed(rita, id) == ["2026-11-04"])
   })
@@ -202,7 +200,9 @@ test "the form gives the reason for a refusal, and has nothing to save until tha
     expect tab.is_disabled("Save") and alerts(tab).is_empty()
     for (from, to, reason) in refusals {
       set_dates(tab, from, to)
-      expect alerts(tab) == [reason] and rows(tab).is_empty() and tab.is_disabled("Save")
+      expect alerts(tab) == [reason]
+        and rows_of(tab, "dialog").is_empty()
+        and tab.is_disabled("Save")
     }
 
     set_dates(tab, "2026-11-03", "2027-03-01")
@@ -219,7 +219,7 @@ test "a date that's half rubbed out can't be saved, and the one that's typed in 
     tab.focus("Date on record")
     tab.focus("Right date")
     tab.press("backspace")
-    expect tab.is_disabled("Save") and rows(tab).is_empty()
+    expect tab.is_disabled("Save") and rows_of(tab, "dialog").is_empty()
 
     for digit in "01052027".chars { tab.press("{digit}") }
     tab.click("Save")
@@ -252,7 +252,7 @@ test "a test day of 2,000 people is counted, and leaves the buttons in view" {
     }
 
     tab.scroll_by(css("dialog table"), 0.0, 1_000_000.0)
-    expect rows(tab).last() == "Person 1999|Still not ready"
+    expect rows_of(tab, "dialog").last() == "Person 1999|Still not ready"
     tab.click("Save")
     expect tab.is_visible("Corrected 2,000 passes.")
     expect current_roster(chief).entries

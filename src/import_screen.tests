@@ -7,6 +7,7 @@ import ./history { history_lines }
 import ./import_preview { applicants, Department, faulty, from_excel, results, three_records }
 import ./main { play }
 import ./people { observer, recruiter, the_chief }
+import ./screens { rows_of }
 import ./sheet { crowd }
 
 with scenarios, test_tabs
@@ -27,21 +28,14 @@ pub fn previewing(user: TestClient, lines: Str) -> BrowserTab {
 // columns.
 pub fn counts(tab: BrowserTab) -> List<Text> { tab.texts(css(".stats dd")) }
 
-pub fn rows_of(tab: BrowserTab, id: Str) -> List<Text> {
-  width = tab.count(css("#{id} thead th"))
-  tab.texts(css("#{id} tbody tr:not([aria-hidden]) > *"))
-    .chunks(width)
-    .map(cells => cells.join("|"))
-}
-
 test "a recruiter previews new candidates, confirms them, and then finds nothing new" {
   play(() => {
     rita = three_records().rita
     tab = previewing(rita, applicants)
     expect counts(tab) == ["3", "7", "0", "0", "0", "1"]
-    expect rows_of(tab, "people")
+    expect rows_of(tab, "#people")
       == ["2|Hal Reyes||hal@example.com", "3|Ida Boyd, Jr.||", "4|José Vega||"]
-    expect rows_of(tab, "passes") == [
+    expect rows_of(tab, "#passes") == [
       "2|Hal Reyes|Written exam|Jun 15, 2026",
       "2|Hal Reyes|Fitness test|Nov 4, 2026",
       "2|Hal Reyes|Interview|Oct 1, 2026",
@@ -70,11 +64,11 @@ test "a preview names the details to fill in, a different phone and who is skipp
   play(() => {
     tab = previewing(three_records().rita, results)
     expect counts(tab) == ["0", "2", "0", "1", "1", "0"]
-    expect rows_of(tab, "passes")
+    expect rows_of(tab, "#passes")
       == ["2|Cy Dunn|Fitness test|Feb 27, 2027", "3|Ana Ruiz|Fitness test|Mar 1, 2027"]
-    expect rows_of(tab, "details") == ["2|Cy Dunn|Email|cy@example.com"]
-    expect rows_of(tab, "other-phones") == ["2|Cy Dunn|555-0101|555-0199"]
-    expect rows_of(tab, "skipped") == ["4|Fay Novak|Withdrawn"]
+    expect rows_of(tab, "#details") == ["2|Cy Dunn|Email|cy@example.com"]
+    expect rows_of(tab, "#other-phones") == ["2|Cy Dunn|555-0101|555-0199"]
+    expect rows_of(tab, "#skipped") == ["4|Fay Novak|Withdrawn"]
   })
 }
 
@@ -83,7 +77,7 @@ test "the problems come first, and there's nothing to confirm until the file is 
     tab = previewing(three_records().rita, faulty)
     forms = "isn't a real date. Write it as 2027-02-10, 2/10/2027 or 2/10/27, or leave it blank."
     advice = "If this is someone else, add a middle name or an initial."
-    expect rows_of(tab, "problems") == [
+    expect rows_of(tab, "#problems") == [
       "4|Fitness test|Mar 2, 2027 hasn't come yet.",
       "5|Fitness test|“2/30/2027” {forms}",
       "6|Fitness test|“Fail” {forms}",
@@ -112,7 +106,7 @@ test "a confirmation that's out of date saves nothing, and brings a fresh previe
     ]
     expect current_roster(rita).entries.size == 3
     expect counts(tab) == ["1", "0", "0", "0", "1", "0"]
-    expect rows_of(tab, "skipped") == ["3|Cy Dunn|Withdrawn"]
+    expect rows_of(tab, "#skipped") == ["3|Cy Dunn|Withdrawn"]
 
     tab.click("Confirm the import")
     expect tab.is_visible("Imported 1 new candidate, 0 new passes and 0 filled-in details.")
@@ -169,12 +163,12 @@ test "the blank sheet has nothing new, until a row is typed into it" {
 test "a long list is in pages, and can be searched" {
   play(() => {
     tab = previewing(set_up_academy(), crowd(300))
-    expect counts(tab) == ["300", "900", "0", "0", "0", "0"] and rows_of(tab, "people").size == 25
+    expect counts(tab) == ["300", "900", "0", "0", "0", "0"] and rows_of(tab, "#people").size == 25
     tab.type("Search New candidates", "person 299")
     wait(1s)
 
     // A row's number is searched too.
-    expect rows_of(tab, "people") == ["299|Person 297||", "301|Person 299||"]
+    expect rows_of(tab, "#people") == ["299|Person 297||", "301|Person 299||"]
   })
 }
 

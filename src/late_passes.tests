@@ -12,6 +12,7 @@ import ./candidates { add_candidate, record_withdrawal }
 import ./main { play }
 import ./passes { record_pass, strike_pass }
 import ./sample { add_tested }
+import ./screens { let_pages_catch_up, rows_of }
 
 with scenarios, test_tabs
 
@@ -35,13 +36,13 @@ test "a pass from after the start is shown as that, and counts once the start is
     tab.visit("/candidates/{dee}")
     expect tab.texts(css(".mark"))[2] == "Passed after the start, Mar 4, 2027"
     tab.visit("/")
-    expect tab.texts(css("tbody tr > *")).chunks(6).map(cells => cells.join(" | ")) == [
-      "Dee Okafor | Needs a retake | To Jun 14, 2028 | To May 19 | Passed after the start, Mar 4 | ",
-      "Eli Marsh | Still testing | To Sep 30, 2028 | Passed after the start, Mar 4 | To Sep 30 | ",
+    expect rows_of(tab, "main") == [
+      "Dee Okafor|Needs a retake|To Jun 14, 2028|To May 19|Passed after the start, Mar 4|",
+      "Eli Marsh|Still testing|To Sep 30, 2028|Passed after the start, Mar 4|To Sep 30|",
     ]
 
     set_start(chief, "2027-03-15")
-    wait(15s)
+    let_pages_catch_up()
     expect tab.texts(css("tbody .badge")) == ["Ready", "Ready"]
     expect not tab.screen().contains("after the start")
     tab.visit("/call-backs")

@@ -8,18 +8,19 @@ import ./checks { set_up_academy }
 import ./classes { enrolling }
 import ./corrections { correct }
 import ./import_preview { file_of, preview_for }
-import ./import_screen { counts, previewing, rows_of }
+import ./import_screen { counts, previewing }
 import ./imports { import_lines }
 import ./main { play }
 import ./passes { record_pass, strike_pass }
 import ./people { recruiter }
+import ./screens { rows_of }
 
 with scenarios, test_tabs
 
 fn left_out(user: TestClient, file: Str) -> List<Text> {
   tab = previewing(user, file)
   expect tab.is_visible("This file has nothing new, so there's nothing to import.")
-  rows_of(tab, "left-out")
+  rows_of(tab, "#left-out")
 }
 
 test "an old file leaves out the passes that were corrected or struck out, and adds the rest" {
@@ -39,7 +40,7 @@ test "an old file leaves out the passes that were corrected or struck out, and a
       "3|Cy Dunn|Interview|Oct 1, 2026",
     ]
     tab = previewing(rita, longer)
-    expect counts(tab)[..3] == ["1", "3", "3"] and rows_of(tab, "left-out") == taken_off
+    expect counts(tab)[..3] == ["1", "3", "3"] and rows_of(tab, "#left-out") == taken_off
     expect tab.is_visible("For the start on May 3, 2027, 0 are ready now, and 1 would be.")
     tab.click("Confirm the import")
     expect verdicts(rita)
@@ -76,7 +77,7 @@ test "a corrected test day of 2,000 people is counted as left out" {
     correct(chief, "2026-11-04", "2026-11-02")
     tab = previewing(chief, file)
     expect tab.is_visible("This file has nothing new, so there's nothing to import.")
-    expect counts(tab)[..3] == ["0", "0", "2,000"] and rows_of(tab, "left-out").size == 25
+    expect counts(tab)[..3] == ["0", "0", "2,000"] and rows_of(tab, "#left-out").size == 25
   })
 }
 
@@ -101,14 +102,14 @@ test "a row with a record's former name is a problem, until someone has that nam
     start([])
 
     tab = previewing(rita, original)
-    expect rows_of(tab, "problems")
+    expect rows_of(tab, "#problems")
       == ["2|Name|{now_called("John Reyes")}", "3|Name|{now_called("Katherine Wu")}"]
     expect not tab.is_visible("Confirm the import")
     expect import_lines(rita, original) fails e and e.code == "has_problems"
 
     mended = previewing(rita, file_of(["John Reyes", "Katherine Wu"]))
     expect mended.is_visible("This file has nothing new, so there's nothing to import.")
-    expect rows_of(mended, "skipped") == ["3|Katherine Wu|Withdrawn"]
+    expect rows_of(mended, "#skipped") == ["3|Katherine Wu|Withdrawn"]
 
     rename(rita, john, "John A. Reyes")
     expect reasons(rita, ["jon reyes", "John Reyes"])

@@ -10,6 +10,7 @@ import ./checks { set_terms, set_up_academy }
 import ./main { play }
 import ./people { observer, recruiter, the_chief }
 import ./sample { add_tested, Sample, sample_list }
+import ./screens { let_pages_catch_up, rows_of }
 
 with scenarios, test_tabs
 
@@ -25,13 +26,13 @@ test "the first screen shows how each candidate stands on the start date" {
       "1",
       "with a check yet to pass",
     ]
-    expect tab.texts(css("tbody tr > *")).chunks(6).map(cells => cells.join(" | ")) == [
-      "Ana Ruiz | Ready | To Jun 14, 2028 | To Aug 9 | To Sep 30 | 98",
-      "Ben Cho | Ready | To Jun 14, 2028 | To May 3 | To Sep 30 | 0",
-      "Cy Dunn | Needs a retake | To Jun 14, 2028 | Ends May 2 | To Sep 30 | ",
-      "Dee Okafor | Needs a retake | To Jun 14, 2028 | To May 19 | Ended Feb 9 | ",
-      "Eli Marsh | Still testing | To Jun 14, 2028 | No pass | No pass | ",
-      "Gus Patel | Ready | To Jun 14, 2028 | To Jul 19 | To May 17 | 14",
+    expect rows_of(tab, "main") == [
+      "Ana Ruiz|Ready|To Jun 14, 2028|To Aug 9|To Sep 30|98",
+      "Ben Cho|Ready|To Jun 14, 2028|To May 3|To Sep 30|0",
+      "Cy Dunn|Needs a retake|To Jun 14, 2028|Ends May 2|To Sep 30|",
+      "Dee Okafor|Needs a retake|To Jun 14, 2028|To May 19|Ended Feb 9|",
+      "Eli Marsh|Still testing|To Jun 14, 2028|No pass|No pass|",
+      "Gus Patel|Ready|To Jun 14, 2028|To Jul 19|To May 17|14",
     ]
   })
 }
@@ -55,10 +56,10 @@ test "an open screen follows a shorter period, and a check that becomes optional
   play(() => {
     (chief, tab) = (sample_list().chief, observer("olu").open_tab("/?group=ready"))
     set_terms(chief, Terms { name: "Fitness test", length: 90, unit: :days })
-    wait(15s)
+    let_pages_catch_up()
     expect tab.texts(css(".row-link")) == ["Ana Ruiz"]
     set_terms(chief, Terms { name: "Fitness test", length: 6, is_required: false })
-    wait(15s)
+    let_pages_catch_up()
     expect tab.texts(css(".row-link")) == ["Ana Ruiz", "Ben Cho", "Cy Dunn", "Gus Patel"]
     expect tab.texts(css("tbody td:last-child")) == ["150", "150", "150", "14"]
   })
