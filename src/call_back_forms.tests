@@ -4,7 +4,7 @@ import server/scenarios { TestClient }
 import ../share/period { date }
 import ./academy { set_start }
 import ./call_backs { call_about }
-import ./candidates { entry_named, record_withdrawal, rename }
+import ./candidates { entry_named, put_back, record_withdrawal, rename }
 import ./checks { set_up_academy }
 import ./import_preview { file_of }
 import ./imports { import_lines }
@@ -111,6 +111,22 @@ test "a form for a pass can still be saved once the retake is no longer due" {
     (rita, sam) = thirty_retakes()
     (id, tab) = (entry_named(sam, "Person 26").id, filling_in(rita, :pass, 26))
     record_pass(sam, id, "Fitness test", "2027-03-01")
+    let_pages_catch_up()
+    expect_it_saves(rita, tab, :pass, id)
+  })
+}
+
+test "a form for a pass keeps its date while the candidate is withdrawn, and saves once they're back" {
+  play(() => {
+    (rita, sam) = thirty_retakes()
+    (id, tab) = (entry_named(sam, "Person 02").id, filling_in(rita, :pass, 2))
+    record_withdrawal(sam, id)
+    let_pages_catch_up()
+    tab.click("Record")
+    expect tab.has_text(css("dialog[open]"), "Person 02 has withdrawn.")
+    expect is_filled_in(tab, :pass) and days_passed(rita, id) == ["2026-11-03"]
+
+    put_back(sam, id)
     let_pages_catch_up()
     expect_it_saves(rita, tab, :pass, id)
   })

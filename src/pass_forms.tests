@@ -4,7 +4,7 @@ import server/scenarios { TestClient, wait }
 import ../share/period { date }
 import ./academy { current_roster }
 import ./appointments { give_seat }
-import ./candidates { add_candidate, entry_of, record_withdrawal }
+import ./candidates { add_candidate, entry_of, record_withdrawal, rename }
 import ./checks { set_up_academy }
 import ./imports { import_lines }
 import ./main { play }
@@ -200,6 +200,29 @@ test "the whole name of someone who has withdrawn picks nobody, and the form say
     expect tab.is_visible("Ana Ruiz has withdrawn, so they can't be picked.")
     enter(tab, "Adri")
     expect picked(tab) == ["Adriana Ruiz"] and not tab.screen().contains("has withdrawn")
+  })
+}
+
+test "part of a name offers those who have it, however it's typed, and a former name nobody" {
+  play(() => {
+    chief = set_up_academy()
+    for name in ["Mo Lee-Ray", "José Vega", "Jose Vega"] { _ = add_candidate(chief, name) }
+    rename(chief, add_candidate(chief, "Jon Reyes"), "John Reyes")
+    tab = chief.open_tab("/")
+    begin_test_day(tab)
+    for typed in ["lee–ray", "mo  lee"] {
+      tab.type("Who passed", typed)
+      expect tab.texts(css("[role=option]")) == ["Mo Lee-Ray"]
+    }
+
+    tab.type("Who passed", "sé veg")
+    expect tab.texts(css("[role=option]")) == ["Jose Vega", "José Vega"]
+
+    tab.type("Who passed", "Jon Reyes")
+    expect tab.count(css("[role=option]")) == 0
+    expect tab.is_visible("Nobody on the list has that name.")
+    tab.press("enter")
+    expect picked(tab) == []
   })
 }
 
