@@ -4,12 +4,13 @@ import unicode
 import server/backend { User }
 import ../share/readiness { Check, Pass }
 import ../share/roster { Entry, Name, Roster, Status }
-import ../share/typed_text { could_be_name, name_key, tidy }
+import ../share/typed_text { tidy }
 import ./access
-import ./candidates { Email, not_a_name, Phone }
+import ./candidates { Email, Phone }
 import ./import_claims { is_new_to }
 import ./sheet { has_known_checks, read_sheet, Row }
 import ./sheet_cells { Person, Problem, quoted, read_person }
+import ./sheet_names { OtherNames, read_name, tell_apart }
 import ./state { Candidate, Contact, State }
 
 pub type Who = new(Name) | saved(id: Text)
@@ -68,150 +69,108 @@ fn compare(db: State, user: User, today: Date, rows: [Row]) -> Findings {
     every addition in result.additions { is_new_to(db, today, addition.change) }
   }
 
-  var rows_by_name = Map<Text, List<Int>>()
-  for row in rows {
-    rows_by_name.get_or_insert(name_key(row.name), []).push(row.number)
-  }
-
-  renamed = renamed_records(db, user)
+  others = OtherNames(db, user, rows)
   var found = Findings {}
   for row in rows {
     invariant if has_known_checks(rows, db.checks) {
       every addition in found.additions { is_new_to(db, today, addition.change) }
     }
 
-    records = if row.name == "" { [] } else { access.candidates_named(db, user, row.name) }
-    if records is [(_, saved)] and saved.status is :withdrawn | :enrolled {
-      found.skipped.push(SkippedRow { row: row.number, name: saved.name, status: saved.status })
-      continue
+    match judge(db, user, today, others, row) {
+      :skipped(skipped) => found.skipped.push(skipped)
+      :faulty(problems) => found.problems.append(problems)
+      :new(name, person) => found.additions.push(new_candidate(row.number, name, person))
+      :on_record(record, person) => {
+        if record.addition(row.number, person) is some(addition) { found.additions.push(addition) }
+        if record.other_phone(row.number, person) is some(other) { found.other_phones.push(other) }
+        found.left_out += record.left_out(row.number, person)
+      }
     }
+  }
 
-    var problems = List<Problem>()
-    twin = rows_by_name.get(name_key(row.name))?.first_where(number => number != row.number)
-    if row.name != "" and twin is some(number) {
-      problems.push(Problem(row, :name, "Row {number} has the same name. {tell_apart}"))
-    }
+  found
+}
 
-    if records.size > 1 {
-      problems.push(Problem(row, :name, "More than one record has this name. Rename one of them."))
-    }
+// What becomes of one row.
+type Judgment =
+  | skipped(SkippedRow)
+  | faulty(List<Problem>)
+  | new(Name, Person)
+  | on_record(Record, Person)
 
-    if row.name != "" and records.is_empty() and why_not_new(renamed, row.name) is some(reason) {
-      problems.push(Problem(row, :name, reason))
-    }
+// What's saved of someone on the list.
+data Record { id: Text, saved: Candidate, contact: Contact }
 
-    person = read_person(row, today, edit problems)
-    if records is [(id, saved)] {
+fn judge(db: State, user: User, today: Date, others: OtherNames, row: Row) -> Judgment {
+  var problems = List<Problem>()
+  named = read_name(db, user, others, row, edit problems)
+  if named is :off_list(saved) {
+    return :skipped(SkippedRow { row: row.number, name: saved.name, status: saved.status })
+  }
+
+  person = read_person(row, today, edit problems)
+  match take named {
+    :new(name) if problems.is_empty() => :new(name, person)
+    :on_list(id, saved) => {
       contact = access.contact(db, user, id) else panic("every candidate has a contact")
       if is_other_email(contact.email, person.email) {
         reason = "{saved.name}'s record has {quoted(contact.email)}. {tell_apart}"
         problems.push(Problem(row, :email, reason))
       }
 
-      if problems.is_empty() { found.add_to_record(row.number, id, saved, contact, person) }
-    } else if problems.is_empty() and person.name is some(name) {
-      change = Change {
-        who: :new(name),
-        passes: person.passes,
-        phone: person.phone,
-        email: person.email,
-      }
-
-      found.additions.push(Addition { row: row.number, name, change })
+      if not problems.is_empty() { return :faulty(problems) }
+      :on_record(Record { id, saved, contact }, person)
     }
-
-    found.problems.append(problems)
+    else => :faulty(problems)
   }
-
-  found
-}
-
-const tell_apart = "If this is someone else, add a middle name or an initial."
-
-// A record's current name, and the `name_key` of each that it used to have.
-data Renamed { name: Text, former_keys: List<Text> }
-
-fn renamed_records(db: State, user: User) -> List<Renamed> {
-  claim if succeeds {
-    every id: Text {
-      if db.candidates.row(id) is some(saved) {
-        every former in saved.former_names {
-          any it in result { it.former_keys.has(name_key(former)) }
-        }
-      }
-    }
-  }
-
-  access.all_candidates(db, user).filter(it => not it.1.former_names.is_empty()).map(it => Renamed {
-    name: it.1.name,
-    former_keys: it.1.former_names.map(name => name_key(name)),
-  })
-}
-
-// Says why a name that's nobody's now can't be a new candidate's.
-fn why_not_new(renamed: [Renamed], name: Str) -> Text? {
-  claim (result is none)
-    == (could_be_name(name) and every it in renamed { not it.former_keys.has(name_key(name)) })
-
-  key = name_key(name)
-  owners = renamed.filter(it => it.former_keys.has(key))
-  if owners.is_empty() {
-    return if could_be_name(name) { none } else { not_a_name }
-  }
-
-  names = owners.map(it => it.name).join(" and of ")
-  "This used to be the name of {names}. Put their current name in the file or, if this is someone else, add them by hand first."
 }
 
 fn is_other_email(saved: Str, given: Str) -> Bool {
   given != "" and not saved.is_blank() and not unicode.equals_no_case(unicode.trim(saved), given)
 }
 
-fn Findings.add_to_record(
-  edit self,
-  row: Int,
-  id: Str,
-  saved: Candidate,
-  contact: Contact,
-  person: Person,
-) {
-  claim every addition in @additions {
+fn new_candidate(row: Int, name: Name, take person: Person) -> Addition {
+  Person { phone, email, passes } = take person
+  Addition { row, name, change: Change { who: :new(name), passes, phone, email } }
+}
+
+// What the row has and the record lacks, if there's anything.
+fn Record.addition(self, row: Int, person: Person) -> Addition? {
+  claim if result is some(addition) {
     Change { who, passes, phone, email } = addition.change
-    (old @additions).has(addition)
-      or (who == :saved(id)
-        and (phone == "" or contact.phone.is_blank())
-        and (email == "" or contact.email.is_blank())
-        and every pass in passes {
-          person.passes.has(pass)
-            and not saved.passes.has(pass)
-            and not saved.removed_passes.has(pass)
-        })
+    who == :saved(@id)
+      and (phone == "" or @contact.phone.is_blank())
+      and (email == "" or @contact.email.is_blank())
+      and every pass in passes {
+        person.passes.has(pass)
+          and not @saved.passes.has(pass)
+          and not @saved.removed_passes.has(pass)
+      }
   }
-
-  if person.phone != ""
-      and not contact.phone.is_blank()
-      and tidy(contact.phone).replace(" ", "") != tidy(person.phone).replace(" ", "") {
-    @other_phones.push(OtherPhone {
-      row,
-      name: saved.name,
-      saved: contact.phone,
-      in_file: person.phone,
-    })
-  }
-
-  lacked = person.passes.filter(pass => not saved.passes.has(pass))
-  removed = lacked.filter(pass => saved.removed_passes.has(pass))
-  @left_out += removed.map(pass => LeftOut { row, name: saved.name, pass })
 
   change = Change {
-    who: :saved(id),
-    passes: lacked.filter(pass => not saved.removed_passes.has(pass)),
-    phone: if contact.phone.is_blank() { person.phone } else { "" },
-    email: if contact.email.is_blank() { person.email } else { "" },
+    who: :saved(@id),
+    passes: person.passes.filter(pass => @lacks(pass) and not @saved.removed_passes.has(pass)),
+    phone: if @contact.phone.is_blank() { person.phone } else { "" },
+    email: if @contact.email.is_blank() { person.email } else { "" },
   }
 
-  if change.passes.is_empty() and change.phone == "" and change.email == "" { return }
-  @additions.push(Addition { row, name: saved.name, change })
+  if change.passes.is_empty() and change.phone == "" and change.email == "" { return none }
+  Addition { row, name: @saved.name, change }
+}
+
+fn Record.left_out(self, row: Int, person: Person) -> List<LeftOut> {
+  person.passes
+    .filter(pass => @saved.removed_passes.has(pass) and @lacks(pass))
+    .map(pass => LeftOut { row, name: @saved.name, pass })
+}
+
+fn Record.lacks(self, pass: Pass) -> Bool { not @saved.passes.has(pass) }
+
+fn Record.other_phone(self, row: Int, person: Person) -> OtherPhone? {
+  if person.phone == "" or @contact.phone.is_blank() { return none }
+  if tidy(@contact.phone).replace(" ", "") == tidy(person.phone).replace(" ", "") { return none }
+  OtherPhone { row, name: @saved.name, saved: @contact.phone, in_file: person.phone }
 }
 
 fn with_additions(take roster: Roster, additions: [Addition]) -> Roster {

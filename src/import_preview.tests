@@ -191,3 +191,17 @@ test "there's no preview for an observer, or before an academy is planned" {
     expect preview_for(observer("olu"), each(applicants, "")) fails e and e.kind is :forbidden
   })
 }
+
+test "a name that's too long still gets its other problems, and those of the record that it means" {
+  play(() => {
+    file = "Name,Email\n{"5".repeat(101)},\nAna{" ".repeat(100)}Ruiz,other@example.com"
+    too_long = "A name can have up to 100 characters."
+    expect preview_for(three_records().rita, file).findings.problems.map(it => (it.row, it.reason))
+      == [
+        (2, "A name needs at least one letter, and can't have an @."),
+        (2, too_long),
+        (3, too_long),
+        (3, "Ana Ruiz's record has “ana@example.com”. {tell_apart}"),
+      ]
+  })
+}

@@ -1,8 +1,8 @@
-// Reads one row's cells, by the rules of the forms that they'd otherwise be typed into.
+// Reads one row's cells, by the rules of the forms that they'd otherwise be typed into. Its name is
+// read in sheet_names.stet.
 import time { Date }
 import unicode
 import ../share/readiness { Pass }
-import ../share/roster { Name }
 import ../share/sheet_format { Column }
 import ../share/typed_text { tidy }
 import ./candidates { Email, Phone }
@@ -16,8 +16,8 @@ pub fn Problem.new(row: Row, column: Column, reason: Str) -> Problem {
   Problem { row: row.number, column: column.heading(), reason }
 }
 
-// What a row says. A cell that has a problem is left out.
-pub data Person { name: Name?, phone: Phone = "", email: Email = "", passes: List<Pass> = [] }
+// What a row says of someone. A cell that has a problem is left out.
+pub data Person { phone: Phone = "", email: Email = "", passes: List<Pass> = [] }
 
 pub fn read_person(row: Row, today: Date, edit problems: List<Problem>) -> Person {
   claim every pass in result.passes {
@@ -26,13 +26,7 @@ pub fn read_person(row: Row, today: Date, edit problems: List<Problem>) -> Perso
       and any it in row.results { it.0.id == pass.check_id }
   }
 
-  var person = Person { name: Name.of(row.name) }
-  if row.name == "" {
-    problems.push(Problem(row, :name, "The name is missing."))
-  } else if person.name is none {
-    problems.push(Problem(row, :name, "A name can have up to 100 characters."))
-  }
-
+  var person = Person {}
   if Phone.of(row.phone) is some(phone) {
     person.phone = phone
   } else {

@@ -1,14 +1,20 @@
 import test_tabs { css }
+import server/backend
 import server/scenarios
 import ../share/period { date }
 import ../share/readiness { fitness, pass, written }
 import ./checks { set_up_academy }
 import ./main { play }
+import ./sheet_names { Named, OtherNames, read_name }
+import ./state { State }
 
-fn read_row(row: Row) -> (Person, List<Text>) {
+// Reads the only row of a file, with nobody on record.
+fn read_row(row: Row) -> (Named, Person, List<Text>) {
+  (db, user) = (State {}, backend.fake_user("rita"))
   var problems = List<Problem>()
+  named = read_name(db, user, OtherNames(db, user, [row]), row, edit problems)
   person = read_person(row, date("2027-03-01"), edit problems)
-  (person, problems.map(it => "{it.row}, {it.column}: {it.reason}"))
+  (named, person, problems.map(it => "{it.row}, {it.column}: {it.reason}"))
 }
 
 test "a date is read in each of its three forms, with the month first" {
@@ -40,7 +46,7 @@ test "nothing else is a date" {
 test "a row can hold all that the forms take, and a pass from today" {
   (name, phone, email) = ("é".repeat(100), "5".repeat(40), "{"a".repeat(248)}@b.com")
   expect read_row(Row { number: 2, name, phone, email, results: [(fitness(), "3/1/27")] })
-    == (Person { name: Name.of(name), phone, email, passes: [pass("fitness", "2027-03-01")] }, [])
+    == (:new(name), Person { phone, email, passes: [pass("fitness", "2027-03-01")] }, [])
 }
 
 test "each of a row's problems is given, with its column and the reason" {
@@ -52,14 +58,14 @@ test "each of a row's problems is given, with its column and the reason" {
     results: [(written(), "3/2/27"), (fitness(), "Fail")],
   }
 
-  expect read_row(too_long).1 == [
+  expect read_row(too_long).2 == [
     "7, Name: A name can have up to 100 characters.",
     "7, Phone: A phone number can have up to 40 characters.",
     "7, Email: An email address can have up to 254 characters.",
     "7, Written exam: Mar 2, 2027 hasn't come yet.",
     "7, Fitness test: “Fail” isn't a real date. Write it as 2027-02-10, 2/10/2027 or 2/10/27, or leave it blank.",
   ]
-  expect read_row(Row { number: 3, email: "n/a" }).1
+  expect read_row(Row { number: 3, email: "n/a" }).2
     == ["3, Name: The name is missing.", "3, Email: “n/a” isn't an email address."]
 }
 
