@@ -6,6 +6,7 @@ import ../share/typed_text { name_key }
 import ./access
 import ./history
 import ./state { State }
+import ./write_claims { history_is_added_to }
 
 // Each check is a column of the list, and every change to the store copies them all.
 const max_checks = 20
@@ -67,10 +68,7 @@ fn add_check(edit db: State, edit tx: Tx, terms: Terms) {
     db.history.count_in(:under("")) > (old db).history.count_in(:under(""))
   }
 
-  claim every key: (Text, Text) {
-    (was, now) = ((old db).history.row(key), db.history.row(key))
-    identical(now, was) or (was is none and now?.user_id == tx.user_id)
-  }
+  claim history_is_added_to(old db, db, tx.user_id)
 
   if db.checks.size >= max_checks {
     fail calls.invalid("There can be at most {max_checks} checks.")

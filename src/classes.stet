@@ -11,6 +11,7 @@ import ./appointments { reasons_not_ready }
 import ./history { date_text, save_candidate }
 import ./roles { Role }
 import ./state { PastClass, State }
+import ./write_claims { history_is_added_to }
 
 pub data Recruit { key id: Text, name: Text }
 pub data Class { key id: Text, name: Text, started: Date, recruits: List<Recruit> }
@@ -118,9 +119,7 @@ fn enroll_recruits(user: User, edit db: State, edit tx: Tx, academy: Academy) {
 
     // The history only grows, so each event that's added here is new.
     invariant db.history.count_in(:under("")) >= (old db).history.count_in(:under(""))
-    invariant every key: (Text, Text) {
-      if (old db).history.row(key) is not none { db.history.row(key) is not none }
-    }
+    invariant history_is_added_to(old db, db, tx.user_id)
 
     var candidate = access.candidate(db, user, id, :command)
     if not is_ready(db.checks, candidate.passes, academy.starts) {

@@ -9,11 +9,11 @@ import ./correction_claims {
   affected_ids, are_corrected, has_no_repeats, have_one_more_line, is_affected, is_corrected,
 }
 import ./history { date_text, save_candidate }
-import ./import_claims { edits_are_allowed, history_is_added_to, recruit_count }
 import ./passes { refuse_impossible_day }
 import ./roles { Role }
 import ./rules { remembers }
 import ./state { Candidate, State }
+import ./write_claims { edits_are_allowed, has_new_line, history_is_added_to, recruit_count }
 
 // A check's passes that are on record for `recorded_on` were really on `passed_on`.
 pub data Correction { check_id: Text, recorded_on: Date, passed_on: Date }
@@ -213,8 +213,7 @@ fn correct_one(
     and is_corrected(correction, was.passes, now.passes)
     and remembers(now, was)
     and (every pass in now.passes { was.passes.has(pass) or pass == correction.right_pass() })
-    and db.history.row((id, now.revision)) is not none
-    and (old db).history.row((id, now.revision)) is none
+  claim has_new_line(old db, db, id)
   claim every other: Text {
     db.history.count_in(:under(other))
       == (old db).history.count_in(:under(other)) + if other == id { 1 } else { 0 }

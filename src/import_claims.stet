@@ -2,21 +2,14 @@
 import time { Date }
 import server/private_rows
 import ../share/readiness { Pass }
-import ../share/roster { Status }
 import ../share/typed_text { could_be_name, name_key }
 import ./import_preview { Change }
-import ./rules { remembers }
-import ./state { Candidate, Contact, State }
+import ./state { Contact, State }
+import ./write_claims { is_possible }
 
 pub spec fn contact_of(db: State, id: Str) -> Contact? {
   stored = try db.contacts.row(id)
   copy try stored.read(private_rows.read_as(stored.owner))
-}
-
-spec fn is_possible(db: State, today: Date, pass: Pass) -> Bool {
-  pass.passed_on <= today
-    and pass.passed_on.year >= 1900
-    and any check in db.checks { check.id == pass.check_id }
 }
 
 pub spec fn is_former_name(db: State, name: Str) -> Bool {
@@ -152,34 +145,4 @@ pub spec fn is_saved_as(db: State, id: Str, change: Change) -> Bool {
     and contact_of(db, id) is some(contact)
     and contact.phone == change.phone
     and contact.email == change.email
-}
-
-// What `State.rules` needs to know of each record that has changed. Corrections use this too, and
-// the two below.
-pub spec fn edits_are_allowed(before: State, after: State, today: Date) -> Bool {
-  every id: Text {
-    was = before.candidates.row(id)
-    identical(after.candidates.row(id), was)
-      or (after.candidates.row(id) is some(now)
-        and now.status is :waiting | :appointed
-        and now.status == (was?.status else :waiting)
-        and (now.name == was?.name or could_be_name(now.name))
-        and (if was is some(prior) { remembers(now, prior) })
-        and after.history.row((id, now.revision)) is not none
-        and before.history.row((id, now.revision)) is none
-        and every pass in now.passes {
-          (was is some(earlier) and earlier.passes.has(pass)) or is_possible(before, today, pass)
-        })
-  }
-}
-
-pub spec fn history_is_added_to(before: State, after: State, user_id: Str) -> Bool {
-  every key: (Text, Text) {
-    (was, now) = (before.history.row(key), after.history.row(key))
-    identical(now, was) or (was is none and now?.user_id == user_id)
-  }
-}
-
-pub spec fn recruit_count(db: State) -> Int {
-  db.candidates.rows_with(it => it.status, Int(Status.appointed)).size()
 }

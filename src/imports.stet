@@ -5,12 +5,13 @@ import ./access
 import ./candidates { save_contact }
 import ./history { save_candidate }
 import ./import_claims {
-  edits_are_allowed, history_is_added_to, is_applied, has_listed_details, has_listed_passes,
-  has_listed_people, is_new_to, only_adds, recruit_count, undoes_no_correction,
+  has_listed_details, has_listed_passes, has_listed_people, is_applied, is_new_to, only_adds,
+  undoes_no_correction,
 }
 import ./import_preview { Change, Preview, preview_of }
 import ./passes
 import ./state { Candidate, Contact, State }
+import ./write_claims { edits_are_allowed, has_new_line, history_is_added_to, recruit_count }
 
 // A mutation could take the file as an Upload, but its reply would be saved.
 export query preview(user: User, db: State, now: Now, file: List<u8>) -> Preview {
@@ -98,13 +99,8 @@ fn save_change(edit db: State, edit tx: Tx, user: User, change: Change) -> Text 
         == (old db).candidates.size() + if change.who is :new(_) { 1 } else { 0 }
   }
 
-  claim if succeeds {
-    history_is_added_to(old db, db, tx.user_id)
-      and db.candidates.row(result) is some(now)
-      and db.history.row((result, now.revision)) is not none
-      and (old db).history.row((result, now.revision)) is none
-  }
-
+  claim if succeeds { history_is_added_to(old db, db, tx.user_id) }
+  claim if succeeds { has_new_line(old db, db, result) }
   claim if succeeds { recruit_count(db) == recruit_count(old db) }
 
   lines = news_of(db, user, change).map(news => "{news} (imported)")
@@ -122,6 +118,9 @@ fn save_change(edit db: State, edit tx: Tx, user: User, change: Change) -> Text 
   }
 
   with_passes = Candidate { ..candidate, passes: candidate.passes + change.passes }
+
+  // This is the one write that could change `recruit_count`, and it doesn't, since the record keeps
+  // its seat or its lack of one. The two steps say so, which only makes the proof quicker.
   prove (with_passes.status is :appointed) == (db.candidates.row(id)?.status == :appointed)
   save_candidate(edit db, edit tx, id, with_passes, lines[0])
   prove recruit_count(db) == recruit_count(old db)

@@ -7,6 +7,7 @@ import ./access
 import ./candidates
 import ./history { date_text, save_candidate }
 import ./state { State }
+import ./write_claims { has_new_line, history_is_added_to }
 
 // Records one test day, for all of these candidates or for none. If two recruiters enter the same
 // pass, it's kept once.
@@ -31,16 +32,11 @@ export mutation record(
       db.candidates.row(other)?.status == (old db).candidates.row(other)?.status
     }
 
-    // The history only grows, so whoever has been changed has a line that's new.
-    invariant every key: (Text, Text) {
-      if (old db).history.row(key) is not none { db.history.row(key) is not none }
-    }
-
+    // Whoever has been changed has a new line, which no later one replaces.
+    invariant history_is_added_to(old db, db, tx.user_id)
     invariant every other: Text {
       identical(db.candidates.row(other), (old db).candidates.row(other))
-        or (db.candidates.row(other) is some(now)
-          and db.history.row((other, now.revision)) is not none
-          and (old db).history.row((other, now.revision)) is none)
+        or has_new_line(old db, db, other)
     }
 
     var candidate = access.candidate(db, user, id, :recruit)
