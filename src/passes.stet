@@ -6,6 +6,7 @@ import ../share/readiness { Check, Pass }
 import ./access
 import ./candidates
 import ./history { date_text, save_candidate }
+import ./pass_days { earliest_year, fault_of }
 import ./state { State }
 import ./write_claims { has_new_line, history_is_added_to }
 
@@ -70,23 +71,13 @@ export mutation strike_out(
   save_candidate(edit db, edit tx, id, candidate, news)
 }
 
-// An earlier year is a slip.
-pub const earliest_year = 1900
-
 pub fn refuse_impossible_day(passed_on: Date, today: Date) {
-  if passed_on > today {
-    fail calls.invalid("That day hasn't come yet. Today is {date_text(today)}.", field: "passed_on")
+  fault = fault_of(passed_on, today) else return
+  reason: Text = match fault {
+    :still_to_come => "That day hasn't come yet. Today is {date_text(today)}."
+    :short_year => "Enter the year in four digits."
+    :too_early => "A pass can't be from before {earliest_year}. Check the year."
   }
 
-  // A browser reads a year that's typed as 27 as the year 27.
-  if passed_on.year < 1000 {
-    fail calls.invalid("Enter the year in four digits.", field: "passed_on")
-  }
-
-  if passed_on.year < earliest_year {
-    fail calls.invalid(
-      "A pass can't be from before {earliest_year}. Check the year.",
-      field: "passed_on",
-    )
-  }
+  fail calls.invalid(reason, field: "passed_on")
 }

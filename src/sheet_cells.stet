@@ -7,7 +7,7 @@ import ../share/sheet_format { Column }
 import ../share/typed_text { tidy }
 import ./candidates { Email, Phone }
 import ./history { date_text }
-import ./passes { earliest_year }
+import ./pass_days { DayFault, earliest_year, fault_of }
 import ./sheet { Row }
 
 pub data Problem { row: Int, column: Text, reason: Text }
@@ -41,17 +41,23 @@ pub fn read_person(row: Row, today: Date, edit problems: List<Problem>) -> Perso
 
   for (check, cell) in row.results {
     match read_date(cell) {
-      some(day) if day.year < earliest_year => {
-        reason = "{date_text(day)} is before {earliest_year}. Check the year."
-        problems.push(Problem(row, :check(check), reason))
-      }
-      some(day) if day <= today => person.passes.push(Pass { check_id: check.id, passed_on: day })
-      some(day) => problems.push(Problem(row, :check(check), "{date_text(day)} hasn't come yet."))
       none => problems.push(Problem(row, :check(check), not_a_date(cell)))
+      some(day) if fault_of(day, today) is some(fault) => {
+        problems.push(Problem(row, :check(check), describe(fault, day, cell)))
+      }
+      some(day) => person.passes.push(Pass { check_id: check.id, passed_on: day })
     }
   }
 
   person
+}
+
+fn describe(fault: DayFault, day: Date, cell: Str) -> Text {
+  match fault {
+    :still_to_come => "{date_text(day)} hasn't come yet."
+    :short_year => not_a_date(cell)
+    :too_early => "{date_text(day)} is before {earliest_year}. Check the year."
+  }
 }
 
 fn not_a_date(cell: Str) -> Text {
@@ -61,11 +67,10 @@ fn not_a_date(cell: Str) -> Text {
 // A cell can be as long as the file.
 pub fn quoted(cell: Str) -> Text { "“{unicode.truncate(cell.first_bytes(400), 60)}”" }
 
-// Reads 2027-02-10, 2/10/2027 or 2/10/27. As in the form, a year such as 0027 is a slip.
+// Reads 2027-02-10, 2/10/2027 or 2/10/27.
 fn read_date(cell: Str) -> Date? {
   text = tidy(cell)
-  date = try if text.has('/') { read_month_first(text) } else { Date.parse(text) }
-  if date.year < 1000 { none } else { date }
+  if text.has('/') { read_month_first(text) } else { Date.parse(text) }
 }
 
 fn read_month_first(text: Str) -> Date? {

@@ -40,7 +40,10 @@ test "nothing else is a date" {
     "Fail", "46428", "2/10", "2/10/7", "2/10/027", "2/10/20270", "2027/02/10", "2027-2-10",
     "2-10-27", "+2/10/27", "2/10/27/1", "2/ 1/27", "002/10/27", "2/10/2027 0:00", "10-Feb-27", "//",
   ]
-  for cell in not_real[..] + other_forms { expect read_date(cell) is none }
+  for cell in not_real[..] + other_forms {
+    (_, person, problems) = read_row(Row { number: 2, name: "Al", results: [(fitness(), cell)] })
+    expect person.passes.is_empty() and problems == ["2, Fitness test: {not_a_date(cell)}"]
+  }
 }
 
 test "a row can hold all that the forms take, and a pass from today" {
