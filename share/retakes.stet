@@ -51,7 +51,7 @@ pub fn checks_to_retake(roster: Roster, entry: Entry) -> List<Check> {
     }
   }
 
-  if not entry.is_on_list() { return [] }
+  if not entry.status.is_on_list() { return [] }
   starts = roster.academy.starts
   gaps(roster.checks, entry.passes, starts).filter(check => {
     entry.status is :appointed or check.standing(entry.passes, starts) is :expired(_)

@@ -18,6 +18,8 @@ pub Academy is Json
 // Someone is `appointed` while they have a seat, and `enrolled` once their class has begun.
 pub type Status = waiting | withdrawn | appointed | enrolled
 
+pub fn Status.is_on_list(self) -> Bool { self is :waiting | :appointed }
+
 // Why someone withdrew. These are fixed, to keep anything personal out of the history.
 pub table Reason | words: Str {
   own_choice     | "chose not to go on"
@@ -42,12 +44,10 @@ pub table Verdict | label: Str {
   enrolled        | "Enrolled"
 }
 
-pub fn Entry.is_on_list(self) -> Bool { @status is :waiting | :appointed }
-
 pub fn Roster.is_start_past(self) -> Bool { @academy.starts < @today }
 
 pub fn Roster.is_ready_on(self, entry: Entry, day: Date) -> Bool {
-  entry.is_on_list() and is_ready(@checks, entry.passes, day)
+  entry.status.is_on_list() and is_ready(@checks, entry.passes, day)
 }
 
 pub fn Roster.count_ready_on(self, day: Date) -> Int {

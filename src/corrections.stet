@@ -152,7 +152,7 @@ fn ids_to_correct(db: State, user: User, correction: Correction) -> List<Text> {
   claim if succeeds { has_no_repeats(result) }
 
   access.all_candidates(db, user)
-    .filter(it => is_on_list(it.1) and it.1.passes.has(correction.wrong_pass()))
+    .filter(it => it.1.status.is_on_list() and it.1.passes.has(correction.wrong_pass()))
     .map(it => it.0)
 }
 
@@ -228,8 +228,6 @@ fn correct_one(
   save_candidate(edit db, edit tx, id, candidate, news)
 }
 
-fn is_on_list(candidate: Candidate) -> Bool { candidate.status is :waiting | :appointed }
-
 fn refuse_wrong_dates(correction: Correction, today: Date) {
   if correction.passed_on == correction.recorded_on {
     fail calls.invalid("The two dates are the same.")
@@ -240,7 +238,7 @@ fn refuse_wrong_dates(correction: Correction, today: Date) {
 
 fn left_alone(db: State, user: User, correction: Correction) -> List<LeftAlone> {
   access.all_candidates(db, user)
-    .filter(it => not is_on_list(it.1) and it.1.passes.has(correction.wrong_pass()))
+    .filter(it => not it.1.status.is_on_list() and it.1.passes.has(correction.wrong_pass()))
     .map(((id, saved)) => LeftAlone { id, name: saved.name, status: saved.status })
 }
 

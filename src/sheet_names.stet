@@ -44,7 +44,7 @@ pub fn read_name(
   }
 
   var records = access.candidates_named(db, user, row.name)
-  if records is [(_, saved)] and saved.status is :withdrawn | :enrolled { return :off_list(saved) }
+  if records is [(_, saved)] and not saved.status.is_on_list() { return :off_list(saved) }
 
   if others.twin_of(row) is some(number) {
     problems.push(Problem(row, :name, "Row {number} has the same name. {tell_apart}"))

@@ -39,7 +39,7 @@ view CandidateScreen(id: Text) at "/candidates/{id}" in Shell {
   <PassList
     roster={@profile.roster}
     entry={@entry}
-    may_edit={@me.may_recruit and @entry.is_on_list()}
+    may_edit={@me.may_recruit and @entry.status.is_on_list()}
   />
   <History profile={@profile}/>
 }
@@ -57,7 +57,7 @@ view WithdrawalButton(entry: Entry) {
   live decision = calls.deciding_on(entry.revision)
   var is_asking = false
 
-  if entry.is_on_list() {
+  if entry.status.is_on_list() {
     <button class="ghost" on.click={@is_asking = true}>
       <Icon name={icons.user_minus}/>"Withdraw"
     </button>

@@ -102,13 +102,13 @@ fn whose_name(keyed: [(Text, Entry)], search: Str) -> Entry? {
   key = name_key(search)
   if key == "" { return none }
   alike = keyed.filter(it => it.0 == key).map(it => it.1)
-  alike.min_by(entry => (tidy(entry.name) != tidy(search), not entry.is_on_list()))
+  alike.min_by(entry => (tidy(entry.name) != tidy(search), not entry.status.is_on_list()))
 }
 
 // Enter picks the first option, so if the person who is named can't be one, nobody else may be.
 fn why_not_offered(named: Entry?, chosen: [Option]) -> Text? {
   entry = try named
-  if not entry.is_on_list() {
+  if not entry.status.is_on_list() {
     return "{entry.name} has withdrawn, so they can't be picked."
   }
 
@@ -119,7 +119,7 @@ fn why_not_offered(named: Entry?, chosen: [Option]) -> Text? {
 fn matching(roster: Roster, search: Str, named: Entry?) -> List<Option> {
   typed = tidy(search)
   others = roster.entries.filter(entry => {
-    entry.is_on_list() and entry.id != named?.id and text_search.contains(tidy(entry.name), typed)
+    entry.status.is_on_list() and entry.id != named?.id and text_search.contains(tidy(entry.name), typed)
   })
 
   var options = others.map(option_for)

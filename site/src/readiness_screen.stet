@@ -64,7 +64,7 @@ view Heading(roster: Roster, may_recruit: Bool) {
 }
 
 view Totals(roster: Roster) {
-  live on_list = roster.entries.count(entry => entry.is_on_list())
+  live on_list = roster.entries.count(entry => entry.status.is_on_list())
   live only_ready_today = roster.entries.count(entry => {
     roster.is_ready_on(entry, roster.today) and roster.verdict(entry) is :needs_retake
   })
@@ -97,7 +97,7 @@ const groups: List<Verdict?> = [none, :ready, :needs_retake, :still_testing, :wi
 
 view Groups(roster: Roster, edit group: Verdict?) {
   live shown = roster.entries.filter(entry => {
-    if @group is some(verdict) { roster.verdict(entry) == verdict } else { entry.is_on_list() }
+    if @group is some(verdict) { roster.verdict(entry) == verdict } else { entry.status.is_on_list() }
   })
 
   <div class="stack">
