@@ -116,7 +116,7 @@ That a preview is answered is only tested. So are its counts, its list of those 
 - That any other valid request, such as recording a pass or a call, is accepted and saves what was asked.
 - That any other edit or decision is stopped if its screen is out of date. Recording or striking out a pass, and changing someone's account, aren't stopped for that.
 
-**How it's tested.** src/model.tests compares the server with a plain model, over generated passes, corrections, withdrawals, appointments, delays, periods, enrollments and crashes. src/booking_model.tests does that for calls, cancellations, corrected passes and bookings that have gone by, and src/people_history.tests compares the history with what generated requests did to the accounts. src/import_model.tests compares imports with a plain model, over generated files, and strikes, corrections, renamings and other changes made after their previews. src/pass_forms.tests draws names that contain one another, and src/call_back_forms.tests draws changes to the list under an open form. The scenes also cover people acting at once, lost replies, and a crash or a failing disk during an appointment, an import or a correction. test/largest_import.py gives the built server the largest files, corrects test days of 2,000 and 4,000 people, previews those files again, and allows 10 seconds for each call.
+**How it's tested.** src/model.tests compares the server with a plain model, over generated passes, corrections, withdrawals, appointments, delays, periods, enrollments and crashes. src/booking_model.tests does that for calls, cancellations, corrected passes and bookings that have gone by, and src/people_history.tests compares the history with what generated requests did to the accounts. src/import_model.tests compares imports with a plain model, over generated files, and strikes, corrections, renamings and other changes made after their previews. src/pass_forms.tests draws names that contain one another, and src/call_back_forms.tests draws changes to the list under an open form. The scenes also cover people acting at once, lost replies, and a crash or a failing disk during an appointment, an import or a correction. test/largest_inputs.py gives the built server the largest files, corrects test days of 2,000 and 4,000 people, previews those files again, and allows 10 seconds for each call.
 
 ## Finding your way
 

@@ -1,6 +1,6 @@
 #!/usr/bin/env python3
-# Previews and imports the largest files on the built server, and corrects their test days.
-# Each call has 10 seconds.
+# Gives the built server the largest imports and corrections. Each call has 10 seconds.
+# The steps at the end share one server, so each builds on the list that the last one left.
 import base64
 import http.client
 import json
@@ -13,6 +13,9 @@ import uuid
 
 PORT = int(os.environ["PORT"])
 MAX_BYTES = 2 * 1024 * 1024
+USUAL_CHECKS = ["Written exam", "Fitness test", "Interview"]
+MORE_CHECKS = [f"Check {i}" for i in range(17)]
+ALL_HEADINGS = ["Name", "Phone", "Email"] + USUAL_CHECKS + MORE_CHECKS + ["Notes"]
 cookie = ""
 
 
@@ -75,38 +78,60 @@ def expect_left_out(file, count):
     assert (found["problems"], found["additions"], len(found["left_out"])) == ([], [], count)
 
 
-def run():
+def plain_file():
+    rows = [[f"Person {i}", "2020-06-15", "2/10/2020", "10/1/20"] for i in range(2000)]
+    return from_excel([["Name"] + USUAL_CHECKS] + rows)
+
+
+# Every limit at once: 20 checks, and the longest details, in characters that JSON has to escape.
+def fullest_file():
+    rows = [[f"P{i}".ljust(100, "\1"), "\1" * 40, "@b.org".rjust(254, "a")] + ["1/1/20"] * 20 + [""] for i in range(2000)]
+    rows[0][-1] = "x" * (MAX_BYTES - len(from_excel([ALL_HEADINGS] + rows)))
+    return from_excel([ALL_HEADINGS] + rows)
+
+
+def set_up_academy():
     call("account/sign_in", email="chief@example.com", password="a-password")
     call("academy/plan_first", academy={"name": "Class", "starts": "2999-05-03", "seats": 3, "time_zone": "UTC"})
     call("checks/add_usual")
-    checks = ["Written exam", "Fitness test", "Interview"]
-    rows = [[f"Person {i}", "2020-06-15", "2/10/2020", "10/1/20"] for i in range(2000)]
-    plain = from_excel([["Name"] + checks] + rows)
-    summary = import_once(plain)
-    assert summary == "Imported 2,000 new candidates, 6,000 new passes and 0 filled-in details", summary
-    assert correct("Fitness test", "2020-02-10", "2020-01-01") == 2000
-    expect_left_out(plain, 2000)
 
-    # Every limit at once: 20 checks, and the longest details, in characters that JSON has to escape.
-    for i in range(17):
-        checks.append(f"Check {i}")
-        call("checks/add", terms={"name": checks[-1], "length": 12, "unit": "months", "is_required": True})
-    headings = ["Name", "Phone", "Email"] + checks + ["Notes"]
-    rows = [[f"P{i}".ljust(100, "\1"), "\1" * 40, "@b.org".rjust(254, "a")] + ["1/1/20"] * 20 + [""] for i in range(2000)]
-    rows[0][-1] = "x" * (MAX_BYTES - len(from_excel([headings] + rows)))
-    full = from_excel([headings] + rows)
-    assert import_once(full) == "Imported 2,000 new candidates, 40,000 new passes and 0 filled-in details"
-    assert preview(full + b" ", status=400)["message"].startswith("That file is over 2 MB.")
+
+def import_the_most_people():
+    summary = import_once(plain_file())
+    assert summary == "Imported 2,000 new candidates, 6,000 new passes and 0 filled-in details", summary
+
+
+def correct_one_files_test_day():
+    assert correct("Fitness test", "2020-02-10", "2020-01-01") == 2000
+    expect_left_out(plain_file(), 2000)
+
+
+def import_at_every_limit():
+    for name in MORE_CHECKS:
+        call("checks/add", terms={"name": name, "length": 12, "unit": "months", "is_required": True})
+    file = fullest_file()
+    assert import_once(file) == "Imported 2,000 new candidates, 40,000 new passes and 0 filled-in details"
+    assert preview(file + b" ", status=400)["message"].startswith("That file is over 2 MB.")
     assert len(call("academy/roster")["entries"]) == 4000
+
+
+def correct_both_files_test_day():
     assert correct("Fitness test", "2020-01-01", "2020-01-02") == 4000
-    expect_left_out(full, 2000)
+    expect_left_out(fullest_file(), 2000)
+
+
+def read_the_long_history():
     call("history/page", query={"search": "", "filter": "", "sort": "", "page": 1, "page_size": 25})
 
-    wrong = [["Twin", "5" * 41, "nope"] + ["Fail"] * 20] * 2000
-    assert len(preview(from_excel([headings] + wrong))["findings"]["problems"]) == 2000 * 23
 
-    # Files that are nearly all rows, all cells or all one cell.
-    top = from_excel([headings])
+def preview_a_problem_in_every_cell():
+    wrong = [["Twin", "5" * 41, "nope"] + ["Fail"] * 20] * 2000
+    assert len(preview(from_excel([ALL_HEADINGS] + wrong))["findings"]["problems"]) == 2000 * 23
+
+
+# These are nearly all rows, all cells or all one cell.
+def preview_lopsided_files():
+    top = from_excel([ALL_HEADINGS])
     for filler in [b"\n", b"," * 16383 + b"\n", b"," * 23 + b"x\n"]:
         assert preview(top + filler * ((MAX_BYTES - len(top)) // len(filler)))["findings"]["additions"] == []
     assert len(preview(b"Name" + b",x" * 16383)["ignored_columns"]) == 16383
@@ -117,7 +142,14 @@ def run():
 with tempfile.TemporaryDirectory() as folder:
     server = start(f"{folder}/data")
     try:
-        run()
+        set_up_academy()
+        import_the_most_people()
+        correct_one_files_test_day()
+        import_at_every_limit()
+        correct_both_files_test_day()
+        read_the_long_history()
+        preview_a_problem_in_every_cell()
+        preview_lopsided_files()
     finally:
         server.kill()
         server.wait()
