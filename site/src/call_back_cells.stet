@@ -1,11 +1,11 @@
 // The cells of one retake's row.
-import calls { Seen }
 import locale
 import time { Date }
 import ../../share/readiness { Check }
 import ../../share/retakes { booking_problem }
 import ../../share/roster { Roster }
-import ../../src/call_backs { CallBack, LastCall, Outcome }
+import ../../src/call_backs { CallBack, Outcome }
+import ./call_form { BegunCall, LogCallButton }
 import ./marks { ContactLinks, SeatBadge, StandingMark }
 import ./wording
 
@@ -80,22 +80,12 @@ view Caller(who: Str, at: Moment, today: Date) {
 }
 
 // The screen draws the forms, since a row can leave the page while one is open.
-pub view Actions(call_back: CallBack, on.log_call: Seen<LastCall?>, on.record_pass) {
-  live entry = call_back.entry
-  live check = call_back.check
-  live decision = calls.deciding_on(call_back.last_call)
-
+pub view Actions(call_back: CallBack, on.log_call: BegunCall, on.record_pass) {
   <span class="badges">
+    <LogCallButton call_back={call_back} on.begin={on.log_call(value)}/>
     <button
       class="small"
-      aria-label="Log call to {@entry.name} about {@check.name}"
-      on.click={on.log_call(@decision.seen)}
-    >
-      "Log call"
-    </button>
-    <button
-      class="small"
-      aria-label="Record pass of {@check.name} for {@entry.name}"
+      aria-label="Record pass of {call_back.check.name} for {call_back.entry.name}"
       on.click={on.record_pass()}
     >
       "Record pass"

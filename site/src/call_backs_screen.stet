@@ -1,5 +1,4 @@
 // The recruiters' work list, with a row for each retake.
-import calls { Seen }
 import fields
 import locale
 import extra/data_table { column, FilterOption }
@@ -7,10 +6,10 @@ import ../../share/retakes { booking_problem }
 import ../../share/roster { Roster }
 import ../../src/academy
 import ../../src/account
-import ../../src/call_backs { CallBack, LastCall }
+import ../../src/call_backs { CallBack }
 import ./academy_form { NoAcademy }
 import ./call_back_cells as cells
-import ./call_form { CallForm }
+import ./call_form { BegunCall, CallForm }
 import ./layout { Shell }
 import ./pass_forms { PassForm }
 
@@ -40,14 +39,13 @@ view CallBacksScreen() at "/call-backs" in Shell {
   }
 }
 
-// `opened` is the retake as it was when the button was pressed.
-data OpenForm { opened: CallBack, kind: FormKind }
-type FormKind = call(seen_in_row: Seen<LastCall?>) | pass
-
 view CallBacks(roster: Roster, listed: List<CallBack>, may_recruit: Bool) {
   live rows = most_urgent_first(roster, listed)
   live table = data_table.table(@rows, row => id_of(row.call_back), columns(may_recruit))
-  var open_form: OpenForm? = none
+
+  // Each form keeps its retake as it was on opening, so it stays even if that's no longer listed.
+  var calling: BegunCall? = none
+  var recording: CallBack? = none
 
   <header>
     <hgroup><h1>"Call-backs"</h1><p>{summary(roster, @rows)}</p></hgroup>
@@ -66,37 +64,30 @@ view CallBacks(roster: Roster, listed: List<CallBack>, may_recruit: Bool) {
         "progress" => <cells.LatestCall roster={roster} call_back={row.call_back}/>
         else => <cells.Actions
           call_back={row.call_back}
-          on.log_call={@open_form = OpenForm { opened: row.call_back, kind: :call(value) }}
-          on.record_pass={@open_form = OpenForm { opened: row.call_back, kind: :pass }}
+          on.log_call={@calling = value}
+          on.record_pass={@recording = row.call_back}
         />
       }
     }
   </data_table.DataTable>
-  if @open_form is some(open) {
-    <RetakeForm roster={roster} listed={listed} open={open} on.close={@open_form = none}/>
+  if @calling is some(begun) {
+    current = as_listed(listed, begun.call_back)
+    <CallForm roster={roster} begun={begun} current={current} on.close={@calling = none}/>
+  }
+  if @recording is some(opened) {
+    shown = as_listed(listed, opened) else opened
+    <PassForm
+      entry={shown.entry}
+      check={shown.check}
+      today={roster.today}
+      on.close={@recording = none}
+    />
   }
 }
 
-// This stays open even if the retake is no longer listed.
-view RetakeForm(roster: Roster, listed: List<CallBack>, open: OpenForm, on.close) {
-  live current = listed.first_where(it => id_of(it) == id_of(open.opened))
-  live shown = @current else open.opened
-
-  match open.kind {
-    :call(seen_in_row) => <CallForm
-      roster={roster}
-      call_back={@shown}
-      is_due={@current is not none}
-      seen_in_row={seen_in_row}
-      on.close={on.close()}
-    />
-    :pass => <PassForm
-      entry={@shown.entry}
-      check={@shown.check}
-      today={roster.today}
-      on.close={on.close()}
-    />
-  }
+fn as_listed(listed: [CallBack], opened: CallBack) -> CallBack? {
+  id = id_of(opened)
+  listed.first_where(it => id_of(it) == id)
 }
 
 fn id_of(call_back: CallBack) -> Text { "{call_back.entry.id} {call_back.check.id}" }

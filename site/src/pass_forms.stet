@@ -119,7 +119,9 @@ fn why_not_offered(named: Entry?, chosen: [Option]) -> Text? {
 fn matching(roster: Roster, search: Str, named: Entry?) -> List<Option> {
   typed = tidy(search)
   others = roster.entries.filter(entry => {
-    entry.status.is_on_list() and entry.id != named?.id and text_search.contains(tidy(entry.name), typed)
+    entry.status.is_on_list()
+      and entry.id != named?.id
+      and text_search.contains(tidy(entry.name), typed)
   })
 
   var options = others.map(option_for)

@@ -97,7 +97,11 @@ const groups: List<Verdict?> = [none, :ready, :needs_retake, :still_testing, :wi
 
 view Groups(roster: Roster, edit group: Verdict?) {
   live shown = roster.entries.filter(entry => {
-    if @group is some(verdict) { roster.verdict(entry) == verdict } else { entry.status.is_on_list() }
+    if @group is some(verdict) {
+      roster.verdict(entry) == verdict
+    } else {
+      entry.status.is_on_list()
+    }
   })
 
   <div class="stack">
