@@ -1,13 +1,7 @@
 import ../../share/roster { Status }
 
-fn on_record(people: [(Text, Status)]) -> List<(Text, Entry)> {
-  with_keys(people.map(((name, status)) => Entry {
-    id: name,
-    revision: "",
-    name,
-    status,
-    passes: [],
-  }))
+fn on_record(people: [(Text, Status)]) -> List<Known> {
+  people.map(((name, status)) => known(Entry { id: name, revision: "", name, status, passes: [] }))
 }
 
 // The server refuses such names today, so no scene can have them.
