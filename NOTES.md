@@ -26,7 +26,7 @@ Someone who isn't signed in sees nothing and changes nothing. Only the departmen
 - Trying another date saves nothing, and names exactly those who are ready for the start date and wouldn't be for that one. A delay of someone's days to spare keeps them ready, and one day more sends them back.
 - Nobody is appointed once the start has gone by, or unless they're ready by what's saved at that moment, whatever the chief's screen showed. A class never has more recruits than seats.
 - A delay doesn't undo an appointment. A recruit who stops being ready keeps their seat, is flagged, and goes to the top of the call-backs.
-- Nobody is enrolled unless they were appointed, the start has come, and they were ready on it. That's final: their passes and status never change, and their class is never changed or removed, so it keeps the periods that they were enrolled under.
+- Nobody is enrolled unless they were appointed, the start has come, and they were ready on it. That's final: their passes and status never change, and their class is never changed or removed, so it keeps the periods that they were enrolled under, though it shows their current names.
 
 ### Call-backs
 
@@ -52,7 +52,7 @@ Someone who isn't signed in sees nothing and changes nothing. Only the departmen
 - Both leave alone anyone who has withdrawn or been enrolled, and name them. Their row in a file is skipped whole, whatever else it holds.
 - An import only adds. It never removes a pass, changes a saved name, status, phone number or email address, or saves anything from an ignored column. Nothing is imported while the file has a problem, and importing the same file again changes nothing, not even the history.
 - An import never brings back a pass that was taken off that person's record, going by its check and date, and never adds a candidate under any record's former name.
-- A correction counts as striking out the one pass and recording the other, for everyone on the list who has it, with one line in each one's history. It changes no other pass, and no name or status.
+- A correction counts as striking out the one pass and recording the other, for everyone on the list who has it, with one line in each one's history. It changes no other pass, and no name, status or saved call.
 
 ## Other rules
 
@@ -61,10 +61,12 @@ Someone who isn't signed in sees nothing and changes nothing. Only the departmen
 - Today is the date in the academy's time zone, which the chief sets.
 - One class is recruited for at a time. Enrolling it and planning the next are one step, and everyone who wasn't enrolled stays on the list.
 - A new period applies to the passes that are already recorded. An optional check is shown, and holds nobody back. There can be at most 20 checks.
+- An edit or a decision is stopped if what it's about has changed since it was shown. For an appointment, that's the start date and the candidate's record, and for an enrollment, the class's name, date and recruits. Recording or striking out a pass, and changing someone's account, aren't stopped for that.
 - Only "Move the start" is stopped if the list of those whom it sends back has changed. Editing the academy or a check names them first, but still saves.
 
 ### Passes and withdrawals
 
+- Someone on the list who isn't ready "Needs a retake" if a required pass has run out by the start date, and is otherwise "Still testing".
 - A failed attempt isn't recorded, so it doesn't cancel an earlier pass. To cancel one, strike it out.
 - A form for a pass suggests the day on which it was opened. The same pass entered twice is kept once. A test day is recorded for all of its candidates or for none, and not while a name is typed but not picked.
 - Where a check has no pass that's valid on the start date, but has one dated after it, every screen says "Passed after the start", with the newest such date. Its call-back stays, and says that in place of "Not called yet" and "To call", even after a cancellation. Days to spare count a retake from after the start, though "Good to" doesn't.

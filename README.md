@@ -1,20 +1,36 @@
 # Ready on Academy Day
 
-A fire department's recruiting list. It shows whose results will expire before the academy starts, and whom to call back to retake them.
+This is a fire department's recruiting list. Each candidate has to pass several checks, such as a written exam and a fitness test, and each pass lasts only so long. The app shows who will still hold every pass on the day the academy starts, whom to call back for a retake, and whom a later start would send back.
 
-- **Readiness** has every candidate's passes, judged by the start date. Recruiters record them one at a time, a whole test day at once, or from a spreadsheet, and can correct a whole test day's date.
-- **Call-backs** has each retake, the days on which it would count, any booking, and the last call about it.
-- **Try a date** names whom another start date would send back, and charts the weeks around it.
-- **Academy** is where the chief appoints recruits, and on the day enrolls them and plans the next class.
-- **Checks**, **History** and **People** have the periods, who did what, and the accounts.
+The hiring chief sets the checks and the date, and appoints recruits. Recruiters record passes, calls and withdrawals, and observers can only look. A candidate is "on the list" until they withdraw or are enrolled, and is "waiting" if they're on it with no seat. NOTES.md has the rules.
 
-NOTES.md has the rules.
+## A first visit
 
-## Starting it
+Start the app from this folder. Candidates can't be deleted, so this keeps the example's data in a folder of its own.
 
-    ADMIN_EMAIL=chief@example.com ADMIN_PASSWORD=choose-a-password stet run
+    DATA=tmp/example ADMIN_EMAIL=chief@example.com ADMIN_PASSWORD=choose-a-password stet run
 
-Open http://127.0.0.1:8080 and sign in as that chief. Plan the academy, add the checks, and invite recruiters under People. `stet run` prints each invitation's link instead of mailing it.
+Open http://127.0.0.1:8080, and sign in with that address and password. The dates below count from today, and a few days either way make no difference.
+
+1. **Plan the academy.** Call it Class 1, choose a start date two months from today, give it 2 seats, and press "Plan the academy".
+2. **Add the checks.** Under Checks, press "Start with the usual three". You get a written exam that lasts 24 months, a fitness test that lasts 6, and an interview that lasts 12.
+3. **Add the candidates.** Under Readiness, press "Add a candidate", and add Ana Ruiz. That opens her page, so go back to Readiness. Do the same for Ben Cho, Cy Dunn and Dee Okafor.
+4. **Record their passes.** Under Readiness, press "Record passes" once for each row below. Press Enter after each name, and then press "Record".
+
+   | Check | Passed on | Who passed |
+   |-|-|-|
+   | Written exam | today | Ana Ruiz, Ben Cho, Cy Dunn, Dee Okafor |
+   | Interview | today | Ana Ruiz, Ben Cho, Cy Dunn |
+   | Fitness test | today | Ana Ruiz |
+   | Fitness test | three months ago | Ben Cho |
+   | Fitness test | five months ago | Cy Dunn |
+
+5. **See who is ready.** Readiness now marks Ana and Ben "Ready". Cy "Needs a retake", since his fitness test is good today but runs out a month before the start. Dee is "Still testing", since she has two checks yet to pass.
+6. **See whom to call back.** Call-backs has one row, for Cy's fitness test. It says that he can retake it from now to the start date, and that he's "Not called yet". This is where a recruiter logs a call or a booking.
+7. **Try a later date.** Under Try a date, enter the day four months from today. The number who are ready falls from 2 to 1, and Ben is under "Sent back for retesting", since his fitness test would have run out by then. Trying a date saves nothing.
+8. **Appoint a recruit.** Academy offers Ana and Ben. Appoint Ana, and it says "1 of 2 seats taken". On the start date, this is also where you enroll the class and plan the next.
+
+History shows all that you did. For your own department, stop the app and start it again without `DATA=tmp/example`, so that it saves in data/. Invite your recruiters under People. `stet run` prints each invitation's link instead of mailing it.
 
 ## Importing a spreadsheet
 
@@ -34,93 +50,47 @@ An import doesn't know of strikes, corrections and renamings from before the rel
 
 Choose **Correct a test day** on Readiness, and then the check, the date that's on record and the right date. The form names whose passes would change, and who would become ready or stop being ready. Nothing changes until you save that. It leaves out anyone who has withdrawn or been enrolled, and says so. Someone who is put back on the list keeps the wrong date until the day is corrected again.
 
-## What's proved, and what's tested
+## What's proved, and what's only tested
+
+A proof covers every input, and a test covers only those that it tries. These commands run both:
 
     stet prove --thorough
     stet test --thorough --scripts    # needs Node 22.15 or later, Chromium and Python 3
 
-Someone is "on the list" unless they've withdrawn or been enrolled. They're "waiting" if they're on it and have no seat.
+**A chief can rely on these, which are proved:**
 
-**Proved of every request that saves something,** and checked again on each write (`State.rules` in src/state.stet):
+- Someone is "Ready" exactly when they're on the list, some check is required, and each required check has a pass that's valid on the start date.
+- Only the chief appoints someone, and only if they're ready by the date and the passes that are saved at that moment, whatever the screen showed. A class never comes to have more recruits than seats.
+- Only a recruit who was ready on the start date is enrolled, and their passes and status never change after that.
+- Trying a date sends back exactly those who are ready for the start date and wouldn't be for that one.
+- The call-backs are exactly the required checks that will have run out for someone who is waiting, and those that a recruit with a seat lacks. A retake on any of the suggested days is valid on the start date.
+- Each change to the academy, to its checks, or to a candidate's name, passes or status adds a line to the history, under the account that made it. No line and no candidate is ever removed.
 
-- Only the chief sets the academy and the checks, appoints someone or enrolls them. Anyone else can free a seat only by recording a withdrawal, and an observer changes no candidate.
-- Only the chief changes the name of someone who has a seat or has been enrolled.
-- Nobody is appointed unless they're on the list, the start hasn't gone by, and every required pass, as saved, is valid on the saved start date.
-- A class never comes to have more recruits than seats.
-- Only a recruit who is ready for a start date that has come is enrolled, and their passes and status never change after that.
-- A class is saved as it's enrolled, with its recruits, its date and its periods. It's never changed or removed, though it shows its recruits' current names.
-- No pass is recorded for a day that hasn't come, or for one before 1900. Neither the start nor a booking is moved into the past.
-- A call that reaches nobody never ends or alters a saved booking whose day hasn't gone by.
-- No pass or call is recorded for someone who has withdrawn, and they come back with the passes that they had.
-- A pass is only recorded for a check that exists, and a check that has passes is never removed.
-- No check comes to be listed twice, going by its id. That a new id is unused is checked on every call, and that two checks can't share a name is only tested.
-- No account is given a name that another has. Which spellings count as one name is only tested, and accounts that already shared a name still do.
-- No candidate is given a name that fails `could_be_name`. That this refuses just those with an @ or no letter is only tested.
-- A record remembers each pass that's taken off it, and each name that's replaced, and never forgets one.
-- Each change to the academy, to its checks, or to a candidate's name, passes or status adds a line to the history. So does inviting someone new, withdrawing that, or renaming an account. That a second invitation, a change of role, and disabling or enabling an account each add one is only tested.
-- A line is saved under the account that made the change. No line and no candidate is ever removed. What a line says is only tested.
+**These are proved too:**
 
-These are about changes, so they say nothing of rows from a backup or an earlier release. That only the chief sets someone else's name, and that no candidate is given another's, are checked on each write, and aren't proved.
+- Every request keeps all but two of the rules in src/state.stet. They say who may change what, which days a new pass or booking may have, and that a record remembers the passes and names that it loses. All are checked on each write too, including the two that aren't proved: that only the chief sets the name of someone else's account, and that no candidate is given another's name.
+- An import only adds, and saves just the changes that were confirmed. It brings back no pass that a record remembers losing, and adds nobody under a name that a record remembers having.
+- A correction moves that one pass for exactly those on the list who have it, and changes no other pass. Its preview names them, and is right about who would be ready.
+- The last day that's given for a pass is right, and so are a candidate's days to spare.
+- A call-back keeps its booking as long as every pass of that check is from before the day on which the booking was made.
+- No saved phone number or email address affects the answers that an observer gets from the queries in src/privacy.stet, which are all those that show them saved data.
 
-**Proved of appointing and enrolling** (the mutations `appoint` and `enroll`):
+The proofs are about calls that end without a panic, and take Stet's store, sign-in and time zones on trust. They end at a function's answer, before it's sent or drawn. Those about changes say nothing of rows from a backup or an earlier release.
 
-- An appointment is accepted exactly when the chief makes it from an up-to-date screen, for someone who is waiting and ready, while there's a seat and the start hasn't gone by. That candidate gets the seat, and no other is changed.
-- An enrollment is accepted exactly when the chief makes it from an up-to-date screen, the start has come, every recruit was ready on it, and the next class has a real time zone and a date that hasn't gone by. Every recruit is enrolled, and no other candidate is changed.
+**The rest is only tested,** including:
 
-A screen is up to date for an appointment if it has the saved start date and that candidate's latest record, and for an enrollment if it has the class's name, date and recruits. It may show old checks or periods, since the saved ones decide.
+- What the pages show and send, such as whom a typed name picks, and what the history's lines and the refusals say.
+- Signing in, giving roles and disabling accounts, and what day it is in the academy's time zone.
+- Which spellings count as one name, and which texts can't be a name.
+- Reading a file, matching its names, finding its problems, and accepting a good one.
+- That an ordinary request, such as recording a pass or a call, is accepted and saves what was asked, and that an edit from an old screen is stopped.
+- That no phone number or email address is copied to where an observer could read it, such as the history.
 
-**Proved of importing** (the mutation `confirm`, in src/imports.stet):
-
-- An import is only saved if a preview that's made at that moment has no problem, and lists the same changes as the one that was confirmed.
-- It only adds. Every record keeps its name, its status and its passes, and any phone number or email address that wasn't blank.
-- It saves the listed changes and no others. Each new candidate gets one waiting record, with the listed name, passes and details. A saved record gains just the passes that are listed for it, and a listed phone or email if there is one.
-- Nobody gets back a pass that their record remembers losing, and nobody is added under a name that a record remembers having. Which spellings count as one name is only tested.
-- If no change is listed, nothing is saved, not even a line in the history.
-- A preview lists as new no pass that's on record or was taken off it, no detail that's already filled in, and no change to someone who has withdrawn or been enrolled.
-
-These would hold even if the file were misread, or every import refused. So reading the file, matching its names, finding its problems, the preview's counts, its list of the passes that are left out, and accepting a good file are only tested. So is that no two changes are for one person, and that the same file then has nothing new.
-
-**Proved of correcting a test day** (src/corrections.stet):
-
-- A preview names exactly those on the list who have that pass. It's right about whether each is ready for the start date, and whether they would be.
-- A correction is accepted exactly when a recruiter or the chief makes it, the check exists, the dates are allowed, and it names just those whom a fresh preview would. It has to name someone. The two dates have to differ, and the right one has to be from 1900 to today.
-- Each of them loses the pass of the date on record, gains one of the right date unless they had it, and gets one line in their history. Nobody else's passes or history are changed.
-- No pass of another check or date changes, and no name or status does.
-- No saved call or booking changes. But a pass that's corrected to a later date is a newer pass, so Call-backs may stop showing one, as described below.
-
-That a preview is answered is only tested. So are its counts, its list of those who are left out, and that a screen from before a correction counts as out of date.
-
-**Proved of what people read,** for all inputs (share/, `access.roster` and src/call_backs.stet):
-
-- The page is given the saved start date and checks, and everyone who hasn't been enrolled, as they're saved.
-- Someone is "Ready" exactly when they're on the list, some check is required, and each required check has a pass whose period covers the day. Anyone else on the list "Needs a retake" if a required pass has run out by then, and is otherwise "Still testing".
-- The date after "Good to", "Ends" or "Ended" is the very last that's covered by a pass that they had by the start date.
-- A pass is found to be "after the start" exactly when that check has one that's dated after the start date, and none that's valid on it. The date is their newest.
-- A delay of up to someone's days to spare keeps them ready, and one day more doesn't.
-- Trying a date sends back exactly those who are ready for the start date and wouldn't be for that one. Those for whom it's the other way round are "Ready only if it moves", and those two lists account for the whole change in how many are ready. Anyone else on the list who would lose a required pass is under "Not ready yet, and would lose another pass".
-- The call-backs are exactly the required checks that have run out by the start date for someone who is waiting, and those that a recruit with a seat lacks for any reason. One person's retakes never have a check twice. That the whole list repeats no row is only tested.
-- The days suggested for a retake are exactly those from today on whose pass would be valid on the start date, and a booking gets a warning exactly when it's for any other.
-- A call-back shows its booking as long as every pass of that check is from before the day on which the booking was made.
-- A pass clears a booking, or the last call, only if it's newer than every pass that they had when that was logged. The last call also stays while a booking shows. This is proved for one call-back at a time. That the whole list follows it, and who made each call and when, are only tested.
-
-**Proved of contact details** (src/privacy.stet): only `access.contact` can read a saved phone number or email address. Changing a saved one makes no difference to any reply or refusal that an observer gets from the seven queries that show them saved data, or from trying to edit a candidate, preview a file, import one or preview a correction. A new query needs a proof of its own. That adding, editing or importing a candidate copies them nowhere else, such as the history, is only tested, and nothing checks how long a reply takes.
-
-**Where the proofs stop.** They're about calls that end without a panic, and take Stet's store, sign-in and time zones on trust. They end at a function's answer, before it's sent or drawn.
-
-**Only tested:**
-
-- What the pages show and send. That includes whom a typed name picks, that a form on Call-backs stays open, and that an import or a correction sends just what its preview showed.
-- Signing in, refusing strangers, and that only a chief gives roles or disables accounts.
-- What day it is in the academy's time zone.
-- That Call-backs loads, which start date and periods a candidate's own page goes by, and the wording of refusals and warnings.
-- That any other valid request, such as recording a pass or a call, is accepted and saves what was asked.
-- That any other edit or decision is stopped if its screen is out of date. Recording or striking out a pass, and changing someone's account, aren't stopped for that.
-
-**How it's tested.** src/model.tests compares the server with a plain model, over generated passes, corrections, withdrawals, appointments, delays, periods, enrollments and crashes. src/booking_model.tests does that for calls, cancellations, corrected passes and bookings that have gone by, and src/people_history.tests compares the history with what generated requests did to the accounts. src/import_model.tests compares imports with a plain model, over generated files, and strikes, corrections, renamings and other changes made after their previews. src/pass_forms.tests draws names that contain one another, and src/call_back_forms.tests draws changes to the list under an open form. The scenes also cover people acting at once, lost replies, and a crash or a failing disk during an appointment, an import or a correction. test/largest_inputs.py gives the built server the largest files, corrects test days of 2,000 and 4,000 people, previews those files again, and allows 10 seconds for each call.
+The tests compare the server with plain models over generated steps, and drive the real pages. They also cover people acting at once, lost replies, crashes and a failing disk. src/first_visit.tests follows the example above, and test/largest_inputs.py gives the built server the largest imports and corrections.
 
 ## Finding your way
 
-Start with share/period.stet and share/readiness.stet, which both the server and the page use. src/ is the server: state.stet has the saved data, rules.stet the tests behind its rules, and access.stet who may do what. An import goes through sheet.stet, sheet_cells.stet, import_preview.stet and imports.stet, in that order. site/ is the page, and the scenes that drive it are in src/, beside the server's.
+Start with share/period.stet and share/readiness.stet, which both the server and the page use. src/ is the server: state.stet has the saved data, rules.stet the tests behind its rules, and access.stet who may do what. An import goes through sheet.stet, sheet_names.stet, sheet_cells.stet, import_preview.stet and imports.stet, in that order. site/ is the page, and the scenes that drive it are in src/, beside the server's. AGENTS.md says what to keep to when you change it.
 
 The page uses Stet's look, data table, dialogs, toasts, tabs, menus, combobox, file button and drop zone. The chart and the timeline are drawn by hand, since Stet has no part for them. Import leaves out the upload queue, which is for mutations, since a preview has to be a query to save nothing. It also leaves out Stet's `email`, which refuses addresses that the form takes.
 
