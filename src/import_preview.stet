@@ -12,6 +12,7 @@ import ./sheet { has_known_checks, read_sheet, Row }
 import ./sheet_cells { Person, Problem, quoted, read_person }
 import ./sheet_names { OtherNames, read_name, tell_apart }
 import ./state { Candidate, Contact, State }
+import ./write_claims { is_possible }
 
 pub type Who = new(Name) | saved(id: Text)
 
@@ -102,6 +103,13 @@ type Judgment =
 data Record { id: Text, saved: Candidate, contact: Contact }
 
 fn judge(db: State, user: User, today: Date, others: OtherNames, row: Row) -> Judgment {
+  // This spares the proof of `compare` a long search.
+  claim if succeeds and result is :new(_, person) | :on_record(_, person) {
+    if every it in row.results { db.checks.has(it.0) } {
+      every pass in person.passes { is_possible(db, today, pass) }
+    }
+  }
+
   var problems = List<Problem>()
   named = read_name(db, user, others, row, edit problems)
   if named is :off_list(saved) {
